@@ -1,0 +1,21 @@
+# Notes
+
+## Open questions
+- **Should frost and cycling count against "real output"?** The spec lists no input for either, so
+  the model is steady state. A real unit does worse in damp weather near freezing, so its balance
+  point is somewhat warmer than the one reported.
+- **What is the backup?** The spec doesn't say. It's taken to be electric resistance heat of any
+  size needed, and is reported apart from the pump's electricity.
+- **Which is the balance point if the pump keeps up in several separate ranges?** The envelope can
+  stop the compressor in mild weather too. The balance point is the cold end of the coldest range,
+  and the report lists every range.
+
+## Rules that must always hold
+1. Every input hour lands in exactly one group: no demand, pump alone, backup needed or unsolved.
+2. The compressor is never counted as running outside its envelope. There it gives no heat and uses
+   no electricity, and the backup carries the whole house.
+3. An output is reported only at temperatures where the compressor, the refrigerant and both coils
+   agree. Nothing is guessed from beyond the end of a table.
+4. The house gets the heat that it loses: the pump gives what it can, and the backup gives the rest.
+5. The pump keeps up at the reported balance point, and isn't found to keep up anywhere below it.
+6. What couldn't be solved is never passed off as pump heat, backup heat or a known balance point.
