@@ -1,0 +1,55 @@
+// Straight-line interpolation between the rows of a table. Nothing here extrapolates.
+
+// A range of temperatures that includes both ends. It's empty if `low` is above `high`.
+pub data Span { low: F64, high: F64 }
+
+pub fn Span.has(self, value: F64) -> Bool { @low <= value <= @high }
+
+pub fn Span.overlap(self, other: Span) -> Span {
+  Span { low: max(@low, other.low), high: min(@high, other.high) }
+}
+
+// A place in a table, `fraction` of the way from the row at `index` to the next one.
+pub data Position { index: Size, fraction: F64 }
+
+// Finds `value` among rows whose keys rise strictly. Returns none if it's beyond either end.
+pub fn locate<T>(rows: [T], value: F64, key: fn(T) -> F64) -> Position? {
+  require rows.size >= 2
+
+  if not (key(rows[0]) <= value <= key(rows[rows.size - 1])) { return none }
+  index = rows[1..rows.size - 1].partition_point(row => key(row) <= value)
+  low = key(rows[index])
+  Position { index, fraction: (value - low) / (key(rows[index + 1]) - low) }
+}
+
+// Returns the value that's `fraction` of the way from `start` to `end`. Rounding never takes it
+// past either one, so a value between two that are in a table is in the table too.
+pub fn blend(start: F64, end: F64, fraction: F64) -> F64 {
+  if fraction == 1.0 { return end }
+  min(max(start + (end - start) * fraction, min(start, end)), max(start, end))
+}
+
+// Returns a key that two neighboring rows share, if there is one.
+pub fn repeated_key<T>(rows: [T], key: fn(T) -> F64) -> F64? {
+  for index in 1..rows.size {
+    if key(rows[index - 1]) == key(rows[index]) { return key(rows[index]) }
+  }
+
+  none
+}
+
+test "a value is located between its two rows, and nowhere beyond the ends" {
+  keys = [0.0, 10.0, 30.0]
+  expect locate(keys, 0.0, key => key) == Position { index: 0, fraction: 0.0 }
+  expect locate(keys, 10.0, key => key) == Position { index: 1, fraction: 0.0 }
+  expect locate(keys, 15.0, key => key) == Position { index: 1, fraction: 0.25 }
+  expect locate(keys, 30.0, key => key) == Position { index: 1, fraction: 1.0 }
+  expect locate(keys, each(-0.001, 30.001, F64.nan()), key => key) is none
+}
+
+test "a blend is exact at both ends" (start: i16, end: i16) {
+  (first, last) = (F64(start) / 10.0, F64(end) / 10.0)
+  expect blend(first, last, 0.0) == first
+  expect blend(first, last, 1.0) == last
+  expect blend(first, last, 0.5).is_near((first + last) / 2.0, 1e-9)
+}
