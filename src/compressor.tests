@@ -1,0 +1,50 @@
+const header = "evaporating_c,condensing_c,mass_flow_kg_h,power_w\n"
+
+fn refusal(rows: Str) -> Text {
+  _ = CompressorMap.parse(header + rows) catch e { return e.message }
+  "accepted"
+}
+
+test "a rectangular map is bilinear" {
+  map = CompressorMap.parse(
+    header + "0,50,160,2600\n-10,30,120,1500\n0,30,180,1600\n-10,50,80,2400\n"
+  )
+
+  expect map.at(-10.0, 50.0) == Performance { mass_flow_kg_h: 80.0, power_w: 2400.0 }
+  expect map.at(-5.0, 35.0) == Performance { mass_flow_kg_h: 142.5, power_w: 1787.5 }
+  expect map.at(each(-10.1, 0.1), 40.0) is none
+  expect map.at(-5.0, each(29.9, 50.1)) is none
+}
+
+type Step = Int where 0 <= it <= 60
+
+test "a map with a cut corner reproduces a plane inside its outline, and has nothing outside" (
+  across: Step,
+  up: Step,
+) {
+  var text: Text = header
+  for (evaporating, top) in [(-20, 40), (-10, 50), (0, 60)] {
+    for condensing in 20..=top by 10 {
+      text += "{evaporating},{condensing},{200 + 5 * evaporating - condensing},{50 * condensing}\n"
+    }
+  }
+
+  (evaporating_c, condensing_c) = (F64(across) / 2.0 - 25.0, F64(up) + 10.25)
+  found = CompressorMap.parse(text).at(evaporating_c, condensing_c)
+  expect (found is not none)
+    == (-20.0 <= evaporating_c <= 0.0 and 20.0 <= condensing_c <= 60.0 + evaporating_c)
+  if found is some(performance) {
+    expect performance.mass_flow_kg_h.is_near(200.0 + 5.0 * evaporating_c - condensing_c, 1e-9)
+    expect performance.power_w.is_near(50.0 * condensing_c, 1e-9)
+  }
+}
+
+test "a map that covers no area, or contradicts itself, is refused" {
+  column = "0,30,180,1600\n0,50,160,2600\n"
+  expect refusal(each("", column)) == "the map needs at least two evaporating temperatures"
+  expect refusal(column + "5,30,200,1600\n")
+    == "evaporating at 5 °C needs at least two condensing temperatures"
+  expect refusal(column + "0,30,200,1600\n")
+    == "evaporating at 0 °C and condensing at 30 °C is listed twice"
+  expect refusal("30,0,180,1600\n").contains("condensing_c must be above evaporating_c")
+}

@@ -1,0 +1,47 @@
+// An area on the chart of condensing against evaporating temperature. A compressor has two: the
+// envelope in which it may run, and the outline of what its map covers.
+import json { Json }
+import ./interpolation { Span, blend, locate, repeated_key }
+import ./quantities { Celsius, Invalid }
+
+// The region's extent at one evaporating temperature. Straight edges join it to its neighbors.
+pub data Section { evaporating_c: Celsius, min_condensing_c: Celsius, max_condensing_c: Celsius }
+  where min_condensing_c <= max_condensing_c, "min_condensing_c is above max_condensing_c"
+
+pub Section is Json
+
+// The sections are in order of rising evaporating temperature.
+pub type Region { sections: List<Section> } where sections.size >= 2
+
+// `name` is what a refusal calls the region.
+pub fn Region.new(name: Str, unsorted: [Section]) -> Region {
+  sections = unsorted.sorted_by(section => section.evaporating_c)
+  if sections.size < 2 {
+    fail Invalid { message: "{name} needs at least two evaporating temperatures" }
+  }
+
+  if repeated_key(sections, section => section.evaporating_c) is some(repeated) {
+    fail Invalid { message: "{name} lists evaporating at {repeated} °C twice" }
+  }
+
+  Region { sections }
+}
+
+pub fn Region.evaporating(self) -> Span {
+  Span { low: @sections[0].evaporating_c, high: @sections[@sections.size - 1].evaporating_c }
+}
+
+// Returns none if the region doesn't reach this evaporating temperature.
+pub fn Region.condensing_at(self, evaporating_c: F64) -> Span? {
+  at = try locate(@sections, evaporating_c, section => section.evaporating_c)
+  (colder, warmer) = (@sections[at.index], @sections[at.index + 1])
+  Span {
+    low: blend(colder.min_condensing_c, warmer.min_condensing_c, at.fraction),
+    high: blend(colder.max_condensing_c, warmer.max_condensing_c, at.fraction),
+  }
+}
+
+// A point on the edge is inside.
+pub fn Region.has(self, evaporating_c: F64, condensing_c: F64) -> Bool {
+  @condensing_at(evaporating_c) is some(span) and span.has(condensing_c)
+}
