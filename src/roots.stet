@@ -1,0 +1,50 @@
+// Finds where a rising function crosses zero, without ever looking outside a span.
+import ./interpolation { Span, blend }
+
+pub type End = low | high
+
+// If the crossing is outside the span, `past` names the end that it's beyond, and `at` is that end.
+pub data Crossing { at: F64, past: End? = none }
+
+// The search stops when `f` is within `tolerance` of zero, or when floats can't narrow it further.
+// So if `f` may jump, the caller has to check the answer.
+pub fn find_crossing<E>(span: Span, tolerance: F64, f: fn(F64) -> F64 fails E) -> Crossing {
+  require span.low <= span.high
+
+  var low = span.low, high = span.high, f_low = f(span.low), f_high = f(span.high)
+  if f_low.abs() <= tolerance { return Crossing { at: low } }
+  if f_high.abs() <= tolerance { return Crossing { at: high } }
+  if f_low > 0.0 { return Crossing { at: low, past: :low } }
+  if f_high < 0.0 { return Crossing { at: high, past: :high } }
+
+  // Following the chord is quick on a smooth function. Halving on every other step makes sure that
+  // the search ends on any function.
+  var should_halve = false
+  loop {
+    middle = blend(low, high, 0.5)
+    if not (low < middle < high) { return Crossing { at: middle } }
+    guess = if should_halve { middle } else { blend(low, high, f_low / (f_low - f_high)) }
+    value = f(guess)
+    if value.abs() <= tolerance { return Crossing { at: guess } }
+    if value < 0.0 { (low, f_low) = (guess, value) } else { (high, f_high) = (guess, value) }
+    should_halve = not should_halve
+  }
+}
+
+const zero_to_ten = Span { low: 0.0, high: 10.0 }
+
+test "a crossing inside the span or on its end is found" {
+  root = each(0.0, 0.001, 3.7, 10.0)
+  crossing = find_crossing(zero_to_ten, 1e-9, x => x.exp() - root.exp())
+  expect crossing.past is none and crossing.at.is_near(root, 1e-9)
+}
+
+test "a crossing outside the span is reported at the nearer end" {
+  expect find_crossing(zero_to_ten, 1e-9, x => x + 1.0) == Crossing { at: 0.0, past: :low }
+  expect find_crossing(zero_to_ten, 1e-9, x => x - 11.0) == Crossing { at: 10.0, past: :high }
+}
+
+test "the search ends at a jump" {
+  crossing = find_crossing(zero_to_ten, 1e-9, x => if x < 4.0 { -1.0 } else { 1e9 })
+  expect crossing.at.is_near(4.0, 1e-12)
+}
