@@ -5,6 +5,8 @@ pub data Span { low: F64, high: F64 }
 
 pub fn Span.has(self, value: F64) -> Bool { @low <= value <= @high }
 
+pub fn Span.is_empty(self) -> Bool { @low > @high }
+
 pub fn Span.overlap(self, other: Span) -> Span {
   Span { low: max(@low, other.low), high: min(@high, other.high) }
 }

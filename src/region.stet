@@ -13,6 +13,11 @@ pub Section is Json
 // The sections are in order of rising evaporating temperature.
 pub type Region { sections: List<Section> } where sections.size >= 2
 
+pub type Side = evaporating_low | evaporating_high | condensing_low | condensing_high
+
+// Two regions that share a sloping edge can differ along it by rounding.
+const rounding_k = 1e-9
+
 // `name` is what a refusal calls the region.
 pub fn Region.new(name: Str, unsorted: [Section]) -> Region {
   sections = unsorted.sorted_by(section => section.evaporating_c)
@@ -44,4 +49,17 @@ pub fn Region.condensing_at(self, evaporating_c: F64) -> Span? {
 // A point on the edge is inside.
 pub fn Region.has(self, evaporating_c: F64, condensing_c: F64) -> Bool {
   @condensing_at(evaporating_c) is some(span) and span.has(condensing_c)
+}
+
+// Whether the point is on or past this side of the region.
+pub fn Region.ends_by(self, side: Side, evaporating_c: F64, condensing_c: F64) -> Bool {
+  evaporating = @evaporating()
+  nearest_c = evaporating_c.clamp(evaporating.low, evaporating.high)
+  condensing = @condensing_at(nearest_c) else panic("a region covers its own span")
+  match side {
+    :evaporating_low => evaporating_c <= evaporating.low
+    :evaporating_high => evaporating_c >= evaporating.high
+    :condensing_low => condensing_c <= condensing.low + rounding_k
+    :condensing_high => condensing_c >= condensing.high - rounding_k
+  }
 }

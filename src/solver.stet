@@ -1,0 +1,118 @@
+// Finds the evaporating and condensing temperatures at which all of a heat pump's parts agree.
+//
+// There are two searches, one inside the other. For a trial evaporating temperature, the inner one
+// finds the condensing temperature at which the indoor coil passes the heat that it's given. The
+// outer one moves the evaporating temperature until the outdoor coil agrees too. Both stay within
+// the tables, so a balance that's beyond them leaves the search stopped at their edge.
+import ./heat_pump { Cycle, HeatPump, Uncovered }
+import ./region { Side }
+import ./roots { Crossing, find_crossing }
+
+pub type Operation = running(Cycle) | off(Side) | unsolved(Obstacle)
+
+pub type Obstacle =
+  | beyond_compressor_map
+  | beyond_refrigerant_table
+  | no_agreement
+  | impossible_cycle
+
+// The temperatures of the air that enters each coil.
+pub data Air { outdoor_c: F64, indoor_c: F64 }
+
+// A cycle is accepted if each coil agrees with it this closely. The search aims much closer.
+const agreement_w = 0.01
+const search_tolerance_w = 1e-6
+
+pub fn solve(pump: HeatPump, air: Air) -> Operation {
+  // The compressor only runs inside its envelope.
+  claim if result is :running(cycle) { pump.envelope.has(cycle.evaporating_c, cycle.condensing_c) }
+
+  // A running cycle is the one that the tables give, and each coil passes its heat to within 0.01
+  // W.
+  claim if result is :running(cycle) {
+    identical(cycle, pump.cycle_at(cycle.evaporating_c, cycle.condensing_c))
+  }
+
+  claim if result is :running(cycle) {
+    from_outdoors_w = pump.outdoor_coil.conductance_w_k() * (air.outdoor_c - cycle.evaporating_c)
+    to_indoors_w = pump.indoor_coil.conductance_w_k() * (cycle.condensing_c - air.indoor_c)
+    (cycle.absorbed_w - from_outdoors_w).abs() <= 0.01
+      and (to_indoors_w - (cycle.absorbed_w + cycle.compressor_w)).abs() <= 0.01
+  }
+
+  // The refrigerant has to be colder than the outdoor air, so this needs no table.
+  if air.outdoor_c <= pump.envelope.evaporating().low { return :off(:evaporating_low) }
+
+  (cycle, stops) = search(pump, air) catch uncovered {
+    return match uncovered {
+      :compressor_map => :unsolved(:beyond_compressor_map)
+      :refrigerant_table => :unsolved(:beyond_refrigerant_table)
+    }
+  }
+
+  if stops.is_empty() { judge_balance(pump, air, cycle) } else { judge_stop(pump, cycle, stops) }
+}
+
+// Returns the cycle at which the search ended, and the sides of the tables that stopped it short.
+fn search(pump: HeatPump, air: Air) -> (Cycle, List<Side>) {
+  span = pump.map.outline.evaporating().overlap(pump.refrigerant.span())
+  if span.is_empty() { fail Uncovered.refrigerant_table }
+  evaporating = find_crossing(span, search_tolerance_w, trial_c => {
+    condensing = find_condensing(pump, air, trial_c)
+    outdoor_mismatch_w(pump, air, pump.cycle_at(trial_c, condensing.at))
+  })
+
+  condensing = find_condensing(pump, air, evaporating.at)
+  var stops = List<Side>()
+  if evaporating.past == :low { stops.push(:evaporating_low) }
+  if evaporating.past == :high { stops.push(:evaporating_high) }
+  if condensing.past == :low { stops.push(:condensing_low) }
+  if condensing.past == :high { stops.push(:condensing_high) }
+  (pump.cycle_at(evaporating.at, condensing.at), stops)
+}
+
+fn find_condensing(pump: HeatPump, air: Air, evaporating_c: F64) -> Crossing {
+  mapped = pump.map.outline.condensing_at(evaporating_c) else fail Uncovered.compressor_map
+  span = mapped.overlap(pump.refrigerant.span())
+  if span.is_empty() { fail Uncovered.refrigerant_table }
+  find_crossing(span, search_tolerance_w, trial_c => {
+    indoor_mismatch_w(pump, air, pump.cycle_at(evaporating_c, trial_c))
+  })
+}
+
+// This rises with the evaporating temperature.
+fn outdoor_mismatch_w(pump: HeatPump, air: Air, cycle: Cycle) -> F64 {
+  cycle.absorbed_w - pump.outdoor_coil.conductance_w_k() * (air.outdoor_c - cycle.evaporating_c)
+}
+
+// This rises with the condensing temperature.
+fn indoor_mismatch_w(pump: HeatPump, air: Air, cycle: Cycle) -> F64 {
+  pump.indoor_coil.conductance_w_k() * (cycle.condensing_c - air.indoor_c) - cycle.rejected_w()
+}
+
+fn judge_balance(pump: HeatPump, air: Air, cycle: Cycle) -> Operation {
+  agrees = outdoor_mismatch_w(pump, air, cycle).abs() <= agreement_w
+    and indoor_mismatch_w(pump, air, cycle).abs() <= agreement_w
+  if not agrees { return :unsolved(:no_agreement) }
+
+  Cycle { evaporating_c, condensing_c, .. } = cycle
+  if not pump.envelope.has(evaporating_c, condensing_c) {
+    crossed = Side.all.first_where(side => pump.envelope.ends_by(side, evaporating_c, condensing_c))
+    return :off(crossed else panic("a point outside a region is past one of its sides"))
+  }
+
+  if cycle.is_possible() { :running(cycle) } else { :unsolved(:impossible_cycle) }
+}
+
+// The balance is beyond the tables. If the envelope has ended there too, the compressor is off. If
+// the envelope goes on, the compressor may be running, and the tables can't say.
+fn judge_stop(pump: HeatPump, cycle: Cycle, stops: [Side]) -> Operation {
+  Cycle { evaporating_c, condensing_c, .. } = cycle
+  for side in stops {
+    if pump.envelope.ends_by(side, evaporating_c, condensing_c) { continue }
+    has_map_ended = pump.map.outline.ends_by(side, evaporating_c, condensing_c)
+    return :unsolved(if has_map_ended { :beyond_compressor_map } else { :beyond_refrigerant_table })
+  }
+
+  :off(stops[0])
+}

@@ -1,0 +1,140 @@
+import ./coil { Coil }
+import ./samples { Limits }
+
+fn at(pump: HeatPump, outdoor_c: F64) -> Operation {
+  solve(pump, Air { outdoor_c, indoor_c: 21.0 })
+}
+
+// Each of these is a limit that the sample pump passes at that outdoor temperature.
+table Breach | limits: Limits          | outdoor_c: F64 | side: Side {
+  frigid     | Limits { left: -15.0 }  | -14.0          | :evaporating_low
+  balmy      | Limits { right: 0.0 }   | 15.0           | :evaporating_high
+  low_head   | Limits { bottom: 38.0 } | -10.0          | :condensing_low
+  high_head  | Limits { top: 40.0 }    | 10.0           | :condensing_high
+}
+
+test "past the envelope the compressor is off, whether or not the map goes on" {
+  breach = each(Breach.all)
+  pump = HeatPump {
+    ..samples.pump(),
+    envelope: samples.envelope(breach.limits),
+    map: samples.map(each(Limits {}, breach.limits)),
+  }
+
+  expect at(samples.pump(), breach.outdoor_c) is :running(_)
+  expect at(pump, breach.outdoor_c) == :off(breach.side)
+}
+
+test "past the map but inside the envelope, nothing is guessed" {
+  breach = each(Breach.all)
+  pump = HeatPump { ..samples.pump(), map: samples.map(breach.limits) }
+  expect at(pump, breach.outdoor_c) == :unsolved(:beyond_compressor_map)
+}
+
+test "a short refrigerant table only matters where it's needed" {
+  pump = HeatPump { ..samples.pump(), refrigerant: samples.refrigerant(-15.0, 42.0) }
+  expect at(pump, each(-14.0, 15.0)) == :unsolved(:beyond_refrigerant_table)
+  expect at(pump, -5.0) is :running(_)
+  expect at(pump, -25.0) == :off(:evaporating_low)
+}
+
+test "a refrigerant table that misses the map solves nothing" {
+  (coldest_c, warmest_c) = each((30.0, 60.0), (-40.0, 10.0))
+  pump = HeatPump { ..samples.pump(), refrigerant: samples.refrigerant(coldest_c, warmest_c) }
+  expect at(pump, 0.0) == :unsolved(:beyond_refrigerant_table)
+}
+
+test "a map with its power in kilowatts isn't believed" {
+  pump = HeatPump { ..samples.pump(), map: samples.map(Limits {}, power_scale: 0.001) }
+  expect at(pump, 0.0) == :unsolved(:impossible_cycle)
+}
+
+test "with huge coils the refrigerant is at the air's temperatures" {
+  huge = Coil { ua_w_k: 1e9, airflow_m3_h: 1e9 }
+  pump = HeatPump { ..samples.pump(), outdoor_coil: huge, indoor_coil: huge }
+  :running(cycle) = at(pump, 2.0) else panic("it should run")
+  expect cycle.evaporating_c.is_near(2.0, 0.001) and cycle.condensing_c.is_near(21.0, 0.001)
+}
+
+test "a cycle that a coil disagrees with isn't accepted" {
+  pump = samples.pump()
+  air = Air { outdoor_c: 5.0, indoor_c: 21.0 }
+  expect judge_balance(pump, air, pump.cycle_at(0.0, 40.0)) == :unsolved(:no_agreement)
+}
+
+// Finds the sample pump's balance from its formulas, with no tables and no limits, by easing each
+// temperature toward what its coil asks for. Returns both temperatures and the heat indoors.
+fn model_balance(outdoor_coil: Coil, indoor_coil: Coil, air: Air) -> (F64, F64, F64) {
+  var evaporating_c = air.outdoor_c, condensing_c = air.indoor_c, heat_w = 0.0
+  for _ in 0..400 {
+    gain_kj_kg = samples.vapor_kj_kg(evaporating_c) + 6.0 - samples.liquid_kj_kg(condensing_c - 4.0)
+    absorbed_w = samples.mass_flow_kg_h(evaporating_c, condensing_c) / 3600.0 * gain_kj_kg * 1000.0
+    heat_w = absorbed_w + samples.power_w(evaporating_c, condensing_c)
+    evaporating_c += 0.2
+      * (air.outdoor_c - model_approach_k(outdoor_coil, absorbed_w) - evaporating_c)
+    condensing_c += 0.2 * (air.indoor_c + model_approach_k(indoor_coil, heat_w) - condensing_c)
+  }
+
+  (evaporating_c, condensing_c, heat_w)
+}
+
+// How far the refrigerant is from the incoming air, by the log-mean temperature difference.
+fn model_approach_k(coil: Coil, heat_w: F64) -> F64 {
+  air_change_k = heat_w / (coil.airflow_m3_h / 3600.0 * 1.2 * 1006.0)
+  ratio = (air_change_k * coil.ua_w_k / heat_w).exp()
+  air_change_k * ratio / (ratio - 1.0)
+}
+
+type Notch = Int where 0 <= it <= 3
+data Trim { left: Notch, right: Notch, bottom: Notch, top: Notch }
+
+fn Trim.limits(self) -> Limits {
+  Limits {
+    left: -30.0 + 5.0 * F64(@left),
+    right: 15.0 - 5.0 * F64(@right),
+    bottom: 20.0 + 4.0 * F64(@bottom),
+    top: 65.0 - 8.0 * F64(@top),
+  }
+}
+
+fn encloses(limits: Limits, evaporating_c: F64, condensing_c: F64) -> Bool {
+  limits.left <= evaporating_c <= limits.right and limits.bottom <= condensing_c <= limits.top
+}
+
+test "the solver agrees with a model that has no tables" (
+  outdoor_size: Notch,
+  indoor_size: Notch,
+  indoor_warmth: Notch,
+  map_trim: Trim,
+  envelope_trim: Trim,
+) {
+  (mapped, allowed) = (map_trim.limits(), envelope_trim.limits())
+  pump = HeatPump {
+    ..samples.pump(),
+    map: samples.map(mapped),
+    envelope: samples.envelope(allowed),
+    outdoor_coil: Coil { ua_w_k: 400.0 + 600.0 * F64(outdoor_size), airflow_m3_h: 4000.0 },
+    indoor_coil: Coil { ua_w_k: 250.0 + 500.0 * F64(indoor_size), airflow_m3_h: 2000.0 },
+  }
+
+  map_covers_envelope =
+    encloses(mapped, allowed.left, allowed.bottom) and encloses(mapped, allowed.right, allowed.top)
+  for degrees in -35..=25 by 3 {
+    air = Air { outdoor_c: F64(degrees), indoor_c: 15.0 + 3.0 * F64(indoor_warmth) }
+    (evaporating_c, condensing_c, heat_w) = model_balance(pump.outdoor_coil, pump.indoor_coil, air)
+    is_allowed = encloses(allowed, evaporating_c, condensing_c)
+    is_mapped = encloses(mapped, evaporating_c, condensing_c)
+    match solve(pump, air) {
+      :running(cycle) => {
+        expect is_allowed and is_mapped
+        expect cycle.evaporating_c.is_near(evaporating_c, 1e-6)
+        expect cycle.condensing_c.is_near(condensing_c, 1e-6)
+        expect cycle.rejected_w().is_near(heat_w, 1e-3)
+      }
+      :off(_) => expect not is_allowed
+      :unsolved(obstacle) => {
+        expect obstacle == :beyond_compressor_map and not is_mapped and not map_covers_envelope
+      }
+    }
+  }
+}
