@@ -19,3 +19,7 @@
 4. The house gets the heat that it loses: the pump gives what it can, and the backup gives the rest.
 5. The pump keeps up at the reported balance point, and isn't found to keep up anywhere below it.
 6. What couldn't be solved is never passed off as pump heat, backup heat or a known balance point.
+
+## Other rules
+- A pump whose output exactly equals the demand needs no backup.
+- An hour with no demand is in that group even if the pump would be off or unsolved.

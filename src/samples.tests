@@ -2,6 +2,7 @@
 // can work out its answers from the formulas alone.
 import ./coil { Coil }
 import ./compressor { CompressorMap }
+import ./duty { House }
 import ./heat_pump { HeatPump }
 import ./refrigerant { Refrigerant }
 import ./region { Region, Section }
@@ -62,3 +63,5 @@ pub fn pump() -> HeatPump {
     subcooling_k: 4.0,
   }
 }
+
+pub const house = House { heat_loss_w_k: 300.0, indoor_c: 21.0, base_c: 16.0 }

@@ -1,0 +1,44 @@
+import ./samples { Limits, house }
+
+test "demand grows in a straight line below the base temperature" {
+  expect house.demand_w(-4.0) == 6000.0
+  expect house.demand_w(each(16.0, 30.0)) == 0.0
+  expect House { ..house, base_c: none }.demand_w(-4.0) == 7500.0
+}
+
+test "a pump with output to spare runs for part of the time" {
+  expect share_demand(2000.0, 8000.0, 2400.0)
+    == Supply { pump_heat_w: 2000.0, pump_electricity_w: 600.0 }
+}
+
+test "a pump that falls short runs all the time, and the backup gives the rest" {
+  expect share_demand(9000.0, 8000.0, 2400.0)
+    == Supply { pump_heat_w: 8000.0, pump_electricity_w: 2400.0, backup_w: 1000.0 }
+}
+
+test "a pump that exactly meets the demand needs no backup" {
+  pump = samples.pump()
+  :running(cycle) = duty_at(pump, house, 15.0).operation else panic("it should run")
+  exact = House { ..house, heat_loss_w_k: pump.output_w(cycle) }
+  duty = duty_at(pump, exact, 15.0)
+  expect duty.group == :pump_alone
+  expect duty.supply
+    == Supply { pump_heat_w: duty.demand_w, pump_electricity_w: pump.electricity_w(cycle) }
+}
+
+test "each group is reached" {
+  pump = HeatPump { ..samples.pump(), map: samples.map(Limits { right: 5.0 }) }
+  expect duty_at(pump, house, 16.0).group == :no_demand
+  expect duty_at(pump, house, 15.9).group == :unsolved
+  expect duty_at(pump, house, 5.0).group == :pump_alone
+  expect duty_at(pump, house, -15.0).group == :backup_needed
+  expect duty_at(pump, house, -24.0).supply == Supply { backup_w: 12_000.0 }
+}
+
+test "the house gets the heat that it loses" (quarters: i8, heat_loss_w_k: Positive) {
+  duty = duty_at(samples.pump(), House { ..house, heat_loss_w_k }, F64(quarters) / 4.0)
+  supply = duty.supply else panic("the sample's map covers its envelope")
+  expect (supply.pump_heat_w + supply.backup_w).is_near(duty.demand_w, duty.demand_w * 1e-12)
+  expect (supply.backup_w > 0.0) == (duty.group == :backup_needed)
+  expect 0.0 <= supply.pump_electricity_w <= supply.pump_heat_w
+}
