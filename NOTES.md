@@ -23,3 +23,5 @@
 ## Other rules
 - A pump whose output exactly equals the demand needs no backup.
 - An hour with no demand is in that group even if the pump would be off or unsolved.
+- Hours are counted exactly, so a value with more than six decimal places is refused, not rounded.
+- An hours file with a header and no rows is accepted, and still gives the balance point.

@@ -1,0 +1,88 @@
+// Adds up a heating season.
+import ./duty { Duty, Group, House, duty_at }
+import ./heat_pump { HeatPump }
+import ./quantities { watts_per_kilowatt }
+import ./weather { Bin, Hours, merge_bins }
+
+pub data Line { hours: Hours, duty: Duty }
+
+pub data GroupHours { no_demand: Hours, pump_alone: Hours, backup_needed: Hours, unsolved: Hours }
+
+// The demand is the sum of the pump's heat, the backup's heat and the unsolved demand.
+pub data Energy {
+  demand_kwh: F64 = 0.0,
+  pump_heat_kwh: F64 = 0.0,
+  backup_heat_kwh: F64 = 0.0,
+  unsolved_demand_kwh: F64 = 0.0,
+  pump_electricity_kwh: F64 = 0.0,
+}
+
+// There's a line for each outdoor temperature, coldest first.
+pub data Season { lines: List<Line>, hours: GroupHours, energy: Energy }
+
+pub fn Season.of(pump: HeatPump, house: House, bins: [Bin]) -> Season {
+  // Every input hour lands in exactly one group.
+  claim result.hours.no_demand
+      + result.hours.pump_alone
+      + result.hours.backup_needed
+      + result.hours.unsolved
+    == bins.sum(bin => bin.hours)
+  claim every group: Group {
+    result.hours.of(group)
+      == result.lines.sum(line => if line.duty.group == group { line.hours } else { 0 })
+  }
+
+  lines = merge_bins(bins)
+    .map(bin => Line { hours: bin.hours, duty: duty_at(pump, house, bin.outdoor_c) })
+  Season { lines, hours: count_hours(lines), energy: add_up_energy(lines) }
+}
+
+fn count_hours(lines: [Line]) -> GroupHours {
+  GroupHours {
+    no_demand: hours_in(lines, :no_demand),
+    pump_alone: hours_in(lines, :pump_alone),
+    backup_needed: hours_in(lines, :backup_needed),
+    unsolved: hours_in(lines, :unsolved),
+  }
+}
+
+fn hours_in(lines: [Line], group: Group) -> Hours {
+  lines.sum(line => if line.duty.group == group { line.hours } else { 0 })
+}
+
+pub fn GroupHours.of(self, group: Group) -> Hours {
+  match group {
+    :no_demand => @no_demand
+    :pump_alone => @pump_alone
+    :backup_needed => @backup_needed
+    :unsolved => @unsolved
+  }
+}
+
+pub fn GroupHours.total(self) -> Hours { @no_demand + @pump_alone + @backup_needed + @unsolved }
+
+fn add_up_energy(lines: [Line]) -> Energy {
+  var energy = Energy {}
+  for line in lines {
+    kwh_per_watt = F64(line.hours) / watts_per_kilowatt
+    energy.demand_kwh += line.duty.demand_w * kwh_per_watt
+    if line.duty.supply is some(supply) {
+      energy.pump_heat_kwh += supply.pump_heat_w * kwh_per_watt
+      energy.backup_heat_kwh += supply.backup_w * kwh_per_watt
+      energy.pump_electricity_kwh += supply.pump_electricity_w * kwh_per_watt
+    } else {
+      energy.unsolved_demand_kwh += line.duty.demand_w * kwh_per_watt
+    }
+  }
+
+  energy
+}
+
+// The backup is resistance heat, so it uses as much electricity as it gives heat.
+pub fn Energy.electricity_kwh(self) -> F64 { @pump_electricity_kwh + @backup_heat_kwh }
+
+// The heat for each unit of electricity, with the backup counted. It's none if nothing was used.
+pub fn Energy.seasonal_cop(self) -> F64? {
+  if @electricity_kwh() == 0.0 { return none }
+  (@pump_heat_kwh + @backup_heat_kwh) / @electricity_kwh()
+}

@@ -1,0 +1,47 @@
+import ./samples { Limits, house }
+
+// This pump is unsolved in mild weather, so that a season has all four groups.
+fn short_mapped_pump() -> HeatPump {
+  HeatPump { ..samples.pump(), map: samples.map(Limits { right: 5.0 }) }
+}
+
+test "hours and energy are added up by group" {
+  pump = short_mapped_pump()
+  bins = weather.parse_bins("outdoor_c,hours\n20,1000\n15,200\n6,30\n-24,4\n6,0.5\n")
+  season = Season.of(pump, house, bins)
+  expect season.hours
+    == GroupHours { no_demand: 1000, pump_alone: 30.5, backup_needed: 4, unsolved: 200 }
+
+  :running(cycle) = season.lines[1].duty.operation else panic("it should run at 6 °C")
+  pump_kwh = 91.5 * pump.electricity_w(cycle) / pump.output_w(cycle)
+  expect season.energy.demand_kwh.is_near(60.0 + 91.5 + 48.0, 1e-9)
+  expect season.energy.unsolved_demand_kwh.is_near(60.0, 1e-9)
+  expect season.energy.pump_heat_kwh.is_near(91.5, 1e-9)
+  expect season.energy.backup_heat_kwh.is_near(48.0, 1e-9)
+  expect season.energy.pump_electricity_kwh.is_near(pump_kwh, 1e-9)
+  expect season.energy.seasonal_cop() is some(cop) and cop.is_near(139.5 / (pump_kwh + 48.0), 1e-9)
+}
+
+test "a season with no hours has no COP" {
+  season = Season.of(samples.pump(), house, [])
+  expect season.hours.total() == 0 and season.energy.seasonal_cop() is none
+}
+
+test "each row's hours go to the group of its own temperature" (rows: List<(i8, u16)>) {
+  pump = short_mapped_pump()
+  bins = rows.map(((degrees, hours)) => Bin { outdoor_c: F64(degrees % 30), hours: Hours(hours) })
+  season = Season.of(pump, house, bins)
+  groups = bins.map(bin => duty_at(pump, house, bin.outdoor_c).group)
+  for group in Group.all {
+    var expected: Hours = 0
+    for at, bin in bins {
+      if groups[at] == group { expected += bin.hours }
+    }
+
+    expect season.hours.of(group) == expected
+  }
+
+  energy = season.energy
+  accounted_kwh = energy.pump_heat_kwh + energy.backup_heat_kwh + energy.unsolved_demand_kwh
+  expect accounted_kwh.is_near(energy.demand_kwh, 1e-9 * energy.demand_kwh)
+}

@@ -1,0 +1,52 @@
+// The hours spent at each outdoor temperature.
+import csv
+import ./quantities { Celsius, Invalid }
+import ./tables
+
+// Hours are decimals and not floats, so that their totals are exact.
+pub type Hours = Decimal(6)
+pub type BinHours = Hours where it >= 0, "can't be negative"
+
+pub data Bin { outdoor_c: Celsius, hours: BinHours }
+
+Bin is csv.Csv
+
+// Returns the rows as they're written. Their total fits in `Hours`.
+pub fn parse_bins(text: Str) -> List<Bin> {
+  bins = tables.read_rows<Bin>(text)
+  var total: Hours = 0
+  for bin in bins {
+    total = total.checked_add(bin.hours)
+      else fail Invalid { message: "the total of the hours is too large" }
+  }
+
+  bins
+}
+
+// Returns one bin for each temperature, coldest first.
+pub fn merge_bins(bins: [Bin]) -> List<Bin> {
+  // No hour is lost, counted twice or moved to another temperature.
+  claim result.sum(bin => bin.hours) == bins.sum(bin => bin.hours)
+  claim every outdoor_c: F64 { hours_at(result, outdoor_c) == hours_at(bins, outdoor_c) }
+
+  sorted = bins.sorted_by(bin => bin.outdoor_c)
+  var merged = List<Bin>()
+  for at, bin in sorted {
+    invariant merged.sum(each => each.hours) == sorted[..at].sum(each => each.hours)
+    invariant every outdoor_c: F64 {
+      hours_at(merged, outdoor_c) == hours_at(sorted[..at], outdoor_c)
+    }
+
+    if merged.last() is some(last) and last.outdoor_c == bin.outdoor_c {
+      merged[merged.size - 1].hours += bin.hours
+    } else {
+      merged.push(bin)
+    }
+  }
+
+  merged
+}
+
+spec fn hours_at(bins: [Bin], outdoor_c: F64) -> Int {
+  bins.sum(bin => if bin.outdoor_c == outdoor_c { bin.hours.units } else { 0 })
+}
