@@ -25,3 +25,6 @@
 - An hour with no demand is in that group even if the pump would be off or unsolved.
 - Hours are counted exactly, so a value with more than six decimal places is refused, not rounded.
 - An hours file with a header and no rows is accepted, and still gives the balance point.
+- The balance point and the ranges come from trying every tenth of a degree, so the balance point is
+  rounded to the warm side, and a range narrower than that can be missed. Each row of hours is still
+  solved at its own temperature.
