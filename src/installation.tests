@@ -1,0 +1,30 @@
+import ./samples
+
+const example: [u8] = embed "../example/system.json"
+
+fn parse_with(from: Str, to: Str) -> Installation {
+  pump = samples.pump()
+  Installation.parse(example.utf8_lossy().replace(from, to), pump.refrigerant, pump.map)
+}
+
+fn refusal(from: Str, to: Str) -> Text {
+  _ = parse_with(from, to) catch e { return e.message }
+  "accepted"
+}
+
+test "each part of the file goes to its place" {
+  Installation { pump, house } = parse_with(`, "fan_w": 120`, "")
+  expect house == House { heat_loss_w_k: 250.0, indoor_c: 21.0, base_c: 17.0 }
+  expect pump.outdoor_coil == Coil { ua_w_k: 1300.0, airflow_m3_h: 4200.0, fan_w: 0.0 }
+  expect pump.indoor_coil == Coil { ua_w_k: 800.0, airflow_m3_h: 1700.0, fan_w: 250.0 }
+  expect (pump.superheat_k, pump.subcooling_k) == (5.0, 4.0)
+  expect pump.envelope.has(-25.0, 40.0) and not pump.envelope.has(-25.0, 41.0)
+}
+
+test "a mistake in the file is named" {
+  expect refusal("base_c", "bass_c").contains("bass_c")
+  expect refusal("17 ", "22 ").contains("base_c is above indoor_c")
+  expect refusal("1300", each("0", `"NaN"`, "1e999")).contains("outdoor_coil.ua_w_k")
+  expect refusal(`: 40`, `: 19`).contains("min_condensing_c is above max_condensing_c")
+  expect refusal("-25", "-10") == "the envelope lists evaporating at -10 °C twice"
+}
