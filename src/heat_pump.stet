@@ -70,3 +70,5 @@ pub fn HeatPump.output_w(self, cycle: Cycle) -> F64 { cycle.rejected_w() + @indo
 pub fn HeatPump.electricity_w(self, cycle: Cycle) -> F64 {
   cycle.compressor_w + @indoor_coil.fan_w + @outdoor_coil.fan_w
 }
+
+pub fn HeatPump.cop(self, cycle: Cycle) -> F64 { @output_w(cycle) / @electricity_w(cycle) }

@@ -1,0 +1,141 @@
+// The report for people.
+import unicode { Align }
+import ./balance { BalancePoint, Range, Regime }
+import ./duty { Group }
+import ./heat_pump { HeatPump }
+import ./quantities { watts_per_kilowatt }
+import ./season { Energy, GroupHours, Line, Season }
+import ./weather { Hours }
+
+pub fn render(pump: HeatPump, season: Season, point: BalancePoint, ranges: [Range]) -> Text {
+  sections = [
+    headline(point) + "\n",
+    range_table(ranges),
+    temperature_table(pump, season.lines),
+    hours_table(season.hours),
+    energy_table(season.energy, has_unsolved: season.hours.unsolved > 0),
+  ]
+
+  sections.join("\n")
+}
+
+fn headline(point: BalancePoint) -> Text {
+  match point {
+    :at(tenths, limit) => {
+      degrees = "{fixed(balance.celsius(tenths), 1)} °C"
+      match limit {
+        :output => "Balance point: {degrees}. Below it the pump falls short, and backup is needed."
+        :envelope =>
+          "Balance point: {degrees}. Below it the compressor is off, and backup is needed."
+        :unsolved => "Balance point: {degrees} or colder. Just below that is unsolved."
+      }
+    }
+    :never_keeps_up => "Balance point: none. Backup is needed whenever the house needs heat."
+    :unknown =>
+      "Balance point: unknown. The pump doesn't keep up at any temperature that was solved."
+  }
+}
+
+fn range_table(ranges: [Range]) -> Text {
+  var rows: List<List<Text>> = [["Outdoor °C", "Group"]]
+  for range in ranges {
+    rows.push([describe_range(range), describe_regime(range.regime)])
+  }
+
+  unicode.format_table(rows, [])
+}
+
+fn describe_range(range: Range) -> Text {
+  match (range.from_c, range.to_c) {
+    (some(from_c), some(to_c)) => "{fixed(from_c, 1)} to {fixed(to_c, 1)}"
+    (some(from_c), none) => "{fixed(from_c, 1)} and above"
+    (none, some(to_c)) => "{fixed(to_c, 1)} and below"
+    (none, none) => "any"
+  }
+}
+
+table describe_regime(regime: Regime) -> Str {
+  :no_demand                           => "no demand"
+  :pump_alone                          => "pump alone"
+  :falls_short                         => "backup needed"
+  :off(:evaporating_low)               => "backup needed: off, evaporating too low"
+  :off(:evaporating_high)              => "backup needed: off, evaporating too high"
+  :off(:condensing_low)                => "backup needed: off, condensing too low"
+  :off(:condensing_high)               => "backup needed: off, condensing too high"
+  :unsolved(:beyond_compressor_map)    => "unsolved: beyond the compressor map"
+  :unsolved(:beyond_refrigerant_table) => "unsolved: beyond the refrigerant table"
+  :unsolved(:no_agreement)             => "unsolved: the parts don't agree"
+  :unsolved(:impossible_cycle)         => "unsolved: impossible cycle, check the units"
+}
+
+fn temperature_table(pump: HeatPump, lines: [Line]) -> Text {
+  var rows: List<List<Text>> = [
+    ["Outdoor", "Hours", "Demand", "Evap", "Cond", "Output", "Power", "COP", "Backup", "Group"],
+    ["°C", "", "kW", "°C", "°C", "kW", "kW", "", "kW"],
+  ]
+
+  for line in lines { rows.push(temperature_row(pump, line)) }
+  unicode.format_table(rows, List.filled(9, Align.right))
+}
+
+fn temperature_row(pump: HeatPump, line: Line) -> List<Text> {
+  duty = line.duty
+  pump_cells: List<Text> = match duty.operation {
+    :running(cycle) => [
+      fixed(cycle.evaporating_c, 1),
+      fixed(cycle.condensing_c, 1),
+      kilowatts(pump.output_w(cycle)),
+      kilowatts(pump.electricity_w(cycle)),
+      fixed(pump.cop(cycle), 2),
+    ]
+    :off(_) => ["-", "-", kilowatts(0.0), kilowatts(0.0), "-"]
+    :unsolved(_) => ["?", "?", "?", "?", "?"]
+  }
+
+  var row: List<Text> = ["{duty.outdoor_c}", hours_text(line.hours), kilowatts(duty.demand_w)]
+  row.append(pump_cells)
+  row.push(if duty.supply is some(supply) { kilowatts(supply.backup_w) } else { "?" })
+  row.push(describe_regime(balance.regime_of(duty)))
+  row
+}
+
+fn hours_table(hours: GroupHours) -> Text {
+  var rows: List<List<Text>> = [["Group", "Hours"]]
+  for group in Group.all { rows.push([group.label, hours_text(hours.of(group))]) }
+  rows.push(["total", hours_text(hours.total())])
+  unicode.format_table(rows, [:left, :right])
+}
+
+fn energy_table(energy: Energy, has_unsolved: Bool) -> Text {
+  rows: List<List<Text>> = [
+    ["Energy", "kWh"],
+    ["heat demand", fixed(energy.demand_kwh, 1)],
+    ["  met by the pump", fixed(energy.pump_heat_kwh, 1)],
+    ["  met by the backup", fixed(energy.backup_heat_kwh, 1)],
+    ["  unsolved", fixed(energy.unsolved_demand_kwh, 1)],
+    ["electricity", fixed(energy.electricity_kwh(), 1)],
+    ["  used by the pump", fixed(energy.pump_electricity_kwh, 1)],
+    ["  used by the backup", fixed(energy.backup_heat_kwh, 1)],
+  ]
+
+  var text = unicode.format_table(rows, [:left, :right])
+  if energy.seasonal_cop() is some(cop) {
+    text += "\nSeasonal COP, with the backup: {fixed(cop, 2)}\n"
+  }
+
+  if has_unsolved {
+    text += "\nThe electricity and the COP leave out the unsolved hours.\n"
+  }
+
+  text
+}
+
+fn hours_text(hours: Hours) -> Text { hours.text().without_trailing_zeros() }
+
+fn kilowatts(watts: F64) -> Text { fixed(watts / watts_per_kilowatt, 2) }
+
+// Rounding first keeps a tiny negative number from printing as -0.0.
+fn fixed(value: F64, places: Int) -> Text { value.round_to(places).to_fixed(places) }
+
+expect fixed(-0.01, 1) == "0.0"
+expect hours_text(100) == "100" and hours_text(0) == "0" and hours_text(0.25) == "0.25"
