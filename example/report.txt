@@ -1,17 +1,17 @@
-Balance point: -8.1 °C. Below it the pump falls short, and backup is needed.
+Balance point: -8.0 °C. Below it the pump falls short, and backup is needed.
 
 Outdoor °C       Group
 -21.8 and below  backup needed: off, evaporating too low
--21.7 to -8.2    backup needed
--8.1 to 16.9     pump alone
+-21.7 to -8.1    backup needed
+-8.0 to 16.9     pump alone
 17.0 and above   no demand
 
 Outdoor  Hours  Demand   Evap  Cond  Output  Power   COP  Backup  Group
      °C             kW     °C    °C      kW     kW            kW
     -25     12   10.50      -     -    0.00   0.00     -   10.50  backup needed: off, evaporating too low
     -20     48    9.25  -23.5  31.1    4.59   1.73  2.65    4.66  backup needed
-    -15    160    8.00  -19.2  32.7    5.27   1.84  2.85    2.73  backup needed
-    -10    390    6.75  -14.9  34.4    6.00   1.96  3.07    0.75  backup needed
+    -15    160    8.00  -19.2  32.7    5.26   1.84  2.86    2.74  backup needed
+    -10    390    6.75  -14.9  34.4    6.00   1.95  3.08    0.75  backup needed
      -5    760    5.50  -10.6  36.1    6.73   2.06  3.26    0.00  pump alone
       0   1350    4.25   -6.5  38.0    7.55   2.16  3.50    0.00  pump alone
       5   1420    3.00   -2.4  40.0    8.40   2.27  3.70    0.00  pump alone
@@ -28,11 +28,11 @@ total           8760
 
 Energy                    kWh
 heat demand           21745.0
-  met by the pump     20666.8
-  met by the backup    1078.2
+  met by the pump     20662.8
+  met by the backup    1082.2
   unsolved                0.0
-electricity            7074.0
-  used by the pump     5995.8
-  used by the backup   1078.2
+electricity            7072.5
+  used by the pump     5990.3
+  used by the backup   1082.2
 
 Seasonal COP, with the backup: 3.07

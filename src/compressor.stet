@@ -1,6 +1,6 @@
 // A compressor's performance map: the refrigerant that it moves and the power that it draws.
 import csv
-import ./interpolation { blend, locate, repeated_key }
+import ./interpolation { Span, blend, locate, repeated_key }
 import ./quantities { Celsius, Invalid, Positive }
 import ./region { Region, Section }
 import ./tables
@@ -27,23 +27,45 @@ pub data Performance { mass_flow_kg_h: F64, power_w: F64 }
 pub fn CompressorMap.parse(text: Str) -> CompressorMap {
   rows = tables.read_rows<Row>(text).sorted_by(row => (row.evaporating_c, row.condensing_c))
   var columns = List<Column>()
-  for group in rows.chunks_by(row => row.evaporating_c) { columns.push(Column(group)) }
+  for group in rows.chunks_by(row => row.evaporating_c) {
+    column = Column(group)
+    if columns.last() is some(colder) and colder.span().overlap(column.span()).is_empty() {
+      fail Invalid {
+        message: "evaporating at {colder.evaporating_c()} °C and at {column.evaporating_c()} °C "
+          + "have no condensing temperature in common",
+      }
+    }
+
+    columns.push(column)
+  }
+
   outline = Region("the map", columns.map(column => column.section()))
   CompressorMap { columns, outline }
 }
 
-// Returns none outside the map's outline.
-//
-// It reads the two neighboring columns at the same share of their heights. That's bilinear
-// interpolation where they cover the same temperatures, and also fills a cut corner without a jump.
+// Interpolates between the two neighboring columns. Returns none outside the map's outline.
 pub fn CompressorMap.at(self, evaporating_c: F64, condensing_c: F64) -> Performance? {
   span = try @outline.condensing_at(evaporating_c)
   if not span.has(condensing_c) { return none }
-  share = (condensing_c - span.low) / (span.high - span.low)
-  at = try locate(@columns, evaporating_c, column => column.rows[0].evaporating_c)
-  colder = try @columns[at.index].at_share(share)
-  warmer = try @columns[at.index + 1].at_share(share)
-  colder.blend(warmer, at.fraction)
+  at = try locate(@columns, evaporating_c, column => column.evaporating_c())
+  (colder, warmer) = (@columns[at.index], @columns[at.index + 1])
+  common = colder.span().overlap(warmer.span())
+  from_colder = try colder.at(stretch(condensing_c, common, span, colder.span()))
+  from_warmer = try warmer.at(stretch(condensing_c, common, span, warmer.span()))
+  from_colder.blend(from_warmer, at.fraction)
+}
+
+// Returns where to read a column. In the range that both columns cover, that's the point's own
+// condensing temperature, which makes the interpolation bilinear. In a cut corner, it's the same
+// share of the way from that range to the column's end as the point is to the outline.
+fn stretch(condensing_c: F64, common: Span, outline: Span, column: Span) -> F64 {
+  if condensing_c > common.high {
+    blend(common.high, column.high, (condensing_c - common.high) / (outline.high - common.high))
+  } else if condensing_c < common.low {
+    blend(common.low, column.low, (condensing_c - common.low) / (outline.low - common.low))
+  } else {
+    condensing_c
+  }
 }
 
 fn Column.new(rows: [Row]) -> Column {
@@ -59,17 +81,22 @@ fn Column.new(rows: [Row]) -> Column {
   Column { rows: copy rows }
 }
 
+fn Column.evaporating_c(self) -> Celsius { @rows[0].evaporating_c }
+
+fn Column.span(self) -> Span {
+  Span { low: @rows[0].condensing_c, high: @rows[@rows.size - 1].condensing_c }
+}
+
 fn Column.section(self) -> Section {
+  span = @span()
   Section {
-    evaporating_c: @rows[0].evaporating_c,
-    min_condensing_c: @rows[0].condensing_c,
-    max_condensing_c: @rows[@rows.size - 1].condensing_c,
+    evaporating_c: @evaporating_c(),
+    min_condensing_c: span.low,
+    max_condensing_c: span.high,
   }
 }
 
-// A `share` of 0 is the column's lowest condensing temperature, and 1 is its highest.
-fn Column.at_share(self, share: F64) -> Performance? {
-  condensing_c = blend(@rows[0].condensing_c, @rows[@rows.size - 1].condensing_c, share)
+fn Column.at(self, condensing_c: F64) -> Performance? {
   at = try locate(@rows, condensing_c, row => row.condensing_c)
   @rows[at.index].performance().blend(@rows[at.index + 1].performance(), at.fraction)
 }

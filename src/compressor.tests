@@ -16,6 +16,19 @@ test "a rectangular map is bilinear" {
   expect map.at(-5.0, each(29.9, 50.1)) is none
 }
 
+test "a taller neighbor doesn't change a cell that has all four corners" {
+  map = CompressorMap.parse(
+    header
+      + "0,50,160,2600\n-10,30,120,1500\n0,30,180,1600\n-10,50,80,2400\n0,60,1,9000\n0,20,999,1\n"
+  )
+
+  expect map.at(-5.0, 35.0) == Performance { mass_flow_kg_h: 142.5, power_w: 1787.5 }
+
+  // The sloping edges run straight between the columns' ends.
+  expect map.at(-5.0, 55.0) == Performance { mass_flow_kg_h: 40.5, power_w: 5700.0 }
+  expect map.at(-5.0, 25.0) == Performance { mass_flow_kg_h: 559.5, power_w: 750.5 }
+}
+
 type Step = Int where 0 <= it <= 60
 
 test "a map with a cut corner reproduces a plane inside its outline, and has nothing outside" (
@@ -46,5 +59,7 @@ test "a map that covers no area, or contradicts itself, is refused" {
     == "evaporating at 5 °C needs at least two condensing temperatures"
   expect refusal(column + "0,30,200,1600\n")
     == "evaporating at 0 °C and condensing at 30 °C is listed twice"
+  expect refusal(column + "5,55,200,2800\n5,60,190,3000\n")
+    == "evaporating at 0 °C and at 5 °C have no condensing temperature in common"
   expect refusal("30,0,180,1600\n").contains("condensing_c must be above evaporating_c")
 }
