@@ -1,4 +1,4 @@
-// heat-pump SYSTEM --refrigerant FILE --compressor FILE --hours FILE
+// heat-pump SYSTEM --refrigerant FILE --compressor FILE --hours FILE [--json]
 //
 // Reads the four input files and prints the report. This is the only module that uses ports.
 import cli
@@ -7,6 +7,7 @@ import system
 import ./balance
 import ./compressor { CompressorMap }
 import ./installation { Installation }
+import ./json_report
 import ./quantities { Invalid }
 import ./refrigerant { Refrigerant }
 import ./season { Season }
@@ -20,6 +21,7 @@ data Options {
   refrigerant: cli.File,  // the refrigerant's saturation table, as CSV
   compressor: cli.File,   // the compressor's performance map, as CSV
   hours: cli.File,        // the hours at each outdoor temperature, as CSV
+  json: Bool,             // print the report as JSON
 }
 
 Options is cli.Cli { system as "SYSTEM" }
@@ -49,7 +51,12 @@ fn main() -> u8 {
   season = Season.of(pump, house, bins)
   point = balance.find_balance_point(pump, house)
   ranges = balance.find_ranges(pump, house)
-  report = text_report.render(pump, season, point, ranges)
+  report = if options.json {
+    json_report.render(pump, season, point, ranges)
+  } else {
+    text_report.render(pump, season, point, ranges)
+  }
+
   io.with_stdout(add => add(report)) catch e {
     return io.report(exit_output_lost, "heat-pump: the output is incomplete: {e}")
   }

@@ -1,4 +1,5 @@
 // These tests run the real main on a simulated machine, with the files in example/.
+import json
 import server/scenarios { CommandResult, read_file, run_command, start_command, write_file }
 
 const example_system: [u8] = embed "../example/system.json"
@@ -24,6 +25,11 @@ fn change_file(name: Str, from: Str, to: Str) {
   write_file(name, text.replace(from, to))
 }
 
+// The table then starts at -10 °C, well inside the envelope.
+fn shorten_refrigerant_table() {
+  change_file("r.csv", "-40,175,142,406,0.86\n-30,270,156,411,0.92\n-20,400,170,415,0.98\n", "")
+}
+
 fn refused(message: Str) -> CommandResult {
   CommandResult { exit_code: 2, stderr: "heat-pump: {message}\n" }
 }
@@ -44,7 +50,7 @@ test "in a well insulated house the envelope sets the balance point" with scenar
 
 test "unsolved hours are reported, and the exit code says so" with scenarios {
   with_example(() => {
-    change_file("r.csv", "-40,175,142,406,0.86\n-30,270,156,411,0.92\n-20,400,170,415,0.98\n", "")
+    shorten_refrigerant_table()
     result = run_command(arguments)
     expect result.exit_code == 1 and result.stderr == ""
     expect result.stdout.starts_with("Balance point: -4.2 °C or colder.")
@@ -52,6 +58,44 @@ test "unsolved hours are reported, and the exit code says so" with scenarios {
     expect lines.has("-10 390 6.75 ? ? ? ? ? ? unsolved: beyond the refrigerant table")
     expect lines.has("unsolved 1358") and lines.has("total 8760")
     expect lines.has("The electricity and the COP leave out the unsolved hours.")
+  })
+}
+
+test "the JSON report has the same answers" with scenarios {
+  with_example(() => {
+    report = json.parse(run_command("{arguments} --json").stdout)
+    point = report.at("balance_point")
+    expect point.at("status").text() == "found" and point.at("limit").text() == "output"
+    expect point.at("outdoor_c").float() == -8.0
+    expect report.at("ranges").item(0).at("reason").text() == "evaporating_low"
+    expect report.at("ranges").item(1).at("group").text() == "backup_needed"
+    expect report.at("hours").at("backup_needed").float() == 610.0
+    expect report.at("electricity_kwh").float().is_near(7072.5, 0.05)
+
+    off = report.at("temperatures").item(0)
+    expect off.at("compressor").text() == "off" and off.at("output_w").float() == 0.0
+    expect off.at("supply").at("backup_w").float() == 10_500.0
+
+    // These come from a separate calculation of the example at -10 °C.
+    running = report.at("temperatures").item(3)
+    expect running.at("output_w").float().is_near(5995.0, 0.5)
+    expect running.at("electricity_w").float().is_near(1946.0, 0.5)
+    expect running.at("cycle").at("evaporating_c").float().is_near(-14.91, 0.005)
+    expect running.at("cycle").at("condensing_c").float().is_near(34.36, 0.005)
+  })
+}
+
+test "the JSON report gives no figure for what's unsolved" with scenarios {
+  with_example(() => {
+    shorten_refrigerant_table()
+    report = json.parse(run_command("{arguments} --json").stdout)
+    expect report.at("balance_point").at("status").text() == "at_or_below"
+    expect report.at("ranges").item(1).at("group").text() == "unsolved"
+    unsolved = report.at("temperatures").item(3)
+    expect unsolved.at("reason").text() == "beyond_refrigerant_table"
+    for name in ["output_w", "electricity_w", "cop", "cycle", "supply"] {
+      expect unsolved.at(name).json() == "null"
+    }
   })
 }
 
