@@ -1,3 +1,5 @@
+import ./coil { Coil }
+import ./quantities { NonNegative }
 import ./samples { Limits, house }
 
 test "demand grows in a straight line below the base temperature" {
@@ -41,4 +43,26 @@ test "the house gets the heat that it loses" (quarters: i8, heat_loss_w_k: Posit
   expect (supply.pump_heat_w + supply.backup_w).is_near(duty.demand_w, duty.demand_w * 1e-12)
   expect (supply.backup_w > 0.0) == (duty.group == :backup_needed)
   expect 0.0 <= supply.pump_electricity_w <= supply.pump_heat_w
+}
+
+test "any numbers that the input allows give a finite answer, or an unsolved one" (
+  outdoor_coil: Coil,
+  indoor_coil: Coil,
+  superheat_k: NonNegative,
+  subcooling_k: NonNegative,
+  any_house: House,
+  outdoor_c: Celsius,
+) {
+  sample = samples.pump()
+  pump = each(
+    HeatPump { ..sample, outdoor_coil, indoor_coil },
+    HeatPump { ..sample, superheat_k, subcooling_k },
+  )
+
+  duty = duty_at(pump, each(house, any_house), outdoor_c)
+  if duty.supply is some(supply) {
+    expect (supply.pump_heat_w + supply.pump_electricity_w + supply.backup_w).is_finite()
+  }
+
+  if duty.operation is :running(cycle) { expect pump.cop(cycle).is_finite() }
 }

@@ -1,4 +1,6 @@
 import ./coil { Coil }
+import ./compressor { CompressorMap }
+import ./region { Region, Section }
 import ./samples { Limits }
 
 fn at(pump: HeatPump, outdoor_c: F64) -> Operation {
@@ -135,6 +137,41 @@ test "the solver agrees with a model that has no tables" (
       :unsolved(obstacle) => {
         expect obstacle == :beyond_compressor_map and not is_mapped and not map_covers_envelope
       }
+    }
+  }
+}
+
+test "a map that ends on a sloping envelope gives the same answers as a larger one" (
+  outdoor_size: Notch,
+  indoor_size: Notch,
+) {
+  // The map has a column at -17.3 °C that the envelope lacks, so their edges round differently.
+  var text = "evaporating_c,condensing_c,mass_flow_kg_h,power_w\n"
+  for (x, low, high) in [(-25.0, 26.0, 30.0), (-17.3, 28.31, 37.7), (5.0, 35.0, 60.0)] {
+    for y in [low, high] {
+      text += "{x},{y},{samples.mass_flow_kg_h(x, y)},{samples.power_w(x, y)}\n"
+    }
+  }
+
+  sections = [
+    Section { evaporating_c: -25.0, min_condensing_c: 26.0, max_condensing_c: 30.0 },
+    Section { evaporating_c: 5.0, min_condensing_c: 35.0, max_condensing_c: 60.0 },
+  ]
+
+  large = HeatPump {
+    ..samples.pump(),
+    map: samples.map(Limits { left: -40.0, right: 19.0, top: 85.0 }),
+    envelope: Region("the envelope", sections),
+    outdoor_coil: Coil { ua_w_k: 400.0 + 600.0 * F64(outdoor_size), airflow_m3_h: 4000.0 },
+    indoor_coil: Coil { ua_w_k: 400.0 + 400.0 * F64(indoor_size), airflow_m3_h: 2000.0 },
+  }
+
+  cut = HeatPump { ..large, map: CompressorMap.parse(text) }
+  for degrees in -26..=20 {
+    match (at(large, F64(degrees)), at(cut, F64(degrees))) {
+      (:running(wanted), :running(found)) =>
+        expect found.rejected_w().is_near(wanted.rejected_w(), 1e-3)
+      (wanted, found) => expect wanted is :off(_) and found is :off(_)
     }
   }
 }
