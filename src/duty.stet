@@ -58,6 +58,14 @@ pub fn duty_at(pump: HeatPump, house: House, outdoor_c: Celsius) -> Duty {
       and identical(result.supply, some(Supply { backup_w: result.demand_w }))
   }
 
+  // One that's running shares the demand with the backup.
+  claim if has_demand and result.operation is :running(cycle) {
+    identical(
+      result.supply,
+      some(share_demand(result.demand_w, pump.output_w(cycle), pump.electricity_w(cycle))),
+    )
+  }
+
   demand_w = house.demand_w(outdoor_c)
   operation = solve(pump, Air { outdoor_c, indoor_c: house.indoor_c })
   idle = Duty { outdoor_c, demand_w, operation, group: :no_demand, supply: Supply {} }

@@ -32,6 +32,13 @@ pub fn Season.of(pump: HeatPump, house: House, bins: [Bin]) -> Season {
       == result.lines.sum(line => if line.duty.group == group { line.hours } else { 0 })
   }
 
+  // Each temperature's hours are judged at that temperature.
+  claim result.lines.size == merge_bins(bins).size
+  claim every at, bin in merge_bins(bins) {
+    result.lines[at].hours == bin.hours
+      and identical(result.lines[at].duty, duty_at(pump, house, bin.outdoor_c))
+  }
+
   lines = merge_bins(bins)
     .map(bin => Line { hours: bin.hours, duty: duty_at(pump, house, bin.outdoor_c) })
   Season { lines, hours: count_hours(lines), energy: add_up_energy(lines) }
