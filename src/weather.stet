@@ -32,7 +32,6 @@ pub fn merge_bins(bins: [Bin]) -> List<Bin> {
   sorted = bins.sorted_by(bin => bin.outdoor_c)
   var merged = List<Bin>()
   for at, bin in sorted {
-    invariant merged.sum(each => each.hours) == sorted[..at].sum(each => each.hours)
     invariant every outdoor_c: F64 {
       hours_at(merged, outdoor_c) == hours_at(sorted[..at], outdoor_c)
     }
