@@ -1,6 +1,10 @@
 # Notes
 
 ## Open questions
+- **What should happen when the air can't give the stated superheat or subcooling?** Those hours are
+  unsolved, since the output would be overstated. It's easy to reach: the example with 5 K of
+  superheat is unsolved from -21.7 to -9.4 °C. A real expansion valve would throttle and go on with
+  less output, but the spec lists no input for a valve, and the coil model has only one zone.
 - **Should frost and cycling count against "real output"?** The spec lists no input for either, so
   the model is steady state. A real unit does worse in damp weather near freezing, so its balance
   point is somewhat warmer than the one reported.
@@ -15,7 +19,8 @@
 2. The compressor is never counted as running outside its envelope. There it gives no heat and uses
    no electricity, and the backup carries the whole house.
 3. An output is reported only at temperatures where the compressor, the refrigerant and both coils
-   agree. Nothing is guessed from beyond the end of a table.
+   agree. Nothing is guessed from beyond the end of a table, and neither coil takes the refrigerant
+   past the temperature of its air.
 4. The house gets the heat that it loses: the pump gives what it can, and the backup gives the rest.
 5. The pump keeps up at the reported balance point, and isn't found to keep up anywhere below it.
 6. What couldn't be solved is never passed off as pump heat, backup heat or a known balance point.
@@ -23,6 +28,7 @@
 ## Other rules
 - A pump whose output exactly equals the demand needs no backup.
 - An hour with no demand is in that group even if the pump would be off or unsolved.
+- A balance outside the envelope is off, even if its cycle would also fail a physical check.
 - Hours are counted exactly, so a value with more than six decimal places is refused, not rounded.
 - An hours file with a header and no rows is accepted, and still gives the balance point.
 - The balance point and the ranges come from trying every tenth of a degree, so the balance point is

@@ -11,12 +11,12 @@ is needed.
 
 That prints [example/report.txt](example/report.txt), which begins:
 
-    Balance point: -8.0 °C. Below it the pump falls short, and backup is needed.
+    Balance point: -7.9 °C. Below it the pump falls short, and backup is needed.
 
     Outdoor °C       Group
     -21.8 and below  backup needed: off, evaporating too low
-    -21.7 to -8.1    backup needed
-    -8.0 to 16.9     pump alone
+    -21.7 to -8.0    backup needed
+    -7.9 to 16.9     pump alone
     17.0 and above   no demand
 
 Then come a line for each outdoor temperature, the hours in each group and the season's energy.
@@ -57,7 +57,13 @@ The search assumes that there's one balance at each outdoor temperature, as on a
 | no demand | It's at least `base_c` outdoors. |
 | pump alone | The pump's output meets the demand. |
 | backup needed | The output falls short, or the balance is outside the envelope and the compressor is off. |
-| unsolved | The balance is beyond a table that ends inside the envelope, the parts can't be made to agree, or the cycle is physically impossible. These hours count toward the demand, but not the heat or the electricity. |
+| unsolved | The balance is beyond a table that ends inside the envelope, the parts can't be made to agree, or the cycle fails a check below. These hours count toward the demand, but not the heat or the electricity. |
+
+A balance inside the envelope gets three physical checks, and no others. The cycle has to draw heat
+from outdoors, with a COP no better than Carnot's. The superheated vapor can't leave the outdoor coil
+warmer than the outdoor air. The subcooled liquid can't leave the indoor coil colder than the indoor
+air. A large outdoor coil runs close to the air's temperature in cold weather, so it may leave those
+hours unsolved unless `superheat_k` is small.
 
 ## What's proved, and what's only tested
 Proved, for every input that gets a report:

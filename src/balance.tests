@@ -1,23 +1,8 @@
-import ./coil { Coil }
-import ./samples { Limits, house }
-
-// With coils this large the refrigerant is at the air's temperatures, so the answers can be worked
-// out by hand. At T °C outdoors, the output in watts is
-// (154.75 + 3 T) × (200.5 + T / 4) / 3.6 + 1335 + 5 T.
-fn ideal_pump(mapped: Limits = Limits {}, allowed: Limits = Limits {}) -> HeatPump {
-  huge = Coil { ua_w_k: 1e9, airflow_m3_h: 1e9 }
-  HeatPump {
-    ..samples.pump(),
-    map: samples.map(mapped),
-    envelope: samples.envelope(allowed),
-    outdoor_coil: huge,
-    indoor_coil: huge,
-  }
-}
+import ./samples { Limits, house, ideal_pump }
 
 test "the balance point is where output meets demand, rounded to the warm side" {
-  // The output meets 300 × (16 − T) at -10.72 °C.
-  expect find_balance_point(ideal_pump(), house) == :at(-107, :output)
+  // The output meets 300 × (16 − T) at -9.85 °C.
+  expect find_balance_point(ideal_pump(), house) == :at(-98, :output)
 }
 
 test "a pump with output to spare keeps up until the envelope stops it" {
@@ -38,12 +23,12 @@ test "a pump that's always off never keeps up, but one that's always unsolved ma
 
 test "a stop in mild weather has its own range, and doesn't hide the balance point" {
   pump = ideal_pump(mapped: Limits { left: -20.05 }, allowed: Limits { right: 10.05 })
-  expect find_balance_point(pump, house) == :at(-107, :output)
+  expect find_balance_point(pump, house) == :at(-98, :output)
   expect find_ranges(pump, house) == [
     Range { from_c: none, to_c: -25.0, regime: :off(:evaporating_low) },
     Range { from_c: -24.9, to_c: -20.1, regime: :unsolved(:beyond_compressor_map) },
-    Range { from_c: -20.0, to_c: -10.8, regime: :falls_short },
-    Range { from_c: -10.7, to_c: 10.0, regime: :pump_alone },
+    Range { from_c: -20.0, to_c: -9.9, regime: :falls_short },
+    Range { from_c: -9.8, to_c: 10.0, regime: :pump_alone },
     Range { from_c: 10.1, to_c: 15.9, regime: :off(:evaporating_high) },
     Range { from_c: 16.0, to_c: none, regime: :no_demand },
   ]

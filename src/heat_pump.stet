@@ -60,6 +60,11 @@ pub fn Cycle.rejected_w(self) -> F64 { @absorbed_w + @compressor_w }
 // A real cycle draws heat from outdoors, and can't beat Carnot's efficiency. Tables that disagree
 // about their units can describe one that does.
 pub fn Cycle.is_possible(self) -> Bool {
+  spec heat_w = @absorbed_w + @compressor_w
+  claim result
+    == (@absorbed_w > 0.0
+      and heat_w * (@condensing_c - @evaporating_c) <= @compressor_w * (@condensing_c - -273.15))
+
   lift_k = @condensing_c - @evaporating_c
   @absorbed_w > 0.0 and @rejected_w() * lift_k <= @compressor_w * (@condensing_c - absolute_zero_c)
 }

@@ -53,11 +53,23 @@ test "unsolved hours are reported, and the exit code says so" with scenarios {
     shorten_refrigerant_table()
     result = run_command(arguments)
     expect result.exit_code == 1 and result.stderr == ""
-    expect result.stdout.starts_with("Balance point: -4.2 °C or colder.")
+    expect result.stdout.starts_with("Balance point: -4.3 °C or colder.")
     lines = result.stdout.lines().map(line => line.words().list().join(" "))
     expect lines.has("-10 390 6.75 ? ? ? ? ? ? unsolved: beyond the refrigerant table")
     expect lines.has("unsolved 1358") and lines.has("total 8760")
     expect lines.has("The electricity and the COP leave out the unsolved hours.")
+  })
+}
+
+test "no output is reported for vapor that would be warmer than the air" with scenarios {
+  with_example(() => {
+    // At -20 °C the refrigerant would boil at -23.5 °C, and so leave the coil at -18.5 °C.
+    change_file("s.json", `"superheat_k": 3`, `"superheat_k": 5`)
+    result = run_command(arguments)
+    expect result.exit_code == 1
+    lines = result.stdout.lines().map(line => line.words().list().join(" "))
+    expect lines.has("-20 48 9.25 ? ? ? ? ? ? unsolved: superheat_k is more than the air can give")
+    expect lines.has("-5 760 5.50 -10.6 36.1 6.73 2.06 3.26 0.00 pump alone")
   })
 }
 
@@ -66,11 +78,11 @@ test "the JSON report has the same answers" with scenarios {
     report = json.parse(run_command("{arguments} --json").stdout)
     point = report.at("balance_point")
     expect point.at("status").text() == "found" and point.at("limit").text() == "output"
-    expect point.at("outdoor_c").float() == -8.0
+    expect point.at("outdoor_c").float() == -7.9
     expect report.at("ranges").item(0).at("reason").text() == "evaporating_low"
     expect report.at("ranges").item(1).at("group").text() == "backup_needed"
     expect report.at("hours").at("backup_needed").float() == 610.0
-    expect report.at("electricity_kwh").float().is_near(7072.5, 0.05)
+    expect report.at("electricity_kwh").float().is_near(7120.2, 0.05)
 
     off = report.at("temperatures").item(0)
     expect off.at("compressor").text() == "off" and off.at("output_w").float() == 0.0
@@ -78,10 +90,10 @@ test "the JSON report has the same answers" with scenarios {
 
     // These come from a separate calculation of the example at -10 °C.
     running = report.at("temperatures").item(3)
-    expect running.at("output_w").float().is_near(5995.0, 0.5)
-    expect running.at("electricity_w").float().is_near(1946.0, 0.5)
-    expect running.at("cycle").at("evaporating_c").float().is_near(-14.91, 0.005)
-    expect running.at("cycle").at("condensing_c").float().is_near(34.36, 0.005)
+    expect running.at("output_w").float().is_near(5957.0, 0.5)
+    expect running.at("electricity_w").float().is_near(1944.5, 0.5)
+    expect running.at("cycle").at("evaporating_c").float().is_near(-14.87, 0.005)
+    expect running.at("cycle").at("condensing_c").float().is_near(34.27, 0.005)
   })
 }
 

@@ -57,10 +57,26 @@ pub fn pump() -> HeatPump {
     refrigerant: refrigerant(),
     map: map(Limits {}),
     envelope: envelope(Limits {}),
-    outdoor_coil: Coil { ua_w_k: 1200.0, airflow_m3_h: 4000.0, fan_w: 100.0 },
+    outdoor_coil: Coil { ua_w_k: 1100.0, airflow_m3_h: 4000.0, fan_w: 100.0 },
     indoor_coil: Coil { ua_w_k: 900.0, airflow_m3_h: 1800.0, fan_w: 200.0 },
     superheat_k: 5.0,
     subcooling_k: 4.0,
+  }
+}
+
+// With coils this large the refrigerant is at the air's temperatures, which leaves no room for
+// superheat or subcooling. So the answers can be worked out by hand. At T °C outdoors and 21 °C
+// indoors, the output in watts is (154.75 + 3 T) × (188.5 + T / 4) / 3.6 + 1335 + 5 T.
+pub fn ideal_pump(mapped: Limits = Limits {}, allowed: Limits = Limits {}) -> HeatPump {
+  huge = Coil { ua_w_k: 1e9, airflow_m3_h: 1e9 }
+  HeatPump {
+    refrigerant: refrigerant(),
+    map: map(mapped),
+    envelope: envelope(allowed),
+    outdoor_coil: huge,
+    indoor_coil: huge,
+    superheat_k: 0.0,
+    subcooling_k: 0.0,
   }
 }
 

@@ -2,7 +2,7 @@ import ./samples { Limits, house }
 
 // This pump is unsolved in mild weather, so that a season has all four groups.
 fn short_mapped_pump() -> HeatPump {
-  HeatPump { ..samples.pump(), map: samples.map(Limits { right: 5.0 }) }
+  HeatPump { ..samples.pump(), map: samples.map(Limits { right: 4.0 }) }
 }
 
 test "hours and energy are added up by group" {

@@ -15,6 +15,8 @@ pub type Obstacle =
   | beyond_refrigerant_table
   | no_agreement
   | impossible_cycle
+  | superheat_too_high   // The vapor would leave the outdoor coil warmer than the outdoor air.
+  | subcooling_too_high  // The liquid would leave the indoor coil colder than the indoor air.
 
 // The temperatures of the air that enters each coil.
 pub data Air { outdoor_c: F64, indoor_c: F64 }
@@ -38,6 +40,13 @@ pub fn solve(pump: HeatPump, air: Air) -> Operation {
     to_indoors_w = pump.indoor_coil.conductance_w_k() * (cycle.condensing_c - air.indoor_c)
     (cycle.absorbed_w - from_outdoors_w).abs() <= 0.01
       and (to_indoors_w - (cycle.absorbed_w + cycle.compressor_w)).abs() <= 0.01
+  }
+
+  // It's a possible cycle, and neither coil takes the refrigerant past the temperature of its air.
+  claim if result is :running(cycle) {
+    cycle.is_possible()
+      and cycle.evaporating_c + pump.superheat_k <= air.outdoor_c
+      and cycle.condensing_c - pump.subcooling_k >= air.indoor_c
   }
 
   // The refrigerant has to be colder than the outdoor air, so this needs no table.
@@ -101,7 +110,12 @@ fn judge_balance(pump: HeatPump, air: Air, cycle: Cycle) -> Operation {
     return :off(crossed else panic("a point outside a region is past one of its sides"))
   }
 
-  if cycle.is_possible() { :running(cycle) } else { :unsolved(:impossible_cycle) }
+  if not cycle.is_possible() { return :unsolved(:impossible_cycle) }
+  can_superheat = evaporating_c + pump.superheat_k <= air.outdoor_c
+  can_subcool = condensing_c - pump.subcooling_k >= air.indoor_c
+  if not can_superheat { return :unsolved(:superheat_too_high) }
+  if not can_subcool { return :unsolved(:subcooling_too_high) }
+  :running(cycle)
 }
 
 // The balance is beyond the tables. If the envelope has ended there too, the compressor is off. If

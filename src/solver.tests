@@ -52,10 +52,14 @@ test "a map with its power in kilowatts isn't believed" {
 }
 
 test "with huge coils the refrigerant is at the air's temperatures" {
-  huge = Coil { ua_w_k: 1e9, airflow_m3_h: 1e9 }
-  pump = HeatPump { ..samples.pump(), outdoor_coil: huge, indoor_coil: huge }
-  :running(cycle) = at(pump, 2.0) else panic("it should run")
+  :running(cycle) = at(samples.ideal_pump(), 2.0) else panic("it should run")
   expect cycle.evaporating_c.is_near(2.0, 0.001) and cycle.condensing_c.is_near(21.0, 0.001)
+}
+
+test "a coil can't take the refrigerant past the temperature of its air" {
+  ideal = samples.ideal_pump()
+  expect at(HeatPump { ..ideal, superheat_k: 0.01 }, 2.0) == :unsolved(:superheat_too_high)
+  expect at(HeatPump { ..ideal, subcooling_k: 0.01 }, 2.0) == :unsolved(:subcooling_too_high)
 }
 
 test "a cycle that a coil disagrees with isn't accepted" {
@@ -66,15 +70,17 @@ test "a cycle that a coil disagrees with isn't accepted" {
 
 // Finds the sample pump's balance from its formulas, with no tables and no limits, by easing each
 // temperature toward what its coil asks for. Returns both temperatures and the heat indoors.
-fn model_balance(outdoor_coil: Coil, indoor_coil: Coil, air: Air) -> (F64, F64, F64) {
+fn model_balance(pump: HeatPump, air: Air) -> (F64, F64, F64) {
   var evaporating_c = air.outdoor_c, condensing_c = air.indoor_c, heat_w = 0.0
   for _ in 0..400 {
-    gain_kj_kg = samples.vapor_kj_kg(evaporating_c) + 6.0 - samples.liquid_kj_kg(condensing_c - 4.0)
+    gain_kj_kg = samples.vapor_kj_kg(evaporating_c)
+      + 1.2 * pump.superheat_k
+      - samples.liquid_kj_kg(condensing_c - pump.subcooling_k)
     absorbed_w = samples.mass_flow_kg_h(evaporating_c, condensing_c) / 3600.0 * gain_kj_kg * 1000.0
     heat_w = absorbed_w + samples.power_w(evaporating_c, condensing_c)
     evaporating_c += 0.2
-      * (air.outdoor_c - model_approach_k(outdoor_coil, absorbed_w) - evaporating_c)
-    condensing_c += 0.2 * (air.indoor_c + model_approach_k(indoor_coil, heat_w) - condensing_c)
+      * (air.outdoor_c - model_approach_k(pump.outdoor_coil, absorbed_w) - evaporating_c)
+    condensing_c += 0.2 * (air.indoor_c + model_approach_k(pump.indoor_coil, heat_w) - condensing_c)
   }
 
   (evaporating_c, condensing_c, heat_w)
@@ -107,6 +113,8 @@ test "the solver agrees with a model that has no tables" (
   outdoor_size: Notch,
   indoor_size: Notch,
   indoor_warmth: Notch,
+  superheat: Notch,
+  subcooling: Notch,
   map_trim: Trim,
   envelope_trim: Trim,
 ) {
@@ -117,23 +125,29 @@ test "the solver agrees with a model that has no tables" (
     envelope: samples.envelope(allowed),
     outdoor_coil: Coil { ua_w_k: 400.0 + 600.0 * F64(outdoor_size), airflow_m3_h: 4000.0 },
     indoor_coil: Coil { ua_w_k: 250.0 + 500.0 * F64(indoor_size), airflow_m3_h: 2000.0 },
+    superheat_k: 2.5 * F64(superheat),
+    subcooling_k: 4.0 * F64(subcooling),
   }
 
   map_covers_envelope =
     encloses(mapped, allowed.left, allowed.bottom) and encloses(mapped, allowed.right, allowed.top)
   for degrees in -35..=25 by 3 {
     air = Air { outdoor_c: F64(degrees), indoor_c: 15.0 + 3.0 * F64(indoor_warmth) }
-    (evaporating_c, condensing_c, heat_w) = model_balance(pump.outdoor_coil, pump.indoor_coil, air)
+    (evaporating_c, condensing_c, heat_w) = model_balance(pump, air)
     is_allowed = encloses(allowed, evaporating_c, condensing_c)
     is_mapped = encloses(mapped, evaporating_c, condensing_c)
+    can_superheat = air.outdoor_c - evaporating_c >= pump.superheat_k
+    can_subcool = condensing_c - air.indoor_c >= pump.subcooling_k
     match solve(pump, air) {
       :running(cycle) => {
-        expect is_allowed and is_mapped
+        expect is_allowed and is_mapped and can_superheat and can_subcool
         expect cycle.evaporating_c.is_near(evaporating_c, 1e-6)
         expect cycle.condensing_c.is_near(condensing_c, 1e-6)
         expect cycle.rejected_w().is_near(heat_w, 1e-3)
       }
       :off(_) => expect not is_allowed
+      :unsolved(:superheat_too_high) => expect is_allowed and is_mapped and not can_superheat
+      :unsolved(:subcooling_too_high) => expect is_allowed and is_mapped and not can_subcool
       :unsolved(obstacle) => {
         expect obstacle == :beyond_compressor_map and not is_mapped and not map_covers_envelope
       }
@@ -164,6 +178,7 @@ test "a map that ends on a sloping envelope gives the same answers as a larger o
     envelope: Region("the envelope", sections),
     outdoor_coil: Coil { ua_w_k: 400.0 + 600.0 * F64(outdoor_size), airflow_m3_h: 4000.0 },
     indoor_coil: Coil { ua_w_k: 400.0 + 400.0 * F64(indoor_size), airflow_m3_h: 2000.0 },
+    superheat_k: 2.0,  // Even the largest outdoor coil can give this much.
   }
 
   cut = HeatPump { ..large, map: CompressorMap.parse(text) }
