@@ -45,6 +45,8 @@ pub fn CompressorMap.parse(text: Str) -> CompressorMap {
 
 // Interpolates between the two neighboring columns. Returns none outside the map's outline.
 pub fn CompressorMap.at(self, evaporating_c: F64, condensing_c: F64) -> Performance? {
+  claim if result is not none { @outline.has(evaporating_c, condensing_c) }
+
   span = try @outline.condensing_at(evaporating_c)
   if not span.has(condensing_c) { return none }
   at = try locate(@columns, evaporating_c, column => column.evaporating_c())

@@ -52,6 +52,25 @@ test "a map with a cut corner reproduces a plane inside its outline, and has not
   }
 }
 
+type Steps = List<(Step, Step)> where 2 <= it.size <= 5
+
+// The solver's search runs along the outline, so a gap there would leave every hour unsolved.
+test "a ragged map has a value all along its outline" (heights: Steps, across: Step) {
+  var text: Text = header
+  for column, (below, above) in heights {
+    for condensing_c in [40.0 - F64(below) / 3.0, 40.1 + F64(above) / 7.0] {
+      text += "{F64(column) * 7.3 - 20.0},{condensing_c},100,2000\n"
+    }
+  }
+
+  map = CompressorMap.parse(text)
+  evaporating = map.outline.evaporating()
+  evaporating_c = blend(evaporating.low, evaporating.high, F64(across) / 60.0)
+  span = map.outline.condensing_at(evaporating_c) else panic("that's inside the outline")
+  expect map.at(evaporating_c, each(span.low, span.high))
+    == Performance { mass_flow_kg_h: 100.0, power_w: 2000.0 }
+}
+
 test "a map that covers no area, or contradicts itself, is refused" {
   column = "0,30,180,1600\n0,50,160,2600\n"
   expect refusal(each("", column)) == "the map needs at least two evaporating temperatures"

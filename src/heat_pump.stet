@@ -36,6 +36,17 @@ pub fn HeatPump.cycle_at(self, evaporating_c: F64, condensing_c: F64) -> Cycle {
     identical(result.evaporating_c, evaporating_c) and identical(result.condensing_c, condensing_c)
   }
 
+  // Nothing is guessed from beyond the end of a table.
+  spec table_has_cycle = @refrigerant.span().has(evaporating_c)
+    and @refrigerant.span().has(condensing_c)
+    and @refrigerant.span().has(condensing_c - @subcooling_k)
+  claim if succeeds {
+    @map.outline.has(evaporating_c, condensing_c) and table_has_cycle
+  }
+
+  claim if fails :refrigerant_table { not table_has_cycle }
+  claim if fails :compressor_map { @map.at(evaporating_c, condensing_c) is none }
+
   performance = @map.at(evaporating_c, condensing_c) else fail Uncovered.compressor_map
   suction = @refrigerant.at(evaporating_c) else fail Uncovered.refrigerant_table
   discharge = @refrigerant.at(condensing_c) else fail Uncovered.refrigerant_table

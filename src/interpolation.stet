@@ -18,21 +18,46 @@ pub data Position { index: Size, fraction: F64 }
 pub fn locate<T>(rows: [T], value: F64, key: fn(T) -> F64) -> Position? {
   require rows.size >= 2
 
+  claim (result is not none) == (key(rows[0]) <= value <= key(rows[rows.size - 1]))
+  claim if result is some(at) {
+    at.index + 1 < rows.size
+      and key(rows[at.index]) <= value <= key(rows[at.index + 1])
+      and identical(at.fraction, fraction_of(value, key(rows[at.index]), key(rows[at.index + 1])))
+  }
+
   if not (key(rows[0]) <= value <= key(rows[rows.size - 1])) { return none }
   index = rows[1..rows.size - 1].partition_point(row => key(row) <= value)
-  low = key(rows[index])
-  Position { index, fraction: (value - low) / (key(rows[index + 1]) - low) }
+  Position { index, fraction: fraction_of(value, key(rows[index]), key(rows[index + 1])) }
+}
+
+// Returns how far `value` is along the way from `start` to `end`.
+pub fn fraction_of(value: F64, start: F64, end: F64) -> F64 {
+  claim if -1000.0 <= start <= value <= end <= 1000.0 and start < end { 0.0 <= result <= 1.0 }
+  claim if -1000.0 <= start <= value <= end <= 1000.0 and start < end {
+    (start + result * (end - start) - value).abs() <= 1e-10
+  }
+
+  (value - start) / (end - start)
 }
 
 // Returns the value that's `fraction` of the way from `start` to `end`. Rounding never takes it
 // past either one, so a value between two that are in a table is in the table too.
 pub fn blend(start: F64, end: F64, fraction: F64) -> F64 {
+  spec is_in_range = start.abs() <= 1e9 and end.abs() <= 1e9 and 0.0 <= fraction <= 1.0
+  claim if is_in_range { min(start, end) <= result <= max(start, end) }
+  claim if is_in_range {
+    (result - (start * (1.0 - fraction) + end * fraction)).abs()
+      <= 1e-14 * (start.abs() + end.abs()) + 1e-14
+  }
+
   if fraction == 1.0 { return end }
   min(max(start + (end - start) * fraction, min(start, end)), max(start, end))
 }
 
 // Returns a key that two neighboring rows share, if there is one.
 pub fn repeated_key<T>(rows: [T], key: fn(T) -> F64) -> F64? {
+  claim (result is none) == every index in 1..rows.size { key(rows[index - 1]) != key(rows[index]) }
+
   for index in 1..rows.size {
     if key(rows[index - 1]) == key(rows[index]) { return key(rows[index]) }
   }

@@ -61,6 +61,8 @@ pub fn Refrigerant.span(self) -> Span {
 
 // Returns none if the table doesn't reach this temperature.
 pub fn Refrigerant.at(self, temperature_c: F64) -> Saturation? {
+  claim (result is not none) == @span().has(temperature_c)
+
   at = try locate(@rows, temperature_c, row => row.temperature_c)
   (colder, warmer) = (@rows[at.index], @rows[at.index + 1])
   Saturation {
