@@ -9,7 +9,25 @@ pub data Crossing { at: F64, past: End? = none }
 // The search stops when `f` is within `tolerance` of zero, or when floats can't narrow it further.
 // So if `f` may jump, the caller has to check the answer.
 pub fn find_crossing<E>(span: Span, tolerance: F64, f: fn(F64) -> F64 fails E) -> Crossing {
-  require span.low <= span.high
+  require -1e9 <= span.low <= span.high <= 1e9, tolerance >= 0.0
+
+  // The crossing is put beyond an end only if `f` is still on the wrong side of zero there.
+  claim if succeeds and result.past == :low {
+    identical(result.at, span.low) and f(span.low) > tolerance
+  }
+
+  claim if succeeds and result.past == :high {
+    identical(result.at, span.high) and f(span.high) < -tolerance
+  }
+
+  // It's inside the span whenever the ends are on either side of zero.
+  claim if succeeds and f(span.low) <= 0.0 and f(span.high) >= 0.0 { result.past is none }
+
+  // It only looks inside the span, so it succeeds if `f` does all along it.
+  claim if succeeds { span.has(result.at) }
+  claim if fails {
+    any x: F64 { span.has(x) and f(x) fails }
+  }
 
   var low = span.low, high = span.high, f_low = f(span.low), f_high = f(span.high)
   if f_low.abs() <= tolerance { return Crossing { at: low } }
@@ -21,9 +39,12 @@ pub fn find_crossing<E>(span: Span, tolerance: F64, f: fn(F64) -> F64 fails E) -
   // the search ends on any function.
   var should_halve = false
   loop {
+    invariant span.low <= low <= high <= span.high
+
     middle = blend(low, high, 0.5)
     if not (low < middle < high) { return Crossing { at: middle } }
-    guess = if should_halve { middle } else { blend(low, high, f_low / (f_low - f_high)) }
+    chord = blend(low, high, f_low / (f_low - f_high))
+    guess = if not should_halve and low < chord < high { chord } else { middle }
     value = f(guess)
     if value.abs() <= tolerance { return Crossing { at: guess } }
     if value < 0.0 { (low, f_low) = (guess, value) } else { (high, f_high) = (guess, value) }
@@ -46,5 +67,10 @@ test "a crossing outside the span is reported at the nearer end" {
 
 test "the search ends at a jump" {
   crossing = find_crossing(zero_to_ten, 1e-9, x => if x < 4.0 { -1.0 } else { 1e9 })
+  expect crossing.at.is_near(4.0, 1e-12)
+}
+
+test "the search stays inside the span, even if the function overflows" {
+  crossing = find_crossing(zero_to_ten, 1e-9, x => (x - 4.0) * F64.max_value())
   expect crossing.at.is_near(4.0, 1e-12)
 }

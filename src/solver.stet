@@ -4,6 +4,8 @@
 // finds the condensing temperature at which the indoor coil passes the heat that it's given. The
 // outer one moves the evaporating temperature until the outdoor coil agrees too. Both stay within
 // the tables, so a balance that's beyond them leaves the search stopped at their edge.
+part solver_terms
+
 import ./heat_pump { Cycle, HeatPump, Uncovered }
 import ./region { Side }
 import ./roots { Crossing, find_crossing }
@@ -49,6 +51,27 @@ pub fn solve(pump: HeatPump, air: Air) -> Operation {
       and cycle.condensing_c - pump.subcooling_k >= air.indoor_c
   }
 
+  // Air that's no warmer than the coldest allowed refrigerant can't heat it.
+  spec is_too_cold = air.outdoor_c <= pump.envelope.evaporating().low
+  claim if is_too_cold { result == :off(:evaporating_low) }
+
+  // In warmer air, the answer is the one that's due for the place where the search ended.
+  claim if not is_too_cold and search(pump, air) returns (cycle, stops) {
+    if stops.is_empty() {
+      is_due_at_balance(result, pump, air, cycle)
+    } else {
+      is_due_at_stop(result, pump, cycle, stops)
+    }
+  }
+
+  claim if not is_too_cold and search(pump, air) fails :compressor_map {
+    result == :unsolved(:beyond_compressor_map)
+  }
+
+  claim if not is_too_cold and search(pump, air) fails :refrigerant_table {
+    result == :unsolved(:beyond_refrigerant_table)
+  }
+
   // The refrigerant has to be colder than the outdoor air, so this needs no table.
   if air.outdoor_c <= pump.envelope.evaporating().low { return :off(:evaporating_low) }
 
@@ -64,7 +87,18 @@ pub fn solve(pump: HeatPump, air: Air) -> Operation {
 
 // Returns the cycle at which the search ended, and the sides of the tables that stopped it short.
 fn search(pump: HeatPump, air: Air) -> (Cycle, List<Side>) {
+  // It fails only if the tables lack a cycle somewhere inside the map's outline.
+  claim if has_every_cycle(pump) { succeeds }
+  claim if succeeds {
+    identical(result.0, pump.cycle_at(result.0.evaporating_c, result.0.condensing_c))
+  }
+
+  claim if succeeds {
+    every side in result.1 { is_stopped(pump, air, result.0, side) }
+  }
+
   span = pump.map.outline.evaporating().overlap(pump.refrigerant.span())
+  prove if has_every_cycle(pump) { has_cycles_at(pump, pump.map.outline.evaporating().low) }
   if span.is_empty() { fail Uncovered.refrigerant_table }
   evaporating = find_crossing(span, search_tolerance_w, trial_c => {
     condensing = find_condensing(pump, air, trial_c)
@@ -72,15 +106,32 @@ fn search(pump: HeatPump, air: Air) -> (Cycle, List<Side>) {
   })
 
   condensing = find_condensing(pump, air, evaporating.at)
+  cycle = pump.cycle_at(evaporating.at, condensing.at)
+  prove if evaporating.past == :low { is_stopped(pump, air, cycle, :evaporating_low) }
+  prove if evaporating.past == :high { is_stopped(pump, air, cycle, :evaporating_high) }
+  prove if condensing.past == :low { is_stopped(pump, air, cycle, :condensing_low) }
+  prove if condensing.past == :high { is_stopped(pump, air, cycle, :condensing_high) }
   var stops = List<Side>()
   if evaporating.past == :low { stops.push(:evaporating_low) }
   if evaporating.past == :high { stops.push(:evaporating_high) }
   if condensing.past == :low { stops.push(:condensing_low) }
   if condensing.past == :high { stops.push(:condensing_high) }
-  (pump.cycle_at(evaporating.at, condensing.at), stops)
+  (cycle, stops)
 }
 
 fn find_condensing(pump: HeatPump, air: Air, evaporating_c: F64) -> Crossing {
+  claim if has_cycles_at(pump, evaporating_c) {
+    succeeds and pump.cycle_at(evaporating_c, result.at) succeeds
+  }
+
+  claim if succeeds and result.past == :low {
+    is_stopped(pump, air, pump.cycle_at(evaporating_c, result.at), :condensing_low)
+  }
+
+  claim if succeeds and result.past == :high {
+    is_stopped(pump, air, pump.cycle_at(evaporating_c, result.at), :condensing_high)
+  }
+
   mapped = pump.map.outline.condensing_at(evaporating_c) else fail Uncovered.compressor_map
   span = mapped.overlap(pump.refrigerant.span())
   if span.is_empty() { fail Uncovered.refrigerant_table }
@@ -100,6 +151,8 @@ fn indoor_mismatch_w(pump: HeatPump, air: Air, cycle: Cycle) -> F64 {
 }
 
 fn judge_balance(pump: HeatPump, air: Air, cycle: Cycle) -> Operation {
+  claim is_due_at_balance(result, pump, air, cycle)
+
   agrees = outdoor_mismatch_w(pump, air, cycle).abs() <= agreement_w
     and indoor_mismatch_w(pump, air, cycle).abs() <= agreement_w
   if not agrees { return :unsolved(:no_agreement) }
@@ -121,6 +174,8 @@ fn judge_balance(pump: HeatPump, air: Air, cycle: Cycle) -> Operation {
 // The balance is beyond the tables. If the envelope has ended there too, the compressor is off. If
 // the envelope goes on, the compressor may be running, and the tables can't say.
 fn judge_stop(pump: HeatPump, cycle: Cycle, stops: [Side]) -> Operation {
+  claim is_due_at_stop(result, pump, cycle, stops)
+
   Cycle { evaporating_c, condensing_c, .. } = cycle
   for side in stops {
     if pump.envelope.ends_by(side, evaporating_c, condensing_c) { continue }
