@@ -81,9 +81,15 @@ pub fn Cycle.is_possible(self) -> Bool {
 }
 
 // The indoor fan's power ends up in the house as heat, and the outdoor fan's doesn't.
-pub fn HeatPump.output_w(self, cycle: Cycle) -> F64 { cycle.rejected_w() + @indoor_coil.fan_w }
+pub fn HeatPump.output_w(self, cycle: Cycle) -> F64 {
+  claim identical(result, cycle.absorbed_w + cycle.compressor_w + @indoor_coil.fan_w)
+
+  cycle.rejected_w() + @indoor_coil.fan_w
+}
 
 pub fn HeatPump.electricity_w(self, cycle: Cycle) -> F64 {
+  claim identical(result, cycle.compressor_w + @indoor_coil.fan_w + @outdoor_coil.fan_w)
+
   cycle.compressor_w + @indoor_coil.fan_w + @outdoor_coil.fan_w
 }
 
