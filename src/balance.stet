@@ -1,4 +1,4 @@
-// Finds the balance point, and the ranges of outdoor temperature on either side of it.
+// Finds the ranges of outdoor temperature in each group, and reads the balance point off them.
 //
 // This tries every tenth of a degree, whatever hours were given. A bisection would be quicker, but
 // could miss a range, since the envelope can stop the compressor in mild weather as well as cold.
@@ -28,77 +28,154 @@ pub type Limit =
 // A group, with the reason for it.
 pub type Regime = no_demand | pump_alone | falls_short | off(Side) | unsolved(Obstacle)
 
-// A range that includes both of its ends. The coldest has no `from_c`, and the warmest no `to_c`.
-pub data Range { from_c: Celsius?, to_c: Celsius?, regime: Regime }
+// A range that includes both of its ends.
+pub data Range { from: Tenths, to: Tenths, regime: Regime }
 
-pub fn find_balance_point(pump: HeatPump, house: House) -> BalancePoint {
+// The ranges are coldest first.
+pub data Survey { point: BalancePoint, ranges: List<Range> }
+
+pub fn Survey.of(pump: HeatPump, house: House) -> Survey {
+  // The ranges cover the whole scale, and each is true of every tenth of a degree in it.
+  claim are_ranges_of(result.ranges, pump, house, warmest + 1)
+
   // The pump keeps up at the balance point, and at no tenth of a degree below it.
-  claim if result is :at(point, _) {
-    group_at(pump, house, point) == :pump_alone
-      and every colder in coldest..point { group_at(pump, house, colder) != :pump_alone }
+  claim if result.point is :at(point, _) {
+    regime_at(pump, house, point) == :pump_alone
+      and every colder in coldest..point { regime_at(pump, house, colder) != :pump_alone }
   }
 
-  // Its output or its envelope is named as the limit only if backup is needed just below.
-  claim if result is :at(point, :output | :envelope) and point > coldest {
-    group_at(pump, house, point - 1) == :backup_needed
+  // That's where a listed range begins.
+  claim if result.point is :at(point, _) {
+    any range in result.ranges { range.from == point and range.regime == :pump_alone }
+  }
+
+  // The limit is what happens a tenth of a degree below it.
+  claim if result.point is :at(point, limit) and point > coldest {
+    below = regime_at(pump, house, point - 1)
+    match limit {
+      :output => below == :falls_short
+      :envelope => below is :off(_)
+      :unsolved => below is :unsolved(_)
+    }
   }
 
   // It's said never to keep up only if every tenth of a degree with demand needs backup.
-  claim if result is :never_keeps_up {
+  claim if result.point is :never_keeps_up {
     every tenths in coldest..=warmest {
-      group_at(pump, house, tenths) is :backup_needed | :no_demand
+      regime_at(pump, house, tenths) is :falls_short | :off(_) | :no_demand
     }
   }
 
-  var limit = Limit.unsolved, has_unsolved = false
-  for tenths in coldest..warmest + 1 {
-    invariant every colder in coldest..tenths { group_at(pump, house, colder) != :pump_alone }
-    invariant has_unsolved
-      or every colder in coldest..tenths { group_at(pump, house, colder) != :unsolved }
-    invariant limit == :unsolved
-      or (tenths > coldest and group_at(pump, house, tenths - 1) == :backup_needed)
-
-    if celsius(tenths) >= house.no_demand_from_c() {
-      prove every warmer in tenths..warmest + 1 { celsius(warmer) >= celsius(tenths) }
-      break
-    }
-
-    duty = duty_at(pump, house, celsius(tenths))
-    if duty.group == :pump_alone { return :at(tenths, limit) }
-    if duty.group == :unsolved { has_unsolved = true }
-    limit = match duty.operation {
-      :running(_) => :output
-      :off(_) => :envelope
-      :unsolved(_) => :unsolved
-    }
+  // It's unknown only if the pump keeps up nowhere, and some temperature is unsolved.
+  claim if result.point is :unknown {
+    every tenths in coldest..=warmest { regime_at(pump, house, tenths) != :pump_alone }
   }
 
-  if has_unsolved { :unknown } else { :never_keeps_up }
+  claim if result.point is :unknown {
+    any tenths in coldest..=warmest { regime_at(pump, house, tenths) is :unsolved(_) }
+  }
+
+  ranges = find_ranges(pump, house)
+  prove every range in ranges { regime_at(pump, house, range.from) == range.regime }
+  prove if ranges.all(range => range.regime != :pump_alone) {
+    every tenths in coldest..=warmest { regime_at(pump, house, tenths) != :pump_alone }
+  }
+
+  Survey { point: balance_point_of(ranges), ranges }
 }
 
-fn group_at(pump: HeatPump, house: House, tenths: Tenths) -> Group {
-  duty_at(pump, house, celsius(tenths)).group
+proof fn celsius_rises(colder: Tenths, warmer: Tenths) {
+  require colder <= warmer
+  claim celsius(colder) <= celsius(warmer)
 }
 
-// Returns the ranges coldest first. The last is the one with no demand.
-pub fn find_ranges(pump: HeatPump, house: House) -> List<Range> {
+// Whether the ranges hold each tenth of a degree below `end` once, in order, under its own regime.
+spec fn are_ranges_of(ranges: [Range], pump: HeatPump, house: House, end: Int) -> Bool {
+  (every tenths in coldest..end {
+    any range in ranges { range.from <= tenths <= range.to }
+  })
+    and (every range in ranges { range.from <= range.to < end })
+    and (every later in 0..ranges.size {
+      every earlier in 0..later { ranges[earlier].to < ranges[later].from }
+    })
+    and (every at in 1..ranges.size {
+      ranges[at - 1].to + 1 == ranges[at].from and ranges[at - 1].regime != ranges[at].regime
+    })
+    and every range in ranges {
+      every tenths in range.from..=range.to { regime_at(pump, house, tenths) == range.regime }
+    }
+}
+
+fn find_ranges(pump: HeatPump, house: House) -> List<Range> {
+  claim are_ranges_of(result, pump, house, warmest + 1)
+
+  // Only the last range can be without demand.
+  claim every at in 1..result.size { result[at - 1].regime != :no_demand }
+
   var ranges = List<Range>()
-  for tenths in coldest..=warmest {
-    outdoor_c = celsius(tenths)
-    regime = regime_of(duty_at(pump, house, outdoor_c))
-    if ranges.last()?.regime != regime {
-      ranges.push(Range {
-        from_c: if ranges.is_empty() { none } else { outdoor_c },
-        to_c: none,
-        regime,
-      })
+  for tenths in coldest..warmest + 1 {
+    invariant are_ranges_of(ranges, pump, house, tenths)
+    invariant if ranges.is_empty() {
+      tenths == coldest
+    } else {
+      ranges[ranges.size - 1].to == tenths - 1
     }
 
-    if regime == :no_demand { break }
-    ranges[ranges.size - 1].to_c = outdoor_c
+    invariant every at in 1..ranges.size { ranges[at - 1].regime != :no_demand }
+    invariant if ranges.last() is some(last) and last.regime == :no_demand {
+      celsius(last.to) >= house.no_demand_from_c()
+    }
+
+    if tenths > coldest {
+      proof celsius_rises(tenths - 1, tenths)
+    }
+
+    regime = regime_at(pump, house, tenths)
+    if ranges.last()?.regime == regime {
+      ranges[ranges.size - 1].to = tenths
+    } else {
+      ranges.push(Range { from: tenths, to: tenths, regime })
+    }
   }
 
   ranges
+}
+
+// Most of the scale has no demand, and needs no solving.
+fn regime_at(pump: HeatPump, house: House, tenths: Tenths) -> Regime {
+  claim (result == :no_demand) == (celsius(tenths) >= house.no_demand_from_c())
+
+  // It's the group and the reason that a row of hours at this temperature gets.
+  claim if duty_at(pump, house, celsius(tenths)) returns duty {
+    result.group() == duty.group and match result {
+      :no_demand => true
+      :pump_alone | :falls_short => duty.operation is :running(_)
+      :off(side) => duty.operation == :off(side)
+      :unsolved(obstacle) => duty.operation == :unsolved(obstacle)
+    }
+  }
+
+  outdoor_c = celsius(tenths)
+  if outdoor_c >= house.no_demand_from_c() { return :no_demand }
+  regime_of(duty_at(pump, house, outdoor_c))
+}
+
+fn balance_point_of(ranges: [Range]) -> BalancePoint {
+  first = ranges.find_where(range => range.regime == :pump_alone) else {
+    return if ranges.any(range => range.regime is :unsolved(_)) {
+      :unknown
+    } else {
+      :never_keeps_up
+    }
+  }
+
+  limit: Limit = match ranges.get(first - 1)?.regime {
+    some(:falls_short) => :output
+    some(:off(_)) => :envelope
+    else => :unsolved
+  }
+
+  :at(ranges[first].from, limit)
 }
 
 pub fn regime_of(duty: Duty) -> Regime {
@@ -110,4 +187,27 @@ pub fn regime_of(duty: Duty) -> Regime {
   }
 }
 
-pub fn celsius(tenths: Tenths) -> Celsius { F64(tenths) / 10.0 }
+pub fn Regime.group(self) -> Group {
+  match self {
+    :no_demand => :no_demand
+    :pump_alone => :pump_alone
+    :falls_short | :off(_) => :backup_needed
+    :unsolved(_) => :unsolved
+  }
+}
+
+// This is none for the coldest range, which has no lower end.
+pub fn Range.from_c(self) -> Celsius? {
+  if @from == coldest { none } else { celsius(@from) }
+}
+
+// This is none for the warmest, which is the one with no demand.
+pub fn Range.to_c(self) -> Celsius? {
+  if @to == warmest { none } else { celsius(@to) }
+}
+
+pub fn celsius(tenths: Tenths) -> Celsius {
+  claim (result * 10.0 - F64(tenths)).abs() <= 1e-9
+
+  F64(tenths) / 10.0
+}

@@ -1,6 +1,6 @@
 // The report for other programs. Numbers aren't rounded, and what isn't known is null.
 import json { Json }
-import ./balance { BalancePoint, Limit, Range }
+import ./balance { BalancePoint, Limit, Range, Survey }
 import ./duty { Group, Supply }
 import ./heat_pump { Cycle, HeatPump }
 import ./season { Energy, GroupHours, Line, Season }
@@ -44,10 +44,10 @@ Balance is Json { writes_null = true }
 RangeEntry is Json { writes_null = true }
 TemperatureEntry is Json { writes_null = true }
 
-pub fn render(pump: HeatPump, season: Season, point: BalancePoint, ranges: [Range]) -> Text {
+pub fn render(pump: HeatPump, season: Season, survey: Survey) -> Text {
   report = Report {
-    balance_point: balance_entry(point),
-    ranges: ranges.map(range => range_entry(range)),
+    balance_point: balance_entry(survey.point),
+    ranges: survey.ranges.map(range => range_entry(range)),
     temperatures: season.lines.map(line => temperature_entry(pump, line)),
     hours: season.hours,
     energy: season.energy,
@@ -68,7 +68,7 @@ fn balance_entry(point: BalancePoint) -> Balance {
 }
 
 fn range_entry(range: Range) -> RangeEntry {
-  entry = RangeEntry { from_c: range.from_c, to_c: range.to_c, group: :no_demand, reason: none }
+  entry = RangeEntry { from_c: range.from_c(), to_c: range.to_c(), group: :no_demand, reason: none }
   match range.regime {
     :no_demand => entry
     :pump_alone => RangeEntry { ..entry, group: :pump_alone }

@@ -4,7 +4,7 @@
 import cli
 import io
 import system
-import ./balance
+import ./balance { Survey }
 import ./compressor { CompressorMap }
 import ./installation { Installation }
 import ./json_report
@@ -49,12 +49,11 @@ fn main() -> u8 {
   }
 
   season = Season.of(pump, house, bins)
-  point = balance.find_balance_point(pump, house)
-  ranges = balance.find_ranges(pump, house)
+  survey = Survey.of(pump, house)
   report = if options.json {
-    json_report.render(pump, season, point, ranges)
+    json_report.render(pump, season, survey)
   } else {
-    text_report.render(pump, season, point, ranges)
+    text_report.render(pump, season, survey)
   }
 
   io.with_stdout(add => add(report)) catch e {

@@ -1,16 +1,16 @@
 // The report for people.
 import unicode { Align }
-import ./balance { BalancePoint, Range, Regime }
+import ./balance { BalancePoint, Range, Regime, Survey }
 import ./duty { Group }
 import ./heat_pump { HeatPump }
 import ./quantities { watts_per_kilowatt }
 import ./season { Energy, GroupHours, Line, Season }
 import ./weather { Hours }
 
-pub fn render(pump: HeatPump, season: Season, point: BalancePoint, ranges: [Range]) -> Text {
+pub fn render(pump: HeatPump, season: Season, survey: Survey) -> Text {
   sections = [
-    headline(point) + "\n",
-    range_table(ranges),
+    headline(survey.point) + "\n",
+    range_table(survey.ranges),
     temperature_table(pump, season.lines),
     hours_table(season.hours),
     energy_table(season.energy, has_unsolved: season.hours.unsolved > 0),
@@ -46,7 +46,7 @@ fn range_table(ranges: [Range]) -> Text {
 }
 
 fn describe_range(range: Range) -> Text {
-  match (range.from_c, range.to_c) {
+  match (range.from_c(), range.to_c()) {
     (some(from_c), some(to_c)) => "{fixed(from_c, 1)} to {fixed(to_c, 1)}"
     (some(from_c), none) => "{fixed(from_c, 1)} and above"
     (none, some(to_c)) => "{fixed(to_c, 1)} and below"
