@@ -45,7 +45,24 @@ RangeEntry is Json { writes_null = true }
 TemperatureEntry is Json { writes_null = true }
 
 pub fn render(pump: HeatPump, season: Season, survey: Survey) -> Text {
-  report = Report {
+  claim json.means(result, report_of(pump, season, survey))
+
+  json.pretty(json.encode(report_of(pump, season, survey))) + "\n"
+}
+
+fn report_of(pump: HeatPump, season: Season, survey: Survey) -> Report {
+  claim shows_point(result.balance_point, survey.point)
+  claim result.ranges.size == survey.ranges.size
+    and every at, range in survey.ranges { shows_range(result.ranges[at], range) }
+  claim result.temperatures.size == season.lines.size
+    and every at, line in season.lines { shows_line(result.temperatures[at], pump, line) }
+  claim result.hours == season.hours and identical(result.energy, season.energy)
+  claim identical(
+    result.electricity_kwh,
+    season.energy.pump_electricity_kwh + season.energy.backup_heat_kwh,
+  )
+
+  Report {
     balance_point: balance_entry(survey.point),
     ranges: survey.ranges.map(range => range_entry(range)),
     temperatures: season.lines.map(line => temperature_entry(pump, line)),
@@ -54,8 +71,49 @@ pub fn render(pump: HeatPump, season: Season, survey: Survey) -> Text {
     electricity_kwh: season.energy.electricity_kwh(),
     seasonal_cop: season.energy.seasonal_cop(),
   }
+}
 
-  json.pretty(json.encode(report)) + "\n"
+// Only a balance point with a solved temperature below it is "found", and only a pump that was
+// solved everywhere "never keeps up".
+spec fn shows_point(entry: Balance, point: BalancePoint) -> Bool {
+  (entry.status == :found) == (point is :at(_, :output | :envelope))
+    and (entry.status == :never_keeps_up) == (point is :never_keeps_up)
+    and (entry.status == :unknown) == (point is :unknown)
+    and if point is :at(tenths, limit) {
+      identical(entry.outdoor_c, some(balance.celsius(tenths)))
+        and (if limit == :unsolved { entry.limit is none } else { entry.limit == limit })
+    } else {
+      entry.outdoor_c is none and entry.limit is none
+    }
+}
+
+spec fn shows_range(entry: RangeEntry, range: Range) -> Bool {
+  entry.group == range.regime.group()
+    and identical(entry.from_c, range.from_c())
+    and identical(entry.to_c, range.to_c())
+}
+
+// A compressor that's off gives and uses nothing, and one that's unsolved has no figures.
+spec fn shows_line(entry: TemperatureEntry, pump: HeatPump, line: Line) -> Bool {
+  figures = (entry.output_w, entry.electricity_w)
+  identical(entry.outdoor_c, line.duty.outdoor_c)
+    and entry.hours == line.hours
+    and entry.group == line.duty.group
+    and identical(entry.demand_w, line.duty.demand_w)
+    and identical(entry.supply, line.duty.supply)
+    and match line.duty.operation {
+      :running(cycle) => entry.compressor == :running
+        and identical(entry.cycle, some(cycle))
+        and identical(figures, (some(pump.output_w(cycle)), some(pump.electricity_w(cycle))))
+      :off(_) => entry.compressor == :off
+        and figures == (0.0, 0.0)
+        and entry.cop is none
+        and entry.cycle is none
+      :unsolved(_) => entry.compressor == :unsolved
+        and figures is (none, none)
+        and entry.cop is none
+        and entry.cycle is none
+    }
 }
 
 fn balance_entry(point: BalancePoint) -> Balance {

@@ -79,6 +79,7 @@ test "the JSON report has the same answers" with scenarios {
     point = report.at("balance_point")
     expect point.at("status").text() == "found" and point.at("limit").text() == "output"
     expect point.at("outdoor_c").float() == -7.9
+    expect report.at("ranges").item(0).at("group").text() == "backup_needed"
     expect report.at("ranges").item(0).at("reason").text() == "evaporating_low"
     expect report.at("ranges").item(1).at("group").text() == "backup_needed"
     expect report.at("hours").at("backup_needed").float() == 610.0
@@ -86,6 +87,7 @@ test "the JSON report has the same answers" with scenarios {
 
     off = report.at("temperatures").item(0)
     expect off.at("compressor").text() == "off" and off.at("output_w").float() == 0.0
+    expect off.at("electricity_w").float() == 0.0
     expect off.at("supply").at("backup_w").float() == 10_500.0
 
     // These come from a separate calculation of the example at -10 °C.
@@ -108,6 +110,37 @@ test "the JSON report gives no figure for what's unsolved" with scenarios {
     for name in ["output_w", "electricity_w", "cop", "cycle", "supply"] {
       expect unsolved.at(name).json() == "null"
     }
+  })
+}
+
+// Returns the report's first line, and the JSON report's balance point.
+fn balance_point_in_both() -> (Text, Text) {
+  report = json.parse(run_command("{arguments} --json").stdout)
+  (
+    run_command(arguments).stdout.lines()[0],
+    report.at("balance_point").json().words().list().join(""),
+  )
+}
+
+test "an unknown balance point isn't passed off as a pump that never keeps up" with scenarios {
+  with_example(() => {
+    change_file("s.json", `"superheat_k": 3`, `"superheat_k": 30`)
+    expect balance_point_in_both()
+      == (
+        "Balance point: unknown. The pump doesn't keep up at any temperature that was solved.",
+        `{"status":"unknown","outdoor_c":null,"limit":null}`,
+      )
+  })
+}
+
+test "a pump that's too small never keeps up" with scenarios {
+  with_example(() => {
+    change_file("s.json", `"heat_loss_w_k": 250`, `"heat_loss_w_k": 1000000`)
+    expect balance_point_in_both()
+      == (
+        "Balance point: none. Backup is needed whenever the house needs heat.",
+        `{"status":"never_keeps_up","outdoor_c":null,"limit":null}`,
+      )
   })
 }
 
