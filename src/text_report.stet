@@ -20,6 +20,14 @@ pub fn render(pump: HeatPump, season: Season, survey: Survey) -> Text {
 }
 
 fn headline(point: BalancePoint) -> Text {
+  // What couldn't be solved is never worded as a known answer.
+  claim if point is :unknown { result.starts_with("Balance point: unknown.") }
+  claim if point is :never_keeps_up { result.starts_with("Balance point: none.") }
+  claim if point is :at(tenths, limit) {
+    hedge = if limit == :unsolved { " or colder." } else { "." }
+    result.starts_with("Balance point: {fixed(balance.celsius(tenths), 1)} °C{hedge}")
+  }
+
   match point {
     :at(tenths, limit) => {
       degrees = "{fixed(balance.celsius(tenths), 1)} °C"
@@ -70,6 +78,9 @@ table describe_regime(regime: Regime) -> Str {
   :unsolved(:subcooling_too_high)      => "unsolved: subcooling_k is more than the air can give"
 }
 
+// Whatever the reason, it follows the name of the group that the hours are counted in.
+claim every regime: Regime { describe_regime(regime).starts_with(regime.group().label) }
+
 fn temperature_table(pump: HeatPump, lines: [Line]) -> Text {
   var rows: List<List<Text>> = [
     ["Outdoor", "Hours", "Demand", "Evap", "Cond", "Output", "Power", "COP", "Backup", "Group"],
@@ -81,6 +92,15 @@ fn temperature_table(pump: HeatPump, lines: [Line]) -> Text {
 }
 
 fn temperature_row(pump: HeatPump, line: Line) -> List<Text> {
+  // These are the columns Output, Power and Backup.
+  claim result.size == 10
+  claim if line.duty.operation is :off(_) {
+    result[5] == kilowatts(0.0) and result[6] == kilowatts(0.0)
+  }
+
+  claim if line.duty.operation is :unsolved(_) { result[5] == "?" and result[6] == "?" }
+  claim if line.duty.supply is none { result[8] == "?" }
+
   duty = line.duty
   pump_cells: List<Text> = match duty.operation {
     :running(cycle) => [
