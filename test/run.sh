@@ -22,3 +22,11 @@ no_demand=$(awk -F, 'NR > 1 && $1 >= 17' long.csv | wc -l)
 grep -Eq "^no demand +$((no_demand))\$" out
 grep -Eq '^unsolved +0$' out
 grep -Eq '^total +262800$' out
+
+# A report that can't be written isn't passed off as a full one.
+if [ -w /dev/full ]; then
+  status=0
+  heat_pump --hours "$example/hours.csv" > /dev/full 2> err || status=$?
+  [ "$status" -eq 3 ]
+  grep -q 'the output is incomplete' err
+fi
