@@ -1,4 +1,5 @@
 // Straight-line interpolation between the rows of a table. Nothing here extrapolates.
+import ./quantities { Celsius }
 
 // A range of temperatures that includes both ends. It's empty if `low` is above `high`.
 pub data Span { low: F64, high: F64 }
@@ -15,7 +16,7 @@ pub fn Span.overlap(self, other: Span) -> Span {
 pub data Position { index: Size, fraction: F64 }
 
 // Finds `value` among rows whose keys rise strictly. Returns none if it's beyond either end.
-pub fn locate<T>(rows: [T], value: F64, key: fn(T) -> F64) -> Position? {
+pub fn locate<T>(rows: [T], value: F64, key: fn(T) -> Celsius) -> Position? {
   require rows.size >= 2
 
   claim (result is not none) == (key(rows[0]) <= value <= key(rows[rows.size - 1]))
@@ -80,3 +81,6 @@ test "a blend is exact at both ends" (start: i16, end: i16) {
   expect blend(first, last, 1.0) == last
   expect blend(first, last, 0.5).is_near((first + last) / 2.0, 1e-9)
 }
+
+expect repeated_key([1.0, 2.0, 2.0], key => key) == 2.0
+expect repeated_key([1.0, 2.0, 3.0], key => key) is none
