@@ -104,6 +104,15 @@ pub fn Region.ends_by(self, side: Side, evaporating_c: F64, condensing_c: F64) -
       or condensing_c >= span.high - 1e-9
   }
 
+  // One that's on or past a side is found to be.
+  claim if side == :evaporating_low { result == (evaporating_c <= @evaporating().low) }
+  claim if side == :evaporating_high { result == (evaporating_c >= @evaporating().high) }
+  claim if @condensing_at(evaporating_c.clamp(@evaporating().low, @evaporating().high))
+      is some(span) {
+    (if side == :condensing_low and condensing_c <= span.low { result })
+      and (if side == :condensing_high and condensing_c >= span.high { result })
+  }
+
   evaporating = @evaporating()
   nearest_c = evaporating_c.clamp(evaporating.low, evaporating.high)
   condensing = @condensing_at(nearest_c) else panic("a region covers its own span")
