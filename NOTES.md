@@ -29,6 +29,9 @@
 - A pump whose output exactly equals the demand needs no backup.
 - An hour with no demand is in that group even if the pump would be off or unsolved.
 - A balance outside the envelope is off, even if its cycle would also fail a physical check.
+- The balance point counts as known if the tenth of a degree below it was solved, even if a colder
+  range is unsolved. That range is still listed.
+- The exit code is 1 only for unsolved input hours. An unknown balance point alone doesn't set it.
 - Hours are counted exactly, so a value with more than six decimal places is refused, not rounded.
 - An hours file with a header and no rows is accepted, and still gives the balance point.
 - The balance point and the ranges come from trying every tenth of a degree, so the balance point is

@@ -66,20 +66,52 @@ air. A large outdoor coil runs close to the air's temperature in cold weather, s
 hours unsolved unless `superheat_k` is small.
 
 ## What's proved, and what's only tested
-Proved, for every input that gets a report:
-- The four groups' hours add up to exactly the hours that were read. Each temperature's hours go to
-  the group found for that temperature, as the table above defines it.
-- When there's demand and the compressor is off, the pump gives nothing and uses nothing, and the
-  backup carries the house. An unsolved hour has no heat credited to either.
-- When the pump runs, its heat and the backup's add up to the demand, apart from rounding. It never
-  gives more than its output, and the backup runs only when it's flat out.
-- The pump keeps up at the balance point, and isn't found to at any tenth of a degree below it. It's
-  said never to keep up only if every tenth of a degree with demand needs backup.
+The proofs are about runs that get as far as a report. They don't rule out a crash.
 
-Checked on every solve, with a proof that the checks can't be skipped: a running compressor is inside
-its envelope, and each coil agrees with the refrigerant to within 0.01 W.
+**Proved**
+- *Hours.* The four groups' hours add up to exactly the hours that were read. Each temperature's
+  hours go to the group found for that temperature.
+- *Heat and electricity.* With no demand, nothing gives heat or uses electricity. When there's demand
+  and the compressor is off, the pump gives nothing and uses nothing, and the backup carries the
+  house. When the pump runs, its heat and the backup's add up to the demand, apart from rounding, and
+  the backup runs just when the output falls short. The pump uses the compressor's and both fans'
+  power for the share of the time that it runs.
+- *Energy.* Each total is the sum of those figures over the hours. Unsolved hours count as demand,
+  and as nobody's heat or electricity.
+- *Tables.* No cycle comes from beyond the refrigerant table or the map's outline. The envelope is
+  the area inside its straight edges, to within a billionth of a kelvin.
+- *Running, off or unsolved.* The compressor is off if the air is no warmer than the envelope's
+  coldest evaporating temperature. Otherwise the answer follows from where the search ended:
+  - Where the coils agree, it's off just when that's outside the envelope. Inside, it runs unless a
+    physical check fails. Where they don't agree, it's unsolved.
+  - The search is stopped short only at a table's edge, by a coil that calls for going further. It's
+    then off if the envelope has ended there too, and unsolved if not.
+  - The search is abandoned, as unsolved, only if the tables lack a cycle inside the map's outline.
+- *Ranges.* They hold each tenth of a degree from -273.1 to 1000 °C once, in the group that a row of
+  hours at that temperature gets.
+- *The balance point.* It's the start of the coldest range in which the pump keeps up. Its limit is
+  what happens a tenth of a degree below: falling short, off or unsolved. With no such range, it's
+  unknown if any tenth of a degree with demand is unsolved, and otherwise the pump never keeps up.
+- *The JSON report.* Its text has that balance point, those ranges and totals, and each row's group,
+  output, electricity and supply. A compressor that's off has zeros, and an unsolved one has nulls.
+- *The text report's wording.* The first line says "unknown", "none" or "or colder" when that's the
+  answer. A row's output and power are zero when it's off and "?" when it's unsolved, and each reason
+  follows the name of its own group.
 
-Only tested: reading the files, interpolation in the tables and the envelope, the physical formulas,
-that the search finds a balance when there is one, telling off from unsolved, electricity and energy
-totals, the list of ranges, and printing. The solver is compared with a separate model that has no
-tables. Nothing has been compared with measurements of a real heat pump.
+**Checked on every solve,** with a proof that the checks can't be skipped: a running compressor is
+inside its envelope, each coil agrees with the refrigerant to within 0.01 W, and the cycle passes the
+three physical checks.
+
+**Only tested**
+- That the search brings the coils to agree when they can, and that a balance beyond a table's edge
+  is on the side where the search stopped. The solver is compared with a separate model that has no
+  tables. A map with a wild value, or an envelope with a nearly vertical edge, can still get "off"
+  wrongly.
+- Reading the files, the values interpolated in the map and the refrigerant table, that the map has
+  one everywhere in its outline, and the formulas for a coil and for the heat that's taken up.
+- That the season's three kinds of heat add up to its demand, the COPs, and which of the two tables
+  is named when one is too short.
+- The rest of the text report, the reasons in the JSON, the exit code, and how main joins the parts.
+  One test checks the rules on both printed reports, over variations of the example.
+
+Nothing has been compared with measurements of a real heat pump.
