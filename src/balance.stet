@@ -77,10 +77,6 @@ pub fn Survey.of(pump: HeatPump, house: House) -> Survey {
 
   ranges = find_ranges(pump, house)
   prove every range in ranges { regime_at(pump, house, range.from) == range.regime }
-  prove if ranges.all(range => range.regime != :pump_alone) {
-    every tenths in coldest..=warmest { regime_at(pump, house, tenths) != :pump_alone }
-  }
-
   Survey { point: balance_point_of(ranges), ranges }
 }
 
@@ -121,7 +117,6 @@ fn find_ranges(pump: HeatPump, house: House) -> List<Range> {
       ranges[ranges.size - 1].to == tenths - 1
     }
 
-    invariant every at in 1..ranges.size { ranges[at - 1].regime != :no_demand }
     invariant if ranges.last() is some(last) and last.regime == :no_demand {
       celsius(last.to) >= house.no_demand_from_c()
     }

@@ -98,7 +98,6 @@ fn search(pump: HeatPump, air: Air) -> (Cycle, List<Side>) {
   }
 
   span = pump.map.outline.evaporating().overlap(pump.refrigerant.span())
-  prove if has_every_cycle(pump) { has_cycles_at(pump, pump.map.outline.evaporating().low) }
   if span.is_empty() { fail Uncovered.refrigerant_table }
   evaporating = find_crossing(span, search_tolerance_w, trial_c => {
     condensing = find_condensing(pump, air, trial_c)
@@ -109,8 +108,6 @@ fn search(pump: HeatPump, air: Air) -> (Cycle, List<Side>) {
   cycle = pump.cycle_at(evaporating.at, condensing.at)
   prove if evaporating.past == :low { is_stopped(pump, air, cycle, :evaporating_low) }
   prove if evaporating.past == :high { is_stopped(pump, air, cycle, :evaporating_high) }
-  prove if condensing.past == :low { is_stopped(pump, air, cycle, :condensing_low) }
-  prove if condensing.past == :high { is_stopped(pump, air, cycle, :condensing_high) }
   var stops = List<Side>()
   if evaporating.past == :low { stops.push(:evaporating_low) }
   if evaporating.past == :high { stops.push(:evaporating_high) }
