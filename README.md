@@ -82,8 +82,8 @@ The proofs are about runs that get as far as a report. They don't rule out a cra
   the area inside its straight edges, to within a billionth of a kelvin.
 - *Running, off or unsolved.* The compressor is off if the air is no warmer than the envelope's
   coldest evaporating temperature. Otherwise the answer follows from where the search ended:
-  - Where the coils agree, it's off just when that's outside the envelope. Inside, it runs unless a
-    physical check fails. Where they don't agree, it's unsolved.
+  - If it ended by itself and the coils agree, it's off just when that's outside the envelope.
+    Inside, it runs unless a physical check fails. If they don't agree, it's unsolved.
   - The search is stopped short only at a table's edge, by a coil that calls for going further. It's
     then off if the envelope has ended there too, and unsolved if not.
   - The search is abandoned, as unsolved, only if the tables lack a cycle inside the map's outline.
