@@ -61,6 +61,35 @@ test "unsolved hours are reported, and the exit code says so" with scenarios {
   })
 }
 
+// Returns the text report's table of ranges, with single spaces.
+fn printed_ranges() -> List<Text> {
+  sections = run_command(arguments).stdout.split_text("\n\n").list()
+  sections[1].lines()[1..].map(line => line.words().list().join(" "))
+}
+
+test "a corner of the map that's above the refrigerant table spoils nothing else" with scenarios {
+  with_example(() => {
+    change_file("r.csv", "50,3063,286,422,2.44\n60,3834,309,413,3.90\n", "")
+    change_file("c.csv", "power_w\n", "power_w\n25,45,310,1900\n25,60,305,2900\n")
+    expect printed_ranges() == [
+      "-21.8 and below backup needed: off, evaporating too low",
+      "-21.7 to -8.0 backup needed",
+      "-7.9 to 5.4 pump alone",
+      "5.5 to 16.9 unsolved: beyond the refrigerant table",
+      "17.0 and above no demand",
+    ]
+  })
+}
+
+test "nor does a corner whose subcooled liquid is below the table" with scenarios {
+  with_example(() => {
+    shorten_refrigerant_table()
+    ranges = printed_ranges()
+    change_file("c.csv", "power_w\n", "power_w\n-10,-7,110,400\n")
+    expect printed_ranges() == ranges
+  })
+}
+
 test "no output is reported for vapor that would be warmer than the air" with scenarios {
   with_example(() => {
     // At -20 °C the refrigerant would boil at -23.5 °C, and so leave the coil at -18.5 °C.
