@@ -160,13 +160,7 @@ test "a map that ends on a sloping envelope gives the same answers as a larger o
   indoor_size: Notch,
 ) {
   // The map has a column at -17.3 °C that the envelope lacks, so their edges round differently.
-  var text = "evaporating_c,condensing_c,mass_flow_kg_h,power_w\n"
-  for (x, low, high) in [(-25.0, 26.0, 30.0), (-17.3, 28.31, 37.7), (5.0, 35.0, 60.0)] {
-    for y in [low, high] {
-      text += "{x},{y},{samples.mass_flow_kg_h(x, y)},{samples.power_w(x, y)}\n"
-    }
-  }
-
+  columns = [(-25.0, 26.0, 30.0), (-17.3, 28.31, 37.7), (5.0, 35.0, 60.0)]
   sections = [
     Section { evaporating_c: -25.0, min_condensing_c: 26.0, max_condensing_c: 30.0 },
     Section { evaporating_c: 5.0, min_condensing_c: 35.0, max_condensing_c: 60.0 },
@@ -181,12 +175,104 @@ test "a map that ends on a sloping envelope gives the same answers as a larger o
     superheat_k: 2.0,  // Even the largest outdoor coil can give this much.
   }
 
-  cut = HeatPump { ..large, map: CompressorMap.parse(text) }
+  cut = HeatPump { ..large, map: map_with_columns(columns) }
   for degrees in -26..=20 {
     match (at(large, F64(degrees)), at(cut, F64(degrees))) {
       (:running(wanted), :running(found)) =>
         expect found.rejected_w().is_near(wanted.rejected_w(), 1e-3)
       (wanted, found) => expect wanted is :off(_) and found is :off(_)
+    }
+  }
+}
+
+// The sample's map, with a column for each (evaporating, lowest condensing, highest condensing).
+fn map_with_columns(columns: [(F64, F64, F64)]) -> CompressorMap {
+  var text = "evaporating_c,condensing_c,mass_flow_kg_h,power_w\n"
+  for (x, low, high) in columns {
+    for y in [low, high] {
+      text += "{x},{y},{samples.mass_flow_kg_h(x, y)},{samples.power_w(x, y)}\n"
+    }
+  }
+
+  CompressorMap.parse(text)
+}
+
+// A column's ends, and how far it is to the next one.
+data DrawnColumn { bottom: Notch, top: Notch, gap: Notch }
+
+// Returns none if two neighbors don't overlap, since the program refuses such a map.
+fn drawn_map(drawn: [DrawnColumn]) -> CompressorMap? {
+  var columns = List<(F64, F64, F64)>(), evaporating_c = -25.0
+  for column in drawn {
+    low = 16.0 + 9.0 * F64(column.bottom)
+    high = low + 5.0 + 8.0 * F64(column.top)
+    if columns.last() is some((_, last_low, last_high)) and (low > last_high or high < last_low) {
+      return none
+    }
+
+    columns.push((evaporating_c, low, high))
+    evaporating_c += 10.0 + F64(column.gap)
+  }
+
+  map_with_columns(columns)
+}
+
+// Works backward from a cycle to the air at which it's the balance, and expects to be led to it.
+fn expect_to_find(pump: HeatPump, planted: Cycle) {
+  air = Air {
+    outdoor_c: planted.evaporating_c + model_approach_k(pump.outdoor_coil, planted.absorbed_w),
+    indoor_c: planted.condensing_c - model_approach_k(pump.indoor_coil, planted.rejected_w()),
+  }
+
+  found = solve(pump, air)
+  if planted.condensing_c - pump.subcooling_k < air.indoor_c {
+    expect found == :unsolved(:subcooling_too_high)
+  } else {
+    expect found is :running(cycle)
+      and cycle.evaporating_c.is_near(planted.evaporating_c, 1e-6)
+      and cycle.condensing_c.is_near(planted.condensing_c, 1e-6)
+  }
+}
+
+test "a balance inside the tables is found, whatever their shape elsewhere" (
+  columns: [DrawnColumn; 4],
+  table_start: Notch,
+  table_end: Notch,
+  subcooling: Notch,
+  outdoor_size: Notch,
+  indoor_size: Notch,
+) {
+  map = drawn_map(columns) else return
+  pump = HeatPump {
+    refrigerant: samples.refrigerant(
+      [-50.0, -18.1, -3.1, 4.9][table_start],
+      [90.0, 50.1, 38.1, 28.1][table_end],
+    ),
+    map,
+    envelope: map.outline,
+    outdoor_coil: Coil { ua_w_k: 400.0 + 600.0 * F64(outdoor_size), airflow_m3_h: 4000.0 },
+    indoor_coil: Coil { ua_w_k: 150.0 + 300.0 * F64(indoor_size), airflow_m3_h: 2000.0 },
+    superheat_k: 0.0,
+    subcooling_k: 7.0 * F64(subcooling),
+  }
+
+  sections = map.outline.sections
+  shares = [0.01, 0.3, 0.7, 0.99]
+  for at in 1..sections.size {
+    (left_c, right_c) = (sections[at - 1].evaporating_c, sections[at].evaporating_c)
+    for across in shares {
+      evaporating_c = left_c + across * (right_c - left_c)
+      span = map.outline.condensing_at(evaporating_c) else panic("that's inside the outline")
+      for up in shares {
+        planted = pump.cycle_at(
+          evaporating_c,
+          span.low + up * (span.high - span.low),
+        ) catch :refrigerant_table {
+          continue
+        }
+
+        expect_to_find(pump, planted)
+      }
     }
   }
 }
