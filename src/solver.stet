@@ -4,9 +4,10 @@
 // finds the condensing temperature at which the indoor coil passes the heat that it's given. The
 // outer one moves the evaporating temperature until the outdoor coil agrees too. Both stay within
 // the tables, so a balance that's beyond them leaves the search stopped at their edge.
-part solver_terms
+part solver_pieces, solver_terms
 
 import ./heat_pump { Cycle, HeatPump, Uncovered }
+import ./interpolation { Span }
 import ./region { Side }
 import ./roots { Crossing, find_crossing }
 
@@ -26,6 +27,9 @@ pub data Air { outdoor_c: F64, indoor_c: F64 }
 // A cycle is accepted if each coil agrees with it this closely. The search aims much closer.
 const agreement_w = 0.01
 const search_tolerance_w = 1e-6
+
+// The search keeps this far inside a limit that it has worked out, so rounding can't take it past.
+const margin_k = 1e-9
 
 pub fn solve(pump: HeatPump, air: Air) -> Operation {
   // The compressor only runs inside its envelope.
@@ -97,12 +101,40 @@ fn search(pump: HeatPump, air: Air) -> (Cycle, List<Side>) {
     every side in result.1 { is_stopped(pump, air, result.0, side) }
   }
 
-  span = pump.map.outline.evaporating().overlap(pump.refrigerant.span())
-  if span.is_empty() { fail Uncovered.refrigerant_table }
+  across = evaporating_span(pump)
+  if across.is_empty() { fail Uncovered.refrigerant_table }
+  if search_within(pump, air, across) is some(ending) { return ending }
+
+  // The tables have a gap, and the balance may be on either side of it.
+  for piece in split_evaporating_span(pump) {
+    if search_within(pump, air, piece) is some(ending) { return ending }
+  }
+
+  fail Uncovered.refrigerant_table
+}
+
+// Searches just these evaporating temperatures. Returns none if it meets one that has no cycle, or
+// is stopped at an end of the span where the tables go on.
+fn search_within(pump: HeatPump, air: Air, span: Span) -> (Cycle, List<Side>)? {
+  claim if has_every_cycle(pump) and identical(span, evaporating_span(pump)) {
+    succeeds and result is not none
+  }
+
+  claim if succeeds and result is some((cycle, stops)) {
+    identical(cycle, pump.cycle_at(cycle.evaporating_c, cycle.condensing_c))
+      and every side in stops { is_stopped(pump, air, cycle, side) }
+  }
+
   evaporating = find_crossing(span, search_tolerance_w, trial_c => {
     condensing = find_condensing(pump, air, trial_c)
     outdoor_mismatch_w(pump, air, pump.cycle_at(trial_c, condensing.at))
-  })
+  }) catch :refrigerant_table {
+    return none
+  }
+
+  across = evaporating_span(pump)
+  if evaporating.past == :low and span.low != across.low { return none }
+  if evaporating.past == :high and span.high != across.high { return none }
 
   condensing = find_condensing(pump, air, evaporating.at)
   cycle = pump.cycle_at(evaporating.at, condensing.at)
@@ -129,12 +161,26 @@ fn find_condensing(pump: HeatPump, air: Air, evaporating_c: F64) -> Crossing {
     is_stopped(pump, air, pump.cycle_at(evaporating_c, result.at), :condensing_high)
   }
 
-  mapped = pump.map.outline.condensing_at(evaporating_c) else fail Uncovered.compressor_map
-  span = mapped.overlap(pump.refrigerant.span())
+  span = condensing_span(pump, evaporating_c)
   if span.is_empty() { fail Uncovered.refrigerant_table }
   find_crossing(span, search_tolerance_w, trial_c => {
     indoor_mismatch_w(pump, air, pump.cycle_at(evaporating_c, trial_c))
   })
+}
+
+// The evaporating temperatures that both tables cover.
+fn evaporating_span(pump: HeatPump) -> Span {
+  pump.map.outline.evaporating().overlap(pump.refrigerant.span())
+}
+
+// The condensing temperatures at which there's a cycle. The subcooled liquid is colder than that,
+// and has to be in the refrigerant table too.
+fn condensing_span(pump: HeatPump, evaporating_c: F64) -> Span {
+  mapped = pump.map.outline.condensing_at(evaporating_c) else fail Uncovered.compressor_map
+  listed = pump.refrigerant.span()
+  span = mapped.overlap(listed)
+  if span.low - pump.subcooling_k >= listed.low { return span }
+  Span { ..span, low: listed.low + pump.subcooling_k + margin_k }
 }
 
 // This rises with the evaporating temperature.

@@ -58,10 +58,12 @@ spec fn is_stopped(pump: HeatPump, air: Air, cycle: Cycle, side: Side) -> Bool {
   across = pump.map.outline.evaporating().overlap(pump.refrigerant.span())
   mapped = pump.map.outline.condensing_at(evaporating_c) else return false
   up = mapped.overlap(pump.refrigerant.span())
+  has_coldest_liquid = condensing_c - pump.subcooling_k <= pump.refrigerant.span().low + 1e-6
   match side {
     :evaporating_low => evaporating_c == across.low and spare_outdoors_w(pump, air, cycle) > 0.0
     :evaporating_high => evaporating_c == across.high and spare_outdoors_w(pump, air, cycle) < 0.0
-    :condensing_low => condensing_c == up.low and spare_indoors_w(pump, air, cycle) > 0.0
+    :condensing_low =>
+      (condensing_c == up.low or has_coldest_liquid) and spare_indoors_w(pump, air, cycle) > 0.0
     :condensing_high => condensing_c == up.high and spare_indoors_w(pump, air, cycle) < 0.0
   }
 }
