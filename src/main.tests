@@ -90,6 +90,28 @@ test "nor does a corner whose subcooled liquid is below the table" with scenario
   })
 }
 
+test "a pump that runs just past a step in its envelope isn't called off" with scenarios {
+  with_example(() => {
+    change_file("s.json", `"heat_loss_w_k": 250`, `"heat_loss_w_k": 150`)
+    change_file("s.json", `"ua_w_k": 800`, `"ua_w_k": 200`)
+    change_file(
+      "s.json",
+      `"envelope": [`,
+      `"envelope": [{ "evaporating_c": -10.1, "min_condensing_c": 20, "max_condensing_c": 40 },`,
+    )
+    ranges = printed_ranges()
+    expect ranges.has("-5.7 to 0.7 pump alone")
+
+    // A map that's cut to the same step still covers the whole envelope.
+    change_file(
+      "c.csv",
+      "-20,50,65.9,1710\n",
+      "-10.1,20,105.6,1260\n-10.1,30,103.7,1549\n-10.1,40,101.4,1803\n",
+    )
+    expect printed_ranges() == ranges
+  })
+}
+
 test "no output is reported for vapor that would be warmer than the air" with scenarios {
   with_example(() => {
     // At -20 °C the refrigerant would boil at -23.5 °C, and so leave the coil at -18.5 °C.
