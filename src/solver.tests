@@ -197,7 +197,7 @@ fn map_with_columns(columns: [(F64, F64, F64)]) -> CompressorMap {
   CompressorMap.parse(text)
 }
 
-// A column's ends, and how far it is to the next one.
+// A column's ends, and how far it is to the next one. A small gap makes the edges steep.
 data DrawnColumn { bottom: Notch, top: Notch, gap: Notch }
 
 // Returns none if two neighbors don't overlap, since the program refuses such a map.
@@ -211,7 +211,7 @@ fn drawn_map(drawn: [DrawnColumn]) -> CompressorMap? {
     }
 
     columns.push((evaporating_c, low, high))
-    evaporating_c += 10.0 + F64(column.gap)
+    evaporating_c += [13.0, 5.0, 1.0, 0.01][column.gap]
   }
 
   map_with_columns(columns)
@@ -245,7 +245,7 @@ test "a balance inside the tables is found, whatever their shape elsewhere" (
   map = drawn_map(columns) else return
   pump = HeatPump {
     refrigerant: samples.refrigerant(
-      [-50.0, -18.1, -3.1, 4.9][table_start],
+      [-50.0, -22.1, -14.1, -3.1][table_start],
       [90.0, 50.1, 38.1, 28.1][table_end],
     ),
     map,
@@ -253,7 +253,7 @@ test "a balance inside the tables is found, whatever their shape elsewhere" (
     outdoor_coil: Coil { ua_w_k: 400.0 + 600.0 * F64(outdoor_size), airflow_m3_h: 4000.0 },
     indoor_coil: Coil { ua_w_k: 150.0 + 300.0 * F64(indoor_size), airflow_m3_h: 2000.0 },
     superheat_k: 0.0,
-    subcooling_k: 7.0 * F64(subcooling),
+    subcooling_k: 10.0 * F64(subcooling),
   }
 
   sections = map.outline.sections
