@@ -9,7 +9,7 @@ part solver_pieces, solver_terms
 import ./heat_pump { Cycle, HeatPump, Uncovered }
 import ./interpolation { Span }
 import ./region { Side }
-import ./roots { Crossing, find_crossing }
+import ./roots { Crossing, End, find_crossing }
 
 pub type Operation = running(Cycle) | off(Side) | unsolved(Obstacle)
 
@@ -103,19 +103,27 @@ fn search(pump: HeatPump, air: Air) -> (Cycle, List<Side>) {
 
   across = evaporating_span(pump)
   if across.is_empty() { fail Uncovered.refrigerant_table }
-  if search_within(pump, air, across) is some(ending) { return ending }
-
-  // The tables have a gap, and the balance may be on either side of it.
-  for piece in split_evaporating_span(pump) {
-    if search_within(pump, air, piece) is some(ending) { return ending }
+  var ending = search_within(pump, air, across)
+  if ending is some((cycle, stops))
+      and not stops.has(:condensing_low)
+      and not stops.has(:condensing_high) {
+    return (cycle, stops)
   }
 
-  fail Uncovered.refrigerant_table
+  // It met a gap in the tables, or was held at their top or bottom. Either can hide a balance.
+  for piece in split_evaporating_span(pump, air) {
+    (cycle, stops) = search_within(pump, air, piece) else continue
+    if stops.is_empty() { return (cycle, stops) }
+    if ending is none { ending = (cycle, stops) }
+  }
+
+  ending else fail Uncovered.refrigerant_table
 }
 
 // Searches just these evaporating temperatures. Returns none if it meets one that has no cycle, or
 // is stopped at an end of the span where the tables go on.
 fn search_within(pump: HeatPump, air: Air, span: Span) -> (Cycle, List<Side>)? {
+  claim if has_every_cycle(pump) and is_part_of(span, evaporating_span(pump)) { succeeds }
   claim if has_every_cycle(pump) and identical(span, evaporating_span(pump)) {
     succeeds and result is not none
   }
@@ -180,7 +188,16 @@ fn condensing_span(pump: HeatPump, evaporating_c: F64) -> Span {
   listed = pump.refrigerant.span()
   span = mapped.overlap(listed)
   if span.low - pump.subcooling_k >= listed.low { return span }
-  Span { ..span, low: listed.low + pump.subcooling_k + margin_k }
+  Span { ..span, low: subcools_to(listed.low, pump.subcooling_k) }
+}
+
+// The condensing temperature whose subcooled liquid is at `liquid_c`, or a hair warmer.
+fn subcools_to(liquid_c: F64, subcooling_k: F64) -> F64 {
+  claim if liquid_c.abs() <= 1000.0 and 0.0 <= subcooling_k <= 1e9 {
+    result - subcooling_k <= liquid_c + 1e-6
+  }
+
+  liquid_c + subcooling_k + margin_k
 }
 
 // This rises with the evaporating temperature.

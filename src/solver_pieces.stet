@@ -1,21 +1,32 @@
 // Splits the evaporating temperatures into pieces that can each be searched from end to end.
+//
+// The outer search needs a mismatch that rises. It does while the indoor coil agrees, but it can
+// fall while the inner search is held at a steep edge of the map. So each piece has just one hold.
 part of solver
 
-// The pieces are coldest first. In each, every temperature has a cycle, or none does.
-fn split_evaporating_span(pump: HeatPump) -> List<Span> {
+// What keeps the indoor coil from agreeing at an evaporating temperature.
+type Hold = nothing | no_cycle | map_edge(End) | table_edge(End)
+
+// The pieces are coldest first.
+fn split_evaporating_span(pump: HeatPump, air: Air) -> List<Span> {
+  claim every piece in result { is_part_of(piece, evaporating_span(pump)) }
+
   sections = pump.map.outline.sections
+  across = evaporating_span(pump)
   var pieces = List<Span>()
   for at in 1..sections.size {
-    // The map's edges are straight between two columns, so what has ended there doesn't come back.
-    var rest = Span {
-      low: sections[at - 1].evaporating_c,
-      high: sections[at].evaporating_c,
-    }.overlap(evaporating_span(pump))
+    invariant every piece in pieces { is_part_of(piece, across) }
 
+    // The map's edges are straight between two columns, so a hold that ends doesn't come back.
+    strip = Span { low: sections[at - 1].evaporating_c, high: sections[at].evaporating_c }
+    var rest = strip.overlap(across)
     while not rest.is_empty() {
-      first = has_cycle_at(pump, rest.low)
+      invariant across.low <= rest.low and rest.high <= across.high
+      invariant every piece in pieces { is_part_of(piece, across) }
+
+      first = hold_at(pump, air, rest.low)
       change = find_crossing(rest, 0.0, trial_c => {
-        if has_cycle_at(pump, trial_c) == first { -1.0 } else { 1.0 }
+        if hold_at(pump, air, trial_c) == first { -1.0 } else { 1.0 }
       })
 
       piece = if change.past is none { Span { ..rest, high: change.at - margin_k } } else { rest }
@@ -27,6 +38,11 @@ fn split_evaporating_span(pump: HeatPump) -> List<Span> {
   pieces
 }
 
-fn has_cycle_at(pump: HeatPump, evaporating_c: F64) -> Bool {
-  not condensing_span(pump, evaporating_c).is_empty()
+fn hold_at(pump: HeatPump, air: Air, evaporating_c: F64) -> Hold {
+  condensing = find_condensing(pump, air, evaporating_c) catch _ { return :no_cycle }
+
+  end = condensing.past else return :nothing
+  mapped = pump.map.outline.condensing_at(evaporating_c) else panic("it was just searched")
+  edge_c = if end == :low { mapped.low } else { mapped.high }
+  if condensing.at == edge_c { :map_edge(end) } else { :table_edge(end) }
 }

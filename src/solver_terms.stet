@@ -81,3 +81,7 @@ spec fn has_every_cycle(pump: HeatPump) -> Bool {
     if pump.map.outline.evaporating().has(evaporating_c) { has_cycles_at(pump, evaporating_c) }
   }
 }
+
+spec fn is_part_of(piece: Span, whole: Span) -> Bool {
+  whole.low <= piece.low <= piece.high <= whole.high
+}
