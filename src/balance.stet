@@ -193,11 +193,17 @@ pub fn Regime.group(self) -> Group {
 
 // This is none for the coldest range, which has no lower end.
 pub fn Range.from_c(self) -> Celsius? {
+  claim (result is none) == (@from == -2731)
+  claim if result is some(degrees) { (degrees * 10.0 - F64(@from)).abs() <= 1e-9 }
+
   if @from == coldest { none } else { celsius(@from) }
 }
 
 // This is none for the warmest, which is the one with no demand.
 pub fn Range.to_c(self) -> Celsius? {
+  claim (result is none) == (@to == 10_000)
+  claim if result is some(degrees) { (degrees * 10.0 - F64(@to)).abs() <= 1e-9 }
+
   if @to == warmest { none } else { celsius(@to) }
 }
 

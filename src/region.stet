@@ -42,6 +42,10 @@ pub fn Region.new(name: Str, unsorted: [Section]) -> Region {
 }
 
 pub fn Region.evaporating(self) -> Span {
+  claim every section in @sections { result.has(section.evaporating_c) }
+  claim any section in @sections { section.evaporating_c == result.low }
+  claim any section in @sections { section.evaporating_c == result.high }
+
   Span { low: @sections[0].evaporating_c, high: @sections[@sections.size - 1].evaporating_c }
 }
 
@@ -104,13 +108,15 @@ pub fn Region.ends_by(self, side: Side, evaporating_c: F64, condensing_c: F64) -
       or condensing_c >= span.high - 1e-9
   }
 
-  // One that's on or past a side is found to be.
+  // One is found to be past a side just when it's on or past that one.
   claim if side == :evaporating_low { result == (evaporating_c <= @evaporating().low) }
   claim if side == :evaporating_high { result == (evaporating_c >= @evaporating().high) }
+
+  // The top and the bottom go on level past the ends, and allow for rounding.
   claim if @condensing_at(evaporating_c.clamp(@evaporating().low, @evaporating().high))
       is some(span) {
-    (if side == :condensing_low and condensing_c <= span.low { result })
-      and (if side == :condensing_high and condensing_c >= span.high { result })
+    (if side == :condensing_low { result == (condensing_c <= span.low + 1e-9) })
+      and (if side == :condensing_high { result == (condensing_c >= span.high - 1e-9) })
   }
 
   evaporating = @evaporating()
