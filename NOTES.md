@@ -5,6 +5,20 @@
   unsolved, since the output would be overstated. It's easy to reach: the example with 5 K of
   superheat is unsolved from -21.7 to -9.4 °C. A real expansion valve would throttle and go on with
   less output, but the spec lists no input for a valve, and the coil model has only one zone.
+- **Should a table that looks mistyped be refused?** Values are taken as given. In the example's map,
+  14350 W for 1435 moves the balance point from -7.9 to -19.1 °C, and enthalpies in J/kg give
+  "Balance point: none", both with exit code 0. A check would need limits on what's plausible, which
+  the spec doesn't give.
+- **May the tables be extended, just to tell off from unsolved?** They aren't, so the answer goes by
+  the edges at which the search stopped. That errs both ways if they don't cover the envelope. With
+  the example's map cut to 30 °C and up and an indoor `ua_w_k` of 1500, -24.9 to -21.7 °C is unsolved,
+  though the full map shows it off. And if the envelope steps up above the map's top, about a degree
+  beside the step is called off where the pump may run, which is a known exception to rule 6.
+- **Should the first line and the exit code say more about what's uncertain?** The first line goes
+  only by the tenth of a degree below the balance point, even if a colder range is unsolved. An
+  unknown or "or colder" balance point exits with 0 if no input hour is unsolved.
+- **Should hours with more than six decimal places be rounded?** They're refused, so that totals are
+  exact, but a spreadsheet may well export 0.333333333.
 - **Should frost and cycling count against "real output"?** The spec lists no input for either, so
   the model is steady state. A real unit does worse in damp weather near freezing, so its balance
   point is somewhat warmer than the one reported.
@@ -22,8 +36,10 @@
    agree. Nothing is guessed from beyond the end of a table, and neither coil takes the refrigerant
    past the temperature of its air.
 4. The house gets the heat that it loses: the pump gives what it can, and the backup gives the rest.
-5. The pump keeps up at the reported balance point, and isn't found to keep up anywhere below it.
+5. The pump keeps up at the reported balance point, and isn't found to at any colder tenth of a
+   degree.
 6. What couldn't be solved is never passed off as pump heat, backup heat or a known balance point.
+7. A balance that both tables cover is found, whatever shape they have elsewhere.
 
 ## Other rules
 - A pump whose output exactly equals the demand needs no backup.

@@ -23,8 +23,9 @@ Then come a line for each outdoor temperature, the hours in each group and the s
 Output, Power and COP are for the pump running nonstop with its fans, and the energy counts only the
 time that it has to run. Add `--json` for unrounded numbers, with the pressures and the mass flow.
 
-The exit code is 0 for a full answer, 1 for a report with unsolved hours, 2 for a bad option or
-input, and 3 if the output couldn't be written.
+The exit code is 0 if every input hour was solved, 1 for a report with unsolved hours, 2 for a bad
+option or input, and 3 if the output couldn't be written. With 0, the balance point may still be
+unknown, or only a bound.
 
 ## Inputs
 Units are metric, and each name ends with its unit. Rows may come in any order. The example's numbers
@@ -50,7 +51,8 @@ The refrigerant takes up `mass flow × (suction enthalpy − liquid enthalpy)` o
 up indoors along with the compressor's power. A coil passes `C × (1 − exp(−UA / C))` watts for each
 kelvin between the refrigerant and the incoming air, where C is the airflow's heat capacity. The
 compressor has one speed. Frost and cycling losses are left out, and the backup is resistance heat.
-The search assumes that there's one balance at each outdoor temperature, as on a smooth map.
+The search assumes that there's one balance at each outdoor temperature, as on a smooth map. Nothing
+checks that the map is smooth, so a mistyped value can give a wrong answer with no warning.
 
 | Group | When |
 |-|-|
@@ -85,7 +87,7 @@ The proofs are about runs that get as far as a report. They don't rule out a cra
   - If it ended by itself and the coils agree, it's off just when that's outside the envelope.
     Inside, it runs unless a physical check fails. If they don't agree, it's unsolved.
   - The search is stopped short only at a table's edge, by a coil that calls for going further. It's
-    then off if the envelope has ended there too, and unsolved if not.
+    then off if the envelope has ended too on every side that stopped it, and unsolved if not.
   - The search is abandoned, as unsolved, only if the tables lack a cycle inside the map's outline.
 - *Ranges.* They hold each tenth of a degree from -273.1 to 1000 °C once, in the group that a row of
   hours at that temperature gets.
@@ -105,8 +107,9 @@ three physical checks.
 **Only tested**
 - That the search brings the coils to agree when they can, and that a balance beyond a table's edge
   is on the side where the search stopped. The solver is compared with a separate model that has no
-  tables. A map with a wild value, or an envelope with a nearly vertical edge, can still get "off"
-  wrongly.
+  tables, and has to find balances that are planted in ragged maps and short tables. Where the
+  tables don't cover the envelope, a pump that's off may be called unsolved, and beside a nearly
+  vertical edge of the envelope, one that runs may be called off.
 - Reading the files, the values interpolated in the map and the refrigerant table, that the map has
   one everywhere in its outline, and the formulas for a coil and for the heat that's taken up.
 - That the season's three kinds of heat add up to its demand, the COPs, and which of the two tables
