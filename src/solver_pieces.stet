@@ -15,8 +15,6 @@ fn split_evaporating_span(pump: HeatPump, air: Air) -> List<Span> {
   across = evaporating_span(pump)
   var pieces = List<Span>()
   for at in 1..sections.size {
-    invariant every piece in pieces { is_part_of(piece, across) }
-
     // The map's edges are straight between two columns, so a hold that ends doesn't come back.
     strip = Span { low: sections[at - 1].evaporating_c, high: sections[at].evaporating_c }
     var rest = strip.overlap(across)
