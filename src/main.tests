@@ -124,6 +124,61 @@ test "no output is reported for vapor that would be warmer than the air" with sc
   })
 }
 
+const superheat_5_report: [u8] = embed "../golden/superheat_5.txt"
+const rated_superheat_report: [u8] = embed "../golden/superheat_11.1.txt"
+const large_indoor_coil_report: [u8] = embed "../golden/large_indoor_coil.txt"
+const cold_edge_report: [u8] = embed "../golden/on_the_cold_edge.txt"
+
+// Replaces the example's envelope with one that has these (evaporating, lowest, highest) sections.
+fn write_envelope(sections: [(F64, F64, F64)]) {
+  text = read_file("s.json") else panic("the example has that file")
+  entries = sections.map(((evaporating_c, low, high)) => {
+    `{"evaporating_c":`
+      + "{evaporating_c}"
+      + `,"min_condensing_c":`
+      + "{low}"
+      + `,"max_condensing_c":`
+      + "{high}"
+      + "}"
+  })
+
+  write_file("s.json", text.cut('[').0 + "[" + entries.join(",") + "]}")
+}
+
+test "at an ordinary superheat the valve throttles, and every hour is solved" with scenarios {
+  (superheat_k, report) = each((5.0, superheat_5_report[..]), (11.1, rated_superheat_report[..]))
+  with_example(() => {
+    change_file("s.json", `"superheat_k": 3`, `"superheat_k": ` + "{superheat_k}")
+    expect run_command(arguments) == CommandResult { stdout: report.utf8_lossy() }
+  })
+}
+
+test "liquid backs up in a large indoor coil, with or without throttling" with scenarios {
+  with_example(() => {
+    change_file("s.json", `"superheat_k": 3`, `"superheat_k": 5`)
+    change_file("s.json", `"subcooling_k": 4`, `"subcooling_k": 8.3`)
+    change_file("s.json", `800, "airflow_m3_h": 1700`, `2000, "airflow_m3_h": 3000`)
+    write_file("h.csv", "outdoor_c,hours\n-18,50\n-12,200\n-6,700\n4,1500\n12,1000\n")
+    expect run_command(arguments) == CommandResult { stdout: large_indoor_coil_report.utf8_lossy() }
+  })
+}
+
+test "a pump that's held exactly on the envelope's cold edge runs" with scenarios {
+  with_example(() => {
+    // As floats, -17.6 minus 5.6 is a hair below -23.2.
+    change_file("s.json", `"superheat_k": 3`, `"superheat_k": 5.6`)
+    change_file("s.json", `"heat_loss_w_k": 250`, `"heat_loss_w_k": 100`)
+    write_envelope([(-23.2, 20.0, 60.0), (15.0, 20.0, 60.0)])
+    write_file(
+      "c.csv",
+      "evaporating_c,condensing_c,mass_flow_kg_h,power_w\n"
+        + "-23.2,20,64,1200\n-23.2,60,55,1700\n15,20,238,580\n15,60,228,2900\n",
+    )
+    write_file("h.csv", "outdoor_c,hours\n-17.7,10\n-17.6,20\n0,100\n")
+    expect run_command(arguments) == CommandResult { stdout: cold_edge_report.utf8_lossy() }
+  })
+}
+
 test "the JSON report has the same answers" with scenarios {
   with_example(() => {
     report = json.parse(run_command("{arguments} --json").stdout)
