@@ -69,7 +69,8 @@ test "a cycle that a coil disagrees with isn't accepted" {
 }
 
 // Finds the sample pump's balance from its formulas, with no tables and no limits, by easing each
-// temperature toward what its coil asks for. Returns both temperatures and the heat indoors.
+// temperature toward what its coil asks for, or as near to that as its air allows. Returns both
+// temperatures and the heat indoors.
 fn model_balance(pump: HeatPump, air: Air) -> (F64, F64, F64) {
   var evaporating_c = air.outdoor_c, condensing_c = air.indoor_c, heat_w = 0.0
   for _ in 0..400 {
@@ -78,12 +79,14 @@ fn model_balance(pump: HeatPump, air: Air) -> (F64, F64, F64) {
       - samples.liquid_kj_kg(condensing_c - pump.subcooling_k)
     absorbed_w = samples.mass_flow_kg_h(evaporating_c, condensing_c) / 3600.0 * gain_kj_kg * 1000.0
     heat_w = absorbed_w + samples.power_w(evaporating_c, condensing_c)
-    evaporating_c += 0.2
-      * (air.outdoor_c - model_approach_k(pump.outdoor_coil, absorbed_w) - evaporating_c)
-    condensing_c += 0.2 * (air.indoor_c + model_approach_k(pump.indoor_coil, heat_w) - condensing_c)
+    below_air_k = max(model_approach_k(pump.outdoor_coil, absorbed_w), pump.superheat_k)
+    above_air_k = max(model_approach_k(pump.indoor_coil, heat_w), pump.subcooling_k)
+    evaporating_c += 0.2 * (air.outdoor_c - below_air_k - evaporating_c)
+    condensing_c += 0.2 * (air.indoor_c + above_air_k - condensing_c)
   }
 
-  (evaporating_c, condensing_c, heat_w)
+  // Easing never quite arrives, and a temperature that's held may be exactly on an edge.
+  (evaporating_c.round_to(11), condensing_c.round_to(11), heat_w)
 }
 
 // How far the refrigerant is from the incoming air, by the log-mean temperature difference.
@@ -94,6 +97,7 @@ fn model_approach_k(coil: Coil, heat_w: F64) -> F64 {
 }
 
 type Notch = Int where 0 <= it <= 3
+type Superheat = Int where 0 <= it <= 4
 data Trim { left: Notch, right: Notch, bottom: Notch, top: Notch }
 
 fn Trim.limits(self) -> Limits {
@@ -113,7 +117,7 @@ test "the solver agrees with a model that has no tables" (
   outdoor_size: Notch,
   indoor_size: Notch,
   indoor_warmth: Notch,
-  superheat: Notch,
+  superheat: Superheat,
   subcooling: Notch,
   map_trim: Trim,
   envelope_trim: Trim,
@@ -125,7 +129,7 @@ test "the solver agrees with a model that has no tables" (
     envelope: samples.envelope(allowed),
     outdoor_coil: Coil { ua_w_k: 400.0 + 600.0 * F64(outdoor_size), airflow_m3_h: 4000.0 },
     indoor_coil: Coil { ua_w_k: 250.0 + 500.0 * F64(indoor_size), airflow_m3_h: 2000.0 },
-    superheat_k: 2.5 * F64(superheat),
+    superheat_k: [0.0, 2.5, 5.0, 7.5, 11.1][superheat],
     subcooling_k: 4.0 * F64(subcooling),
   }
 
@@ -136,18 +140,14 @@ test "the solver agrees with a model that has no tables" (
     (evaporating_c, condensing_c, heat_w) = model_balance(pump, air)
     is_allowed = encloses(allowed, evaporating_c, condensing_c)
     is_mapped = encloses(mapped, evaporating_c, condensing_c)
-    can_superheat = air.outdoor_c - evaporating_c >= pump.superheat_k
-    can_subcool = condensing_c - air.indoor_c >= pump.subcooling_k
     match solve(pump, air) {
       :running(cycle) => {
-        expect is_allowed and is_mapped and can_superheat and can_subcool
+        expect is_allowed and is_mapped
         expect cycle.evaporating_c.is_near(evaporating_c, 1e-6)
         expect cycle.condensing_c.is_near(condensing_c, 1e-6)
         expect cycle.rejected_w().is_near(heat_w, 1e-3)
       }
       :off(_) => expect not is_allowed
-      :unsolved(:superheat_too_high) => expect is_allowed and is_mapped and not can_superheat
-      :unsolved(:subcooling_too_high) => expect is_allowed and is_mapped and not can_subcool
       :unsolved(obstacle) => {
         expect obstacle == :beyond_compressor_map and not is_mapped and not map_covers_envelope
       }
@@ -217,27 +217,27 @@ fn drawn_map(drawn: [DrawnColumn]) -> CompressorMap? {
   map_with_columns(columns)
 }
 
-// Works backward from a cycle to the air at which it's the balance, and expects to be led to it.
-fn expect_to_find(pump: HeatPump, planted: Cycle) {
-  air = Air {
-    outdoor_c: planted.evaporating_c + model_approach_k(pump.outdoor_coil, planted.absorbed_w),
-    indoor_c: planted.condensing_c - model_approach_k(pump.indoor_coil, planted.rejected_w()),
+// Works backward from a cycle to the air at which it's the balance.
+fn air_for(pump: HeatPump, planted: Cycle) -> Air {
+  below_air_k = max(model_approach_k(pump.outdoor_coil, planted.absorbed_w), pump.superheat_k)
+  above_air_k = max(model_approach_k(pump.indoor_coil, planted.rejected_w()), pump.subcooling_k)
+  Air {
+    outdoor_c: planted.evaporating_c + below_air_k,
+    indoor_c: planted.condensing_c - above_air_k,
   }
+}
 
-  found = solve(pump, air)
-  if planted.condensing_c - pump.subcooling_k < air.indoor_c {
-    expect found == :unsolved(:subcooling_too_high)
-  } else {
-    expect found is :running(cycle)
-      and cycle.evaporating_c.is_near(planted.evaporating_c, 1e-6)
-      and cycle.condensing_c.is_near(planted.condensing_c, 1e-6)
-  }
+fn expect_to_find(pump: HeatPump, planted: Cycle) {
+  expect solve(pump, air_for(pump, planted)) is :running(cycle)
+    and cycle.evaporating_c.is_near(planted.evaporating_c, 1e-6)
+    and cycle.condensing_c.is_near(planted.condensing_c, 1e-6)
 }
 
 test "a balance inside the tables is found, whatever their shape elsewhere" (
   columns: [DrawnColumn; 4],
   table_start: Notch,
   table_end: Notch,
+  superheat: Notch,
   subcooling: Notch,
   outdoor_size: Notch,
   indoor_size: Notch,
@@ -252,7 +252,7 @@ test "a balance inside the tables is found, whatever their shape elsewhere" (
     envelope: map.outline,
     outdoor_coil: Coil { ua_w_k: 400.0 + 600.0 * F64(outdoor_size), airflow_m3_h: 4000.0 },
     indoor_coil: Coil { ua_w_k: 150.0 + 300.0 * F64(indoor_size), airflow_m3_h: 2000.0 },
-    superheat_k: 0.0,
+    superheat_k: 5.0 * F64(superheat),
     subcooling_k: 10.0 * F64(subcooling),
   }
 
@@ -272,6 +272,54 @@ test "a balance inside the tables is found, whatever their shape elsewhere" (
         }
 
         expect_to_find(pump, planted)
+      }
+    }
+  }
+}
+
+// These are in tenths of a degree, as they'd be typed, so that floats can't hold them exactly.
+type Offset = Int where 0 <= it <= 150
+
+fn degrees(tenths: Int) -> F64 { F64(tenths) / 10.0 }
+
+test "a pump that's held on any edge or corner runs, however its numbers round" (
+  left: Offset,
+  bottom: Offset,
+  superheat: Offset,
+  subcooling: Offset,
+) {
+  // The top and the bottom both rise by a tenth of a degree for each tenth across.
+  (cold, low) = (left - 250, bottom + 250)
+  map = map_with_columns([
+    (degrees(cold), degrees(low), degrees(low + 150)),
+    (degrees(cold + 130), degrees(low + 130), degrees(low + 280)),
+  ])
+
+  exact = HeatPump {
+    ..samples.ideal_pump(),
+    map,
+    envelope: map.outline,
+    superheat_k: degrees(superheat + 1),
+    subcooling_k: degrees(subcooling + 1),
+  }
+
+  wide = Limits { left: -30.0, top: 70.0 }
+  for pump in [
+    exact,
+    HeatPump { ..exact, map: samples.map(wide) },
+    HeatPump { ..exact, envelope: samples.envelope(wide) },
+  ] {
+    for across in [0, 37, 130] {
+      for up in [0, 70, 150] {
+        (evaporating, condensing) = (cold + across, low + across + up)
+        air = Air {
+          outdoor_c: degrees(evaporating + superheat + 1),
+          indoor_c: degrees(condensing - subcooling - 1),
+        }
+
+        expect solve(pump, air) is :running(cycle)
+          and cycle.evaporating_c.is_near(degrees(evaporating), 1e-9)
+          and cycle.condensing_c.is_near(degrees(condensing), 1e-9)
       }
     }
   }
