@@ -1,10 +1,6 @@
 # Notes
 
 ## Open questions
-- **What should happen when the air can't give the stated superheat or subcooling?** Those hours are
-  unsolved, since the output would be overstated. It's easy to reach: the example with 5 K of
-  superheat is unsolved from -21.7 to -9.4 °C. A real expansion valve would throttle and go on with
-  less output, but the spec lists no input for a valve, and the coil model has only one zone.
 - **Should a table that looks mistyped be refused?** Values are taken as given. In the example's map,
   14350 W for 1435 moves the balance point from -7.9 to -19.1 °C, and enthalpies in J/kg give
   "Balance point: none", both with exit code 0. A check would need limits on what's plausible, which
@@ -32,9 +28,11 @@
 1. Every input hour lands in exactly one group: no demand, pump alone, backup needed or unsolved.
 2. The compressor is never counted as running outside its envelope. There it gives no heat and uses
    no electricity, and the backup carries the whole house.
-3. An output is reported only at temperatures where the compressor, the refrigerant and both coils
-   agree. Nothing is guessed from beyond the end of a table, and neither coil takes the refrigerant
-   past the temperature of its air.
+3. An output is reported only at temperatures where each coil either agrees with the compressor and
+   the refrigerant, or is held at its limit and could pass at least the cycle's heat. The limits are
+   outdoor minus `superheat_k`, and `indoor_c` plus `subcooling_k`. So neither coil takes the
+   refrigerant past its air, or passes more heat than its size allows. Nothing is guessed from beyond
+   the end of a table.
 4. The house gets the heat that it loses: the pump gives what it can, and the backup gives the rest.
 5. The pump keeps up at the reported balance point, and isn't found to at any colder tenth of a
    degree.
@@ -44,7 +42,12 @@
 ## Other rules
 - A pump whose output exactly equals the demand needs no backup.
 - An hour with no demand is in that group even if the pump would be off or unsolved.
-- A balance outside the envelope is off, even if its cycle would also fail a physical check.
+- A balance outside the envelope is off, even if its cycle would also fail the physical check.
+- A held temperature that misses an edge of the envelope or of a table by at most 1e-10 K is on that
+  edge, so that -17.6 minus 5.6 is on -23.2.
+- With no superheat, air that's exactly at the envelope's coldest evaporating temperature is off,
+  since the refrigerant would have to be colder still.
+- If a bumpy map has several balances, the limits don't change which is reported, unless it's past one.
 - The balance point counts as known if the tenth of a degree below it was solved, even if a colder
   range is unsolved. That range is still listed.
 - The exit code is 1 only for unsolved input hours. An unknown balance point alone doesn't set it.

@@ -11,12 +11,12 @@ is needed.
 
 That prints [example/report.txt](example/report.txt), which begins:
 
-    Balance point: -7.9 °C. Below it the pump falls short, and backup is needed.
+    Balance point: -8.0 °C. Below it the pump falls short, and backup is needed.
 
     Outdoor °C       Group
-    -21.8 and below  backup needed: off, evaporating too low
-    -21.7 to -8.0    backup needed
-    -7.9 to 16.9     pump alone
+    -20.1 and below  backup needed: off, evaporating too low
+    -20.0 to -8.1    backup needed
+    -8.0 to 16.9     pump alone
     17.0 and above   no demand
 
 Then come a line for each outdoor temperature, the hours in each group and the season's energy.
@@ -51,6 +51,14 @@ The refrigerant takes up `mass flow × (suction enthalpy − liquid enthalpy)` o
 up indoors along with the compressor's power. A coil passes `C × (1 − exp(−UA / C))` watts for each
 kelvin between the refrigerant and the incoming air, where C is the airflow's heat capacity. The
 compressor has one speed. Frost and cycling losses are left out, and the backup is resistance heat.
+
+Neither coil can take the refrigerant past its air. Where one would, the valve throttles or liquid
+backs up indoors. So the evaporating temperature is the colder of two: where the outdoor coil agrees,
+and outdoor minus `superheat_k`. The condensing temperature is the warmer of two: where the indoor
+coil agrees, and `indoor_c` plus `subcooling_k`. Both are true at once, and all figures come from the
+tables at those temperatures. If outdoor minus `superheat_k` is below the envelope's coldest
+evaporating temperature, the compressor is off, whatever the tables cover.
+
 The search assumes that there's one balance at each outdoor temperature, as on a smooth map. Nothing
 checks that the map is smooth, so a mistyped value can give a wrong answer with no warning.
 
@@ -59,13 +67,10 @@ checks that the map is smooth, so a mistyped value can give a wrong answer with 
 | no demand | It's at least `base_c` outdoors. |
 | pump alone | The pump's output meets the demand. |
 | backup needed | The output falls short, or the balance is outside the envelope and the compressor is off. |
-| unsolved | The balance is beyond a table that ends inside the envelope, the parts can't be made to agree, or the cycle fails a check below. These hours count toward the demand, but not the heat or the electricity. |
+| unsolved | The balance is beyond a table that ends inside the envelope, the parts can't be made to agree, or the cycle fails the check below. These hours count toward the demand, but not the heat or the electricity. |
 
-A balance inside the envelope gets three physical checks, and no others. The cycle has to draw heat
-from outdoors, with a COP no better than Carnot's. The superheated vapor can't leave the outdoor coil
-warmer than the outdoor air. The subcooled liquid can't leave the indoor coil colder than the indoor
-air. A large outdoor coil runs close to the air's temperature in cold weather, so it may leave those
-hours unsolved unless `superheat_k` is small.
+A balance inside the envelope gets one physical check. The cycle has to draw heat from outdoors, with
+a COP no better than Carnot's.
 
 ## What's proved, and what's only tested
 The proofs are about runs that get as far as a report. They don't rule out a crash.
@@ -82,12 +87,13 @@ The proofs are about runs that get as far as a report. They don't rule out a cra
   and as nobody's heat or electricity.
 - *Tables.* No cycle comes from beyond the refrigerant table or the map's outline. The envelope is
   the area inside its straight edges, to within a billionth of a kelvin.
-- *Running, off or unsolved.* The compressor is off if the air is no warmer than the envelope's
-  coldest evaporating temperature. Otherwise the answer follows from where the search ended:
-  - If it ended by itself and the coils agree, it's off just when that's outside the envelope.
-    Inside, it runs unless a physical check fails. If they don't agree, it's unsolved.
-  - The search is stopped short only at a table's edge, by a coil that calls for going further. It's
-    then off if the envelope has ended too on every side that stopped it, and unsolved if not.
+- *Running, off or unsolved.* The compressor is off if outdoor minus `superheat_k` is below the
+  envelope's coldest evaporating temperature by more than rounding, or the air is no warmer than
+  that. Otherwise the answer follows from where the search ended:
+  - If it ended by itself and each coil agrees or is held, it's off just when that's outside the
+    envelope. Inside, it runs unless the physical check fails. If a coil does neither, it's unsolved.
+  - The search is stopped short only at a table's edge, by a coil or an air's limit that calls for
+    going further. It's then off if the envelope has ended too on every side that stopped it, and unsolved if not.
   - The search is abandoned, as unsolved, only if the tables lack a cycle inside the map's outline.
 - *Ranges.* They hold each tenth of a degree from -273.1 to 1000 °C once, in the group that a row of
   hours at that temperature gets.
@@ -101,8 +107,9 @@ The proofs are about runs that get as far as a report. They don't rule out a cra
   follows the name of its own group.
 
 **Checked on every solve,** with a proof that the checks can't be skipped: a running compressor is
-inside its envelope, each coil agrees with the refrigerant to within 0.01 W, and the cycle passes the
-three physical checks.
+inside its envelope, and its cycle passes the physical check. Neither coil takes the refrigerant more
+than a billionth of a kelvin past its air. Each agrees with the refrigerant to within 0.01 W, or is
+held at its air's limit and could pass more.
 
 **Only tested**
 - That the search brings the coils to agree when they can, and that a balance beyond a table's edge

@@ -17,7 +17,7 @@ test "each part of the file goes to its place" {
   expect house == House { heat_loss_w_k: 250.0, indoor_c: 21.0, base_c: 17.0 }
   expect pump.outdoor_coil == Coil { ua_w_k: 1300.0, airflow_m3_h: 4200.0, fan_w: 0.0 }
   expect pump.indoor_coil == Coil { ua_w_k: 800.0, airflow_m3_h: 1700.0, fan_w: 250.0 }
-  expect (pump.superheat_k, pump.subcooling_k) == (3.0, 4.0)
+  expect (pump.superheat_k, pump.subcooling_k) == (5.0, 4.0)
   expect pump.envelope.has(-25.0, 40.0) and not pump.envelope.has(-25.0, 41.0)
 }
 

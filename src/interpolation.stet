@@ -12,6 +12,16 @@ pub fn Span.overlap(self, other: Span) -> Span {
   Span { low: max(@low, other.low), high: min(@high, other.high) }
 }
 
+// A sum of typed temperatures can miss its exact value by rounding, but by far less than this.
+pub const snap_k = 1e-10
+
+// Moves a value onto the end of the span that it has missed only by rounding.
+pub fn Span.snap(self, value: F64) -> F64 {
+  if @low - snap_k <= value < @low { return @low }
+  if @high < value <= @high + snap_k { return @high }
+  value
+}
+
 // A place in a table, `fraction` of the way from the row at `index` to the next one.
 pub data Position { index: Size, fraction: F64 }
 

@@ -25,6 +25,10 @@ fn change_file(name: Str, from: Str, to: Str) {
   write_file(name, text.replace(from, to))
 }
 
+fn set_superheat(superheat_k: F64) {
+  change_file("s.json", `"superheat_k": 5`, `"superheat_k": ` + "{superheat_k}")
+}
+
 // The table then starts at -10 °C, well inside the envelope.
 fn shorten_refrigerant_table() {
   change_file("r.csv", "-40,175,142,406,0.86\n-30,270,156,411,0.92\n-20,400,170,415,0.98\n", "")
@@ -42,6 +46,7 @@ test "the example's report" with scenarios {
 
 test "in a well insulated house the envelope sets the balance point" with scenarios {
   with_example(() => {
+    set_superheat(3.0)
     change_file("s.json", `"heat_loss_w_k": 250`, `"heat_loss_w_k": 80`)
     expect run_command(arguments).stdout
       .starts_with("Balance point: -21.7 °C. Below it the compressor is off")
@@ -50,6 +55,7 @@ test "in a well insulated house the envelope sets the balance point" with scenar
 
 test "unsolved hours are reported, and the exit code says so" with scenarios {
   with_example(() => {
+    set_superheat(3.0)
     shorten_refrigerant_table()
     result = run_command(arguments)
     expect result.exit_code == 1 and result.stderr == ""
@@ -69,6 +75,7 @@ fn printed_ranges() -> List<Text> {
 
 test "a corner of the map that's above the refrigerant table spoils nothing else" with scenarios {
   with_example(() => {
+    set_superheat(3.0)
     change_file("r.csv", "50,3063,286,422,2.44\n60,3834,309,413,3.90\n", "")
     change_file("c.csv", "power_w\n", "power_w\n25,45,310,1900\n25,60,305,2900\n")
     expect printed_ranges() == [
@@ -92,6 +99,7 @@ test "nor does a corner whose subcooled liquid is below the table" with scenario
 
 test "a pump that runs just past a step in its envelope isn't called off" with scenarios {
   with_example(() => {
+    set_superheat(3.0)
     change_file("s.json", `"heat_loss_w_k": 250`, `"heat_loss_w_k": 150`)
     change_file("s.json", `"ua_w_k": 800`, `"ua_w_k": 200`)
     change_file(
@@ -112,19 +120,7 @@ test "a pump that runs just past a step in its envelope isn't called off" with s
   })
 }
 
-test "no output is reported for vapor that would be warmer than the air" with scenarios {
-  with_example(() => {
-    // At -20 °C the refrigerant would boil at -23.5 °C, and so leave the coil at -18.5 °C.
-    change_file("s.json", `"superheat_k": 3`, `"superheat_k": 5`)
-    result = run_command(arguments)
-    expect result.exit_code == 1
-    lines = result.stdout.lines().map(line => line.words().list().join(" "))
-    expect lines.has("-20 48 9.25 ? ? ? ? ? ? unsolved: superheat_k is more than the air can give")
-    expect lines.has("-5 760 5.50 -10.6 36.1 6.73 2.06 3.26 0.00 pump alone")
-  })
-}
-
-const superheat_5_report: [u8] = embed "../golden/superheat_5.txt"
+const low_superheat_report: [u8] = embed "../golden/superheat_3.txt"
 const rated_superheat_report: [u8] = embed "../golden/superheat_11.1.txt"
 const large_indoor_coil_report: [u8] = embed "../golden/large_indoor_coil.txt"
 const cold_edge_report: [u8] = embed "../golden/on_the_cold_edge.txt"
@@ -145,17 +141,17 @@ fn write_envelope(sections: [(F64, F64, F64)]) {
   write_file("s.json", text.cut('[').0 + "[" + entries.join(",") + "]}")
 }
 
-test "at an ordinary superheat the valve throttles, and every hour is solved" with scenarios {
-  (superheat_k, report) = each((5.0, superheat_5_report[..]), (11.1, rated_superheat_report[..]))
+test "with little superheat the coils agree, and at a maker's rating the valve throttles"
+    with scenarios {
+  (superheat_k, report) = each((3.0, low_superheat_report[..]), (11.1, rated_superheat_report[..]))
   with_example(() => {
-    change_file("s.json", `"superheat_k": 3`, `"superheat_k": ` + "{superheat_k}")
+    set_superheat(superheat_k)
     expect run_command(arguments) == CommandResult { stdout: report.utf8_lossy() }
   })
 }
 
 test "liquid backs up in a large indoor coil, with or without throttling" with scenarios {
   with_example(() => {
-    change_file("s.json", `"superheat_k": 3`, `"superheat_k": 5`)
     change_file("s.json", `"subcooling_k": 4`, `"subcooling_k": 8.3`)
     change_file("s.json", `800, "airflow_m3_h": 1700`, `2000, "airflow_m3_h": 3000`)
     write_file("h.csv", "outdoor_c,hours\n-18,50\n-12,200\n-6,700\n4,1500\n12,1000\n")
@@ -166,7 +162,7 @@ test "liquid backs up in a large indoor coil, with or without throttling" with s
 test "a pump that's held exactly on the envelope's cold edge runs" with scenarios {
   with_example(() => {
     // As floats, -17.6 minus 5.6 is a hair below -23.2.
-    change_file("s.json", `"superheat_k": 3`, `"superheat_k": 5.6`)
+    set_superheat(5.6)
     change_file("s.json", `"heat_loss_w_k": 250`, `"heat_loss_w_k": 100`)
     write_envelope([(-23.2, 20.0, 60.0), (15.0, 20.0, 60.0)])
     write_file(
@@ -179,8 +175,20 @@ test "a pump that's held exactly on the envelope's cold edge runs" with scenario
   })
 }
 
+test "where a bumpy map has two balances, a limit that isn't reached doesn't choose"
+    with scenarios {
+  with_example(() => {
+    // The other balance at 4 °C gives 12,893 W.
+    change_file("c.csv", "142.0,2280", "142.0,9120")
+    write_file("h.csv", "outdoor_c,hours\n4,1\n")
+    report = json.parse(run_command("{arguments} --json").stdout)
+    expect report.at("temperatures").item(0).at("output_w").float().is_near(8232.605811, 1e-6)
+  })
+}
+
 test "the JSON report has the same answers" with scenarios {
   with_example(() => {
+    set_superheat(3.0)
     report = json.parse(run_command("{arguments} --json").stdout)
     point = report.at("balance_point")
     expect point.at("status").text() == "found" and point.at("limit").text() == "output"
@@ -230,7 +238,7 @@ fn balance_point_in_both() -> (Text, Text) {
 
 test "an unknown balance point isn't passed off as a pump that never keeps up" with scenarios {
   with_example(() => {
-    change_file("s.json", `"superheat_k": 3`, `"superheat_k": 30`)
+    change_file("r.csv", "40,2419,266,425,1.88\n50,3063,286,422,2.44\n60,3834,309,413,3.90\n", "")
     expect balance_point_in_both()
       == (
         "Balance point: unknown. The pump doesn't keep up at any temperature that was solved.",
@@ -314,7 +322,7 @@ fn Variation.top_c(self) -> F64 { [60.0, 42.0, 36.0, 30.0][@top] }
 
 fn Variation.write_files(self) {
   change_file("s.json", `"heat_loss_w_k": 250`, `"heat_loss_w_k": ` + "{@heat_loss_w_k()}")
-  change_file("s.json", `"superheat_k": 3`, `"superheat_k": ` + "{@superheat_k()}")
+  set_superheat(@superheat_k())
   change_file("s.json", ": 60 ", ": {@top_c()} ")
   if @has_short_table { shorten_refrigerant_table() }
 }

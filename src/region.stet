@@ -98,6 +98,25 @@ pub fn Region.has(self, evaporating_c: F64, condensing_c: F64) -> Bool {
   @condensing_at(evaporating_c) is some(span) and span.has(condensing_c)
 }
 
+// Returns the side that the point is past, or none if it's inside. One that's above the top or
+// below the bottom, exactly at either end, isn't past that end.
+pub fn Region.side_past(self, evaporating_c: F64, condensing_c: F64) -> Side? {
+  claim (result is none) == @has(evaporating_c, condensing_c)
+  claim if evaporating_c < @evaporating().low { result == :evaporating_low }
+  claim if evaporating_c > @evaporating().high { result == :evaporating_high }
+  claim if @condensing_at(evaporating_c) is some(span) {
+    (if condensing_c < span.low { result == :condensing_low })
+      and (if condensing_c > span.high and condensing_c >= span.low { result == :condensing_high })
+  }
+
+  span = @condensing_at(evaporating_c) else {
+    return if evaporating_c < @evaporating().low { :evaporating_low } else { :evaporating_high }
+  }
+
+  if span.has(condensing_c) { return none }
+  if condensing_c < span.low { :condensing_low } else { :condensing_high }
+}
+
 // Whether the point is on or past this side of the region.
 pub fn Region.ends_by(self, side: Side, evaporating_c: F64, condensing_c: F64) -> Bool {
   // A point that's inside by more than rounding is past no side.

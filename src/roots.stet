@@ -52,6 +52,41 @@ pub fn find_crossing<E>(span: Span, tolerance: F64, f: fn(F64) -> F64 fails E) -
   }
 }
 
+// The same, for an answer that can't leave `allowed`. A crossing that's beyond an end of that is
+// held there, and is past the span only if the place where it's held is.
+pub fn find_held_crossing<E>(
+  span: Span,
+  allowed: Span,
+  tolerance: F64,
+  f: fn(F64) -> F64 fails E,
+) -> Crossing {
+  require -1e9 <= span.low <= span.high <= 1e9, allowed.low <= allowed.high, tolerance >= 0.0
+
+  claim if succeeds and result.past == :low {
+    result.at == span.low
+      and allowed.low < span.low
+      and (allowed.high < span.low or f(result.at) > tolerance)
+  }
+
+  claim if succeeds and result.past == :high {
+    result.at == span.high
+      and allowed.high > span.high
+      and (allowed.low > span.high or f(result.at) < -tolerance)
+  }
+
+  claim if succeeds { span.has(result.at) }
+  claim if fails {
+    any x: F64 { span.has(x) and f(x) fails }
+  }
+
+  if allowed.high < span.low { return Crossing { at: span.low, past: :low } }
+  if allowed.low > span.high { return Crossing { at: span.high, past: :high } }
+  crossing = find_crossing(span.overlap(allowed), tolerance, f)
+  is_held = (crossing.past == :low and allowed.low >= span.low)
+    or (crossing.past == :high and allowed.high <= span.high)
+  if is_held { Crossing { at: crossing.at } } else { crossing }
+}
+
 const zero_to_ten = Span { low: 0.0, high: 10.0 }
 
 test "a crossing inside the span or on its end is found" {
@@ -73,4 +108,17 @@ test "the search ends at a jump" {
 test "the search stays inside the span, even if the function overflows" {
   crossing = find_crossing(zero_to_ten, 1e-9, x => (x - 4.0) * F64.max_value())
   expect crossing.at.is_near(4.0, 1e-12)
+}
+
+test "a crossing is held where it's allowed, even if that's outside the span" {
+  (low, high, root, wanted) = each(
+    (2.0, 8.0, 5.0, Crossing { at: 5.0 }),
+    (2.0, 8.0, -1.0, Crossing { at: 2.0 }),
+    (0.0, 10.0, 11.0, Crossing { at: 10.0 }),
+    (2.0, 12.0, 11.0, Crossing { at: 10.0, past: :high }),
+    (11.0, 12.0, 5.0, Crossing { at: 10.0, past: :high }),
+    (-2.0, -1.0, 5.0, Crossing { at: 0.0, past: :low }),
+  )
+
+  expect find_held_crossing(zero_to_ten, Span { low, high }, 1e-9, x => x - root) == wanted
 }

@@ -4,12 +4,16 @@
 // finds the condensing temperature at which the indoor coil passes the heat that it's given. The
 // outer one moves the evaporating temperature until the outdoor coil agrees too. Both stay within
 // the tables, so a balance that's beyond them leaves the search stopped at their edge.
+//
+// Neither coil can take the refrigerant past its air. Where one would, the valve throttles or
+// liquid backs up indoors, which holds that temperature at its bound while the coil has capacity to
+// spare.
 part solver_pieces, solver_terms
 
 import ./heat_pump { Cycle, HeatPump, Uncovered }
-import ./interpolation { Span }
+import ./interpolation { Span, snap_k }
 import ./region { Side }
-import ./roots { Crossing, End, find_crossing }
+import ./roots { Crossing, End, find_crossing, find_held_crossing }
 
 pub type Operation = running(Cycle) | off(Side) | unsolved(Obstacle)
 
@@ -18,15 +22,24 @@ pub type Obstacle =
   | beyond_refrigerant_table
   | no_agreement
   | impossible_cycle
-  | superheat_too_high   // The vapor would leave the outdoor coil warmer than the outdoor air.
-  | subcooling_too_high  // The liquid would leave the indoor coil colder than the indoor air.
 
 // The temperatures of the air that enters each coil.
 pub data Air { outdoor_c: F64, indoor_c: F64 }
 
+// How far the superheat and the subcooling let each temperature go toward its air's.
+data Bounds { warmest_evaporating_c: F64, coldest_condensing_c: F64 }
+
+const unbounded = Bounds {
+  warmest_evaporating_c: F64.infinity(),
+  coldest_condensing_c: -F64.infinity(),
+}
+
 // A cycle is accepted if each coil agrees with it this closely. The search aims much closer.
 const agreement_w = 0.01
 const search_tolerance_w = 1e-6
+
+// A temperature that's this close to its bound is held there.
+const held_k = 1e-9
 
 // The search keeps this far inside a limit that it has worked out, so rounding can't take it past.
 const margin_k = 1e-9
@@ -35,28 +48,35 @@ pub fn solve(pump: HeatPump, air: Air) -> Operation {
   // The compressor only runs inside its envelope.
   claim if result is :running(cycle) { pump.envelope.has(cycle.evaporating_c, cycle.condensing_c) }
 
-  // A running cycle is the one that the tables give, and each coil passes its heat to within 0.01
-  // W.
+  // A running cycle is the one that the tables give, and is possible.
   claim if result is :running(cycle) {
-    identical(cycle, pump.cycle_at(cycle.evaporating_c, cycle.condensing_c))
+    identical(cycle, pump.cycle_at(cycle.evaporating_c, cycle.condensing_c)) and cycle.is_possible()
   }
 
+  // Neither coil takes the refrigerant past its air, or passes more heat than its size allows. One
+  // that could pass more is held at its air's limit.
   claim if result is :running(cycle) {
     from_outdoors_w = pump.outdoor_coil.conductance_w_k() * (air.outdoor_c - cycle.evaporating_c)
-    to_indoors_w = pump.indoor_coil.conductance_w_k() * (cycle.condensing_c - air.indoor_c)
-    (cycle.absorbed_w - from_outdoors_w).abs() <= 0.01
-      and (to_indoors_w - (cycle.absorbed_w + cycle.compressor_w)).abs() <= 0.01
+    shortfall_w = cycle.absorbed_w - from_outdoors_w
+    vapor_past_air_k = cycle.evaporating_c - (air.outdoor_c - pump.superheat_k)
+    vapor_past_air_k <= 1e-9
+      and shortfall_w <= 0.01
+      and (shortfall_w >= -0.01 or vapor_past_air_k >= -1e-9)
   }
 
-  // It's a possible cycle, and neither coil takes the refrigerant past the temperature of its air.
   claim if result is :running(cycle) {
-    cycle.is_possible()
-      and cycle.evaporating_c + pump.superheat_k <= air.outdoor_c
-      and cycle.condensing_c - pump.subcooling_k >= air.indoor_c
+    to_indoors_w = pump.indoor_coil.conductance_w_k() * (cycle.condensing_c - air.indoor_c)
+    surplus_w = to_indoors_w - (cycle.absorbed_w + cycle.compressor_w)
+    liquid_past_air_k = (air.indoor_c + pump.subcooling_k) - cycle.condensing_c
+    liquid_past_air_k <= 1e-9
+      and surplus_w >= -0.01
+      and (surplus_w <= 0.01 or liquid_past_air_k >= -1e-9)
   }
 
-  // Air that's no warmer than the coldest allowed refrigerant can't heat it.
-  spec is_too_cold = air.outdoor_c <= pump.envelope.evaporating().low
+  // The air has to be warmer than the coldest allowed refrigerant, and by at least the superheat.
+  spec coldest_c = pump.envelope.evaporating().low
+  spec is_too_cold =
+    air.outdoor_c <= coldest_c or air.outdoor_c - pump.superheat_k < coldest_c - 1e-10
   claim if is_too_cold { result == :off(:evaporating_low) }
 
   // In warmer air, the answer is the one that's due for the place where the search ended.
@@ -76,8 +96,11 @@ pub fn solve(pump: HeatPump, air: Air) -> Operation {
     result == :unsolved(:beyond_refrigerant_table)
   }
 
-  // The refrigerant has to be colder than the outdoor air, so this needs no table.
-  if air.outdoor_c <= pump.envelope.evaporating().low { return :off(:evaporating_low) }
+  // This needs no table. Even with no superheat, the refrigerant has to be colder than the air.
+  edge_c = pump.envelope.evaporating().low
+  if air.outdoor_c <= edge_c or air.outdoor_c - pump.superheat_k < edge_c - snap_k {
+    return :off(:evaporating_low)
+  }
 
   (cycle, stops) = search(pump, air) catch uncovered {
     return match uncovered {
@@ -89,6 +112,19 @@ pub fn solve(pump: HeatPump, air: Air) -> Operation {
   if stops.is_empty() { judge_balance(pump, air, cycle) } else { judge_stop(pump, cycle, stops) }
 }
 
+fn Bounds.of(pump: HeatPump, air: Air) -> Bounds {
+  claim identical(result.coldest_condensing_c, air.indoor_c + pump.subcooling_k)
+  claim if air.outdoor_c.abs() <= 1000.0 {
+    (result.warmest_evaporating_c - (air.outdoor_c - pump.superheat_k)).abs() <= 1e-9
+  }
+
+  warmest_c = pump.envelope.evaporating().snap(air.outdoor_c - pump.superheat_k)
+  Bounds {
+    warmest_evaporating_c: evaporating_span(pump).snap(warmest_c),
+    coldest_condensing_c: air.indoor_c + pump.subcooling_k,
+  }
+}
+
 // Returns the cycle at which the search ended, and the sides of the tables that stopped it short.
 fn search(pump: HeatPump, air: Air) -> (Cycle, List<Side>) {
   // It fails only if the tables lack a cycle somewhere inside the map's outline.
@@ -98,12 +134,40 @@ fn search(pump: HeatPump, air: Air) -> (Cycle, List<Side>) {
   }
 
   claim if succeeds {
-    every side in result.1 { is_stopped(pump, air, result.0, side) }
+    every side in result.1 { is_stopped(pump, air, Bounds.of(pump, air), result.0, side) }
+  }
+
+  // A bumpy map can have several balances, and bounds would change which one the search meets. So
+  // they only come in if the balance that's found without them won't do.
+  bounds = Bounds.of(pump, air)
+  if free_balance(pump, air) is some(cycle)
+      and cycle.evaporating_c <= bounds.warmest_evaporating_c
+      and cycle.condensing_c >= bounds.coldest_condensing_c {
+    return (cycle, [])
+  }
+
+  search_tables(pump, air, bounds)
+}
+
+// The balance at which neither coil is held, if the tables have one.
+fn free_balance(pump: HeatPump, air: Air) -> Cycle? {
+  (cycle, stops) = search_tables(pump, air, unbounded) catch _ { return none }
+  if stops.is_empty() { cycle } else { none }
+}
+
+fn search_tables(pump: HeatPump, air: Air, bounds: Bounds) -> (Cycle, List<Side>) {
+  claim if has_every_cycle(pump) { succeeds }
+  claim if succeeds {
+    identical(result.0, pump.cycle_at(result.0.evaporating_c, result.0.condensing_c))
+  }
+
+  claim if succeeds {
+    every side in result.1 { is_stopped(pump, air, bounds, result.0, side) }
   }
 
   across = evaporating_span(pump)
   if across.is_empty() { fail Uncovered.refrigerant_table }
-  var ending = search_within(pump, air, across)
+  var ending = search_within(pump, air, bounds, across)
   if ending is some((cycle, stops))
       and not stops.has(:condensing_low)
       and not stops.has(:condensing_high) {
@@ -111,8 +175,8 @@ fn search(pump: HeatPump, air: Air) -> (Cycle, List<Side>) {
   }
 
   // It met a gap in the tables, or was held at their top or bottom. Either can hide a balance.
-  for piece in split_evaporating_span(pump, air) {
-    (cycle, stops) = search_within(pump, air, piece) else continue
+  for piece in split_evaporating_span(pump, air, bounds) {
+    (cycle, stops) = search_within(pump, air, bounds, piece) else continue
     if stops.is_empty() { return (cycle, stops) }
     if ending is none { ending = (cycle, stops) }
   }
@@ -122,7 +186,7 @@ fn search(pump: HeatPump, air: Air) -> (Cycle, List<Side>) {
 
 // Searches just these evaporating temperatures. Returns none if it meets one that has no cycle, or
 // is stopped at an end of the span where the tables go on.
-fn search_within(pump: HeatPump, air: Air, span: Span) -> (Cycle, List<Side>)? {
+fn search_within(pump: HeatPump, air: Air, bounds: Bounds, span: Span) -> (Cycle, List<Side>)? {
   claim if has_every_cycle(pump) and is_part_of(span, evaporating_span(pump)) { succeeds }
   claim if has_every_cycle(pump) and identical(span, evaporating_span(pump)) {
     succeeds and result is not none
@@ -130,11 +194,12 @@ fn search_within(pump: HeatPump, air: Air, span: Span) -> (Cycle, List<Side>)? {
 
   claim if succeeds and result is some((cycle, stops)) {
     identical(cycle, pump.cycle_at(cycle.evaporating_c, cycle.condensing_c))
-      and every side in stops { is_stopped(pump, air, cycle, side) }
+      and every side in stops { is_stopped(pump, air, bounds, cycle, side) }
   }
 
-  evaporating = find_crossing(span, search_tolerance_w, trial_c => {
-    condensing = find_condensing(pump, air, trial_c)
+  allowed = Span { low: -F64.infinity(), high: bounds.warmest_evaporating_c }
+  evaporating = find_held_crossing(span, allowed, search_tolerance_w, trial_c => {
+    condensing = find_condensing(pump, air, bounds, trial_c)
     outdoor_mismatch_w(pump, air, pump.cycle_at(trial_c, condensing.at))
   }) catch :refrigerant_table {
     return none
@@ -144,10 +209,10 @@ fn search_within(pump: HeatPump, air: Air, span: Span) -> (Cycle, List<Side>)? {
   if evaporating.past == :low and span.low != across.low { return none }
   if evaporating.past == :high and span.high != across.high { return none }
 
-  condensing = find_condensing(pump, air, evaporating.at)
+  condensing = find_condensing(pump, air, bounds, evaporating.at)
   cycle = pump.cycle_at(evaporating.at, condensing.at)
-  prove if evaporating.past == :low { is_stopped(pump, air, cycle, :evaporating_low) }
-  prove if evaporating.past == :high { is_stopped(pump, air, cycle, :evaporating_high) }
+  prove if evaporating.past == :low { is_stopped(pump, air, bounds, cycle, :evaporating_low) }
+  prove if evaporating.past == :high { is_stopped(pump, air, bounds, cycle, :evaporating_high) }
   var stops = List<Side>()
   if evaporating.past == :low { stops.push(:evaporating_low) }
   if evaporating.past == :high { stops.push(:evaporating_high) }
@@ -156,24 +221,35 @@ fn search_within(pump: HeatPump, air: Air, span: Span) -> (Cycle, List<Side>)? {
   (cycle, stops)
 }
 
-fn find_condensing(pump: HeatPump, air: Air, evaporating_c: F64) -> Crossing {
+fn find_condensing(pump: HeatPump, air: Air, bounds: Bounds, evaporating_c: F64) -> Crossing {
   claim if has_cycles_at(pump, evaporating_c) {
     succeeds and pump.cycle_at(evaporating_c, result.at) succeeds
   }
 
   claim if succeeds and result.past == :low {
-    is_stopped(pump, air, pump.cycle_at(evaporating_c, result.at), :condensing_low)
+    is_stopped(pump, air, bounds, pump.cycle_at(evaporating_c, result.at), :condensing_low)
   }
 
   claim if succeeds and result.past == :high {
-    is_stopped(pump, air, pump.cycle_at(evaporating_c, result.at), :condensing_high)
+    is_stopped(pump, air, bounds, pump.cycle_at(evaporating_c, result.at), :condensing_high)
   }
 
   span = condensing_span(pump, evaporating_c)
   if span.is_empty() { fail Uncovered.refrigerant_table }
-  find_crossing(span, search_tolerance_w, trial_c => {
+  allowed = Span {
+    low: coldest_condensing_c(pump, bounds, evaporating_c, span),
+    high: F64.infinity(),
+  }
+
+  find_held_crossing(span, allowed, search_tolerance_w, trial_c => {
     indoor_mismatch_w(pump, air, pump.cycle_at(evaporating_c, trial_c))
   })
+}
+
+// The bound, moved onto an edge of the envelope or of `covered` if only rounding has it outside.
+fn coldest_condensing_c(pump: HeatPump, bounds: Bounds, evaporating_c: F64, covered: Span) -> F64 {
+  allowed = pump.envelope.condensing_at(evaporating_c) else covered
+  covered.snap(allowed.snap(bounds.coldest_condensing_c))
 }
 
 // The evaporating temperatures that both tables cover.
@@ -213,22 +289,21 @@ fn indoor_mismatch_w(pump: HeatPump, air: Air, cycle: Cycle) -> F64 {
 fn judge_balance(pump: HeatPump, air: Air, cycle: Cycle) -> Operation {
   claim is_due_at_balance(result, pump, air, cycle)
 
-  agrees = outdoor_mismatch_w(pump, air, cycle).abs() <= agreement_w
-    and indoor_mismatch_w(pump, air, cycle).abs() <= agreement_w
-  if not agrees { return :unsolved(:no_agreement) }
-
   Cycle { evaporating_c, condensing_c, .. } = cycle
-  if not pump.envelope.has(evaporating_c, condensing_c) {
-    crossed = Side.all.first_where(side => pump.envelope.ends_by(side, evaporating_c, condensing_c))
-    return :off(crossed else panic("a point outside a region is past one of its sides"))
-  }
-
+  vapor_past_air_k = evaporating_c - (air.outdoor_c - pump.superheat_k)
+  liquid_past_air_k = (air.indoor_c + pump.subcooling_k) - condensing_c
+  is_balanced = is_settled(-outdoor_mismatch_w(pump, air, cycle), vapor_past_air_k)
+    and is_settled(indoor_mismatch_w(pump, air, cycle), liquid_past_air_k)
+  if not is_balanced { return :unsolved(:no_agreement) }
+  if pump.envelope.side_past(evaporating_c, condensing_c) is some(side) { return :off(side) }
   if not cycle.is_possible() { return :unsolved(:impossible_cycle) }
-  can_superheat = evaporating_c + pump.superheat_k <= air.outdoor_c
-  can_subcool = condensing_c - pump.subcooling_k >= air.indoor_c
-  if not can_superheat { return :unsolved(:superheat_too_high) }
-  if not can_subcool { return :unsolved(:subcooling_too_high) }
   :running(cycle)
+}
+
+// Whether a coil agrees with the cycle, or is held at its bound and could pass more heat.
+fn is_settled(surplus_w: F64, past_air_k: F64) -> Bool {
+  is_held = past_air_k >= -held_k
+  past_air_k <= held_k and surplus_w >= -agreement_w and (surplus_w <= agreement_w or is_held)
 }
 
 // The balance is beyond the tables. If the envelope has ended there too, the compressor is off. If

@@ -58,8 +58,38 @@ test "with huge coils the refrigerant is at the air's temperatures" {
 
 test "a coil can't take the refrigerant past the temperature of its air" {
   ideal = samples.ideal_pump()
-  expect at(HeatPump { ..ideal, superheat_k: 0.01 }, 2.0) == :unsolved(:superheat_too_high)
-  expect at(HeatPump { ..ideal, subcooling_k: 0.01 }, 2.0) == :unsolved(:subcooling_too_high)
+  :running(cycle) =
+    at(HeatPump { ..ideal, superheat_k: 0.5, subcooling_k: 0.25 }, 2.0) else panic("it should run")
+  expect cycle.evaporating_c == 1.5 and cycle.condensing_c == 21.25
+}
+
+test "air that's too cold for the superheat stops the compressor, whatever the tables cover" {
+  pump = each(
+    HeatPump { ..samples.pump(), map: samples.map(Limits { left: -10.0 }) },
+    HeatPump { ..samples.pump(), refrigerant: samples.refrigerant(70.0, 90.0) },
+  )
+
+  expect at(pump, -20.000001) == :off(:evaporating_low)
+  expect at(pump, -20.0) is :unsolved(_)
+}
+
+test "a pump that's held on the envelope's cold edge isn't said to evaporate too low" {
+  pump = HeatPump {
+    ..samples.pump(),
+    superheat_k: 10.0,
+    envelope: samples.envelope(Limits { top: 25.0 }),
+  }
+
+  expect at(pump, -15.0) == :off(:condensing_high)
+}
+
+test "a bound that's beyond the tables isn't guessed at" {
+  pump = each(
+    HeatPump { ..samples.pump(), map: samples.map(Limits { left: -10.0 }), superheat_k: 10.1 },
+    HeatPump { ..samples.pump(), map: samples.map(Limits { top: 45.0 }), subcooling_k: 24.1 },
+  )
+
+  expect at(pump, 0.0) == :unsolved(:beyond_compressor_map)
 }
 
 test "a cycle that a coil disagrees with isn't accepted" {

@@ -5,10 +5,10 @@
 part of solver
 
 // What keeps the indoor coil from agreeing at an evaporating temperature.
-type Hold = nothing | no_cycle | map_edge(End) | table_edge(End)
+type Hold = nothing | no_cycle | bound | bound_above_tables | map_edge(End) | table_edge(End)
 
-// The pieces are coldest first.
-fn split_evaporating_span(pump: HeatPump, air: Air) -> List<Span> {
+// The pieces are coldest first, and those that are wholly past the bound are left out.
+fn split_evaporating_span(pump: HeatPump, air: Air, bounds: Bounds) -> List<Span> {
   claim every piece in result { is_part_of(piece, evaporating_span(pump)) }
 
   sections = pump.map.outline.sections
@@ -18,13 +18,13 @@ fn split_evaporating_span(pump: HeatPump, air: Air) -> List<Span> {
     // The map's edges are straight between two columns, so a hold that ends doesn't come back.
     strip = Span { low: sections[at - 1].evaporating_c, high: sections[at].evaporating_c }
     var rest = strip.overlap(across)
-    while not rest.is_empty() {
+    while not rest.is_empty() and rest.low <= bounds.warmest_evaporating_c {
       invariant across.low <= rest.low and rest.high <= across.high
       invariant every piece in pieces { is_part_of(piece, across) }
 
-      first = hold_at(pump, air, rest.low)
+      first = hold_at(pump, air, bounds, rest.low)
       change = find_crossing(rest, 0.0, trial_c => {
-        if hold_at(pump, air, trial_c) == first { -1.0 } else { 1.0 }
+        if hold_at(pump, air, bounds, trial_c) == first { -1.0 } else { 1.0 }
       })
 
       piece = if change.past is none { Span { ..rest, high: change.at - margin_k } } else { rest }
@@ -36,10 +36,12 @@ fn split_evaporating_span(pump: HeatPump, air: Air) -> List<Span> {
   pieces
 }
 
-fn hold_at(pump: HeatPump, air: Air, evaporating_c: F64) -> Hold {
-  condensing = find_condensing(pump, air, evaporating_c) catch _ { return :no_cycle }
+fn hold_at(pump: HeatPump, air: Air, bounds: Bounds, evaporating_c: F64) -> Hold {
+  condensing = find_condensing(pump, air, bounds, evaporating_c) catch _ { return :no_cycle }
 
-  end = condensing.past else return :nothing
+  above_bound_k = condensing.at - bounds.coldest_condensing_c
+  if above_bound_k < -held_k { return :bound_above_tables }
+  end = condensing.past else return if above_bound_k <= held_k { :bound } else { :nothing }
   mapped = pump.map.outline.condensing_at(evaporating_c) else panic("it was just searched")
   edge_c = if end == :low { mapped.low } else { mapped.high }
   if condensing.at == edge_c { :map_edge(end) } else { :table_edge(end) }

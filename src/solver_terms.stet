@@ -6,24 +6,16 @@ part of solver
 // off and unsolved fits any cycle.
 spec fn is_due_at_balance(answer: Operation, pump: HeatPump, air: Air, cycle: Cycle) -> Bool {
   Cycle { evaporating_c, condensing_c, .. } = cycle
-  agrees = spare_outdoors_w(pump, air, cycle).abs() <= 0.01
-    and spare_indoors_w(pump, air, cycle).abs() <= 0.01
+  is_balanced = fits_outdoor_coil(pump, air, cycle) and fits_indoor_coil(pump, air, cycle)
   is_allowed = pump.envelope.has(evaporating_c, condensing_c)
-  can_superheat = evaporating_c + pump.superheat_k <= air.outdoor_c
-  can_subcool = condensing_c - pump.subcooling_k >= air.indoor_c
   match answer {
-    :running(reported) => identical(reported, cycle)
-      and agrees
-      and is_allowed
-      and cycle.is_possible()
-      and can_superheat
-      and can_subcool
-    :off(side) =>
-      agrees and not is_allowed and pump.envelope.ends_by(side, evaporating_c, condensing_c)
-    :unsolved(:no_agreement) => not agrees
-    :unsolved(:impossible_cycle) => agrees and is_allowed and not cycle.is_possible()
-    :unsolved(:superheat_too_high) => agrees and is_allowed and not can_superheat
-    :unsolved(:subcooling_too_high) => agrees and is_allowed and not can_subcool
+    :running(reported) =>
+      identical(reported, cycle) and is_balanced and is_allowed and cycle.is_possible()
+    :off(side) => is_balanced
+      and not is_allowed
+      and pump.envelope.side_past(evaporating_c, condensing_c) == side
+    :unsolved(:no_agreement) => not is_balanced
+    :unsolved(:impossible_cycle) => is_balanced and is_allowed and not cycle.is_possible()
     :unsolved(:beyond_compressor_map | :beyond_refrigerant_table) => false
   }
 }
@@ -41,6 +33,19 @@ spec fn is_due_at_stop(answer: Operation, pump: HeatPump, cycle: Cycle, stops: [
   }
 }
 
+// The coil agrees short of its air's limit, or is at that limit and could pass at least the heat.
+spec fn fits_outdoor_coil(pump: HeatPump, air: Air, cycle: Cycle) -> Bool {
+  past_k = cycle.evaporating_c - (air.outdoor_c - pump.superheat_k)
+  (past_k <= 1e-9 and spare_outdoors_w(pump, air, cycle).abs() <= 0.01)
+    or (past_k.abs() <= 1e-9 and spare_outdoors_w(pump, air, cycle) <= 0.01)
+}
+
+spec fn fits_indoor_coil(pump: HeatPump, air: Air, cycle: Cycle) -> Bool {
+  past_k = (air.indoor_c + pump.subcooling_k) - cycle.condensing_c
+  (past_k <= 1e-9 and spare_indoors_w(pump, air, cycle).abs() <= 0.01)
+    or (past_k.abs() <= 1e-9 and spare_indoors_w(pump, air, cycle) >= -0.01)
+}
+
 // How much more heat the refrigerant takes up than the outdoor coil passes.
 spec fn spare_outdoors_w(pump: HeatPump, air: Air, cycle: Cycle) -> F64 {
   cycle.absorbed_w - pump.outdoor_coil.conductance_w_k() * (air.outdoor_c - cycle.evaporating_c)
@@ -52,19 +57,26 @@ spec fn spare_indoors_w(pump: HeatPump, air: Air, cycle: Cycle) -> F64 {
     - (cycle.absorbed_w + cycle.compressor_w)
 }
 
-// Whether the tables end at this cycle on this side, while the coil there calls for going further.
-spec fn is_stopped(pump: HeatPump, air: Air, cycle: Cycle, side: Side) -> Bool {
+// Whether the tables end at this cycle on this side, while the balance is further on. Either the
+// coil there calls for going further and its bound allows that, or the bound itself is further on.
+spec fn is_stopped(pump: HeatPump, air: Air, bounds: Bounds, cycle: Cycle, side: Side) -> Bool {
   Cycle { evaporating_c, condensing_c, .. } = cycle
   across = pump.map.outline.evaporating().overlap(pump.refrigerant.span())
   mapped = pump.map.outline.condensing_at(evaporating_c) else return false
   up = mapped.overlap(pump.refrigerant.span())
   has_coldest_liquid = condensing_c - pump.subcooling_k <= pump.refrigerant.span().low + 1e-6
   match side {
-    :evaporating_low => evaporating_c == across.low and spare_outdoors_w(pump, air, cycle) > 0.0
-    :evaporating_high => evaporating_c == across.high and spare_outdoors_w(pump, air, cycle) < 0.0
-    :condensing_low =>
-      (condensing_c == up.low or has_coldest_liquid) and spare_indoors_w(pump, air, cycle) > 0.0
-    :condensing_high => condensing_c == up.high and spare_indoors_w(pump, air, cycle) < 0.0
+    :evaporating_low => evaporating_c == across.low
+      and (spare_outdoors_w(pump, air, cycle) > 0.0 or bounds.warmest_evaporating_c < evaporating_c)
+    :evaporating_high => evaporating_c == across.high
+      and spare_outdoors_w(pump, air, cycle) < 0.0
+      and bounds.warmest_evaporating_c > evaporating_c
+    :condensing_low => (condensing_c == up.low or has_coldest_liquid)
+      and spare_indoors_w(pump, air, cycle) > 0.0
+      and bounds.coldest_condensing_c < condensing_c + 1e-9
+    :condensing_high => condensing_c == up.high
+      and (spare_indoors_w(pump, air, cycle) < 0.0
+        or bounds.coldest_condensing_c > condensing_c - 1e-9)
   }
 }
 

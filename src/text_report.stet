@@ -74,8 +74,6 @@ table describe_regime(regime: Regime) -> Str {
   :unsolved(:beyond_refrigerant_table) => "unsolved: beyond the refrigerant table"
   :unsolved(:no_agreement)             => "unsolved: the parts don't agree"
   :unsolved(:impossible_cycle)         => "unsolved: impossible cycle, check the units"
-  :unsolved(:superheat_too_high)       => "unsolved: superheat_k is more than the air can give"
-  :unsolved(:subcooling_too_high)      => "unsolved: subcooling_k is more than the air can give"
 }
 
 // Whatever the reason, it follows the name of the group that the hours are counted in.

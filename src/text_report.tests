@@ -5,7 +5,6 @@ test describe_regime {
   :unsolved(:beyond_compressor_map) => "unsolved: beyond the compressor map"
   :unsolved(:no_agreement)          => "unsolved: the parts don't agree"
   :unsolved(:impossible_cycle)      => "unsolved: impossible cycle, check the units"
-  :unsolved(:subcooling_too_high)   => "unsolved: subcooling_k is more than the air can give"
 }
 
 test headline {
