@@ -123,6 +123,7 @@ test "a pump that runs just past a step in its envelope isn't called off" with s
 const low_superheat_report: [u8] = embed "../golden/superheat_3.txt"
 const rated_superheat_report: [u8] = embed "../golden/superheat_11.1.txt"
 const large_indoor_coil_report: [u8] = embed "../golden/large_indoor_coil.txt"
+const step_report: [u8] = embed "../golden/step_above_the_map.txt"
 const cold_edge_report: [u8] = embed "../golden/on_the_cold_edge.txt"
 
 // Replaces the example's envelope with one that has these (evaporating, lowest, highest) sections.
@@ -183,6 +184,29 @@ test "where a bumpy map has two balances, a limit that isn't reached doesn't cho
     write_file("h.csv", "outdoor_c,hours\n4,1\n")
     report = json.parse(run_command("{arguments} --json").stdout)
     expect report.at("temperatures").item(0).at("output_w").float().is_near(8232.605811, 1e-6)
+  })
+}
+
+test "a pump that may run above the map, past a step in its envelope, is unsolved" with scenarios {
+  with_example(() => {
+    set_superheat(3.0)
+    change_file("s.json", `"heat_loss_w_k": 250`, `"heat_loss_w_k": 150`)
+    change_file("s.json", `"ua_w_k": 800`, `"ua_w_k": 200`)
+    change_file(
+      "s.json",
+      `"envelope": [`,
+      `"envelope": [{ "evaporating_c": -10.05, "min_condensing_c": 20, "max_condensing_c": 40 },`,
+    )
+    write_file("h.csv", "outdoor_c,hours\n-10,400\n-5,700\n")
+    expect run_command(arguments).stdout.contains("pump alone       700")
+
+    rows = example_compressor.utf8_lossy().lines()
+    write_file(
+      "c.csv",
+      rows.filter(row => not row.contains(",50,") and not row.contains(",60,")).join("\n"),
+    )
+    expect run_command(arguments)
+      == CommandResult { exit_code: 1, stdout: step_report.utf8_lossy() }
   })
 }
 
