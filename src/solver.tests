@@ -230,21 +230,80 @@ fn map_with_columns(columns: [(F64, F64, F64)]) -> CompressorMap {
 // A column's ends, and how far it is to the next one. A small gap makes the edges steep.
 data DrawnColumn { bottom: Notch, top: Notch, gap: Notch }
 
-// Returns none if two neighbors don't overlap, since the program refuses such a map.
-fn drawn_map(drawn: [DrawnColumn]) -> CompressorMap? {
-  var columns = List<(F64, F64, F64)>(), evaporating_c = -25.0
+fn drawn_sections(drawn: [DrawnColumn], start_c: F64) -> List<Section> {
+  var sections = List<Section>(), evaporating_c = start_c
   for column in drawn {
     low = 16.0 + 9.0 * F64(column.bottom)
     high = low + 5.0 + 8.0 * F64(column.top)
+    sections.push(Section { evaporating_c, min_condensing_c: low, max_condensing_c: high })
+    evaporating_c += [13.0, 5.0, 1.0, 0.01][column.gap]
+  }
+
+  sections
+}
+
+// Returns none if two neighbors don't overlap, since the program refuses such a map.
+fn drawn_map(drawn: [DrawnColumn]) -> CompressorMap? {
+  var columns = List<(F64, F64, F64)>()
+  for section in drawn_sections(drawn, -25.0) {
+    (low, high) = (section.min_condensing_c, section.max_condensing_c)
     if columns.last() is some((_, last_low, last_high)) and (low > last_high or high < last_low) {
       return none
     }
 
-    columns.push((evaporating_c, low, high))
-    evaporating_c += [13.0, 5.0, 1.0, 0.01][column.gap]
+    columns.push((section.evaporating_c, low, high))
   }
 
   map_with_columns(columns)
+}
+
+// The parts of a pump with a ragged map, and a refrigerant table that may cut it anywhere.
+data DrawnPump {
+  columns: [DrawnColumn; 4],
+  table_start: Notch,
+  table_end: Notch,
+  superheat: Notch,
+  subcooling: Notch,
+  outdoor_size: Notch,
+  indoor_size: Notch,
+}
+
+// Its envelope is the outline of its map.
+fn DrawnPump.pump(self) -> HeatPump? {
+  map = try drawn_map(@columns)
+  HeatPump {
+    refrigerant: samples.refrigerant(
+      [-50.0, -22.1, -14.1, -3.1][@table_start],
+      [90.0, 50.1, 38.1, 28.1][@table_end],
+    ),
+    map,
+    envelope: map.outline,
+    outdoor_coil: Coil { ua_w_k: 400.0 + 600.0 * F64(@outdoor_size), airflow_m3_h: 4000.0 },
+    indoor_coil: Coil { ua_w_k: 150.0 + 300.0 * F64(@indoor_size), airflow_m3_h: 2000.0 },
+    superheat_k: 5.0 * F64(@superheat),
+    subcooling_k: 10.0 * F64(@subcooling),
+  }
+}
+
+// Cycles from all over the envelope, wherever the refrigerant table has them.
+fn cycles_to_plant(pump: HeatPump) -> List<Cycle> {
+  var cycles = List<Cycle>()
+  sections = pump.envelope.sections
+  shares = [0.01, 0.3, 0.7, 0.99]
+  for at in 1..sections.size {
+    (left_c, right_c) = (sections[at - 1].evaporating_c, sections[at].evaporating_c)
+    for across in shares {
+      evaporating_c = left_c + across * (right_c - left_c)
+      span = pump.envelope.condensing_at(evaporating_c) else panic("that's inside the envelope")
+      for up in shares {
+        condensing_c = span.low + up * (span.high - span.low)
+        cycle = pump.cycle_at(evaporating_c, condensing_c) catch :refrigerant_table { continue }
+        cycles.push(cycle)
+      }
+    }
+  }
+
+  cycles
 }
 
 // Works backward from a cycle to the air at which it's the balance.
@@ -257,53 +316,33 @@ fn air_for(pump: HeatPump, planted: Cycle) -> Air {
   }
 }
 
-fn expect_to_find(pump: HeatPump, planted: Cycle) {
-  expect solve(pump, air_for(pump, planted)) is :running(cycle)
-    and cycle.evaporating_c.is_near(planted.evaporating_c, 1e-6)
-    and cycle.condensing_c.is_near(planted.condensing_c, 1e-6)
+test "a balance inside the tables is found, whatever their shape elsewhere" (drawn: DrawnPump) {
+  pump = drawn.pump() else return
+  for planted in cycles_to_plant(pump) {
+    expect solve(pump, air_for(pump, planted)) is :running(cycle)
+      and cycle.evaporating_c.is_near(planted.evaporating_c, 1e-6)
+      and cycle.condensing_c.is_near(planted.condensing_c, 1e-6)
+  }
 }
 
-test "a balance inside the tables is found, whatever their shape elsewhere" (
-  columns: [DrawnColumn; 4],
-  table_start: Notch,
-  table_end: Notch,
-  superheat: Notch,
-  subcooling: Notch,
-  outdoor_size: Notch,
-  indoor_size: Notch,
+test "a pump that would run if its tables were whole is never called off" (
+  drawn: DrawnPump,
+  changes: [DrawnColumn?; 4],
+  start: Notch,
 ) {
-  map = drawn_map(columns) else return
-  pump = HeatPump {
-    refrigerant: samples.refrigerant(
-      [-50.0, -22.1, -14.1, -3.1][table_start],
-      [90.0, 50.1, 38.1, 28.1][table_end],
-    ),
-    map,
-    envelope: map.outline,
-    outdoor_coil: Coil { ua_w_k: 400.0 + 600.0 * F64(outdoor_size), airflow_m3_h: 4000.0 },
-    indoor_coil: Coil { ua_w_k: 150.0 + 300.0 * F64(indoor_size), airflow_m3_h: 2000.0 },
-    superheat_k: 5.0 * F64(superheat),
-    subcooling_k: 10.0 * F64(subcooling),
+  // An envelope that follows the map in places leaves the fewest signs that the tables are short.
+  columns = List.filled_by(4, at => changes[at] else drawn.columns[at])
+  sections = drawn_sections(columns, [-25.0, -24.5, -25.5, -30.0][start])
+  tabled = drawn.pump() else return
+  pump = HeatPump { ..tabled, envelope: Region("the envelope", sections) }
+  whole = HeatPump {
+    ..pump,
+    refrigerant: samples.refrigerant(),
+    map: samples.map(Limits { left: -30.0, bottom: 16.0, top: 75.0 }),
   }
 
-  sections = map.outline.sections
-  shares = [0.01, 0.3, 0.7, 0.99]
-  for at in 1..sections.size {
-    (left_c, right_c) = (sections[at - 1].evaporating_c, sections[at].evaporating_c)
-    for across in shares {
-      evaporating_c = left_c + across * (right_c - left_c)
-      span = map.outline.condensing_at(evaporating_c) else panic("that's inside the outline")
-      for up in shares {
-        planted = pump.cycle_at(
-          evaporating_c,
-          span.low + up * (span.high - span.low),
-        ) catch :refrigerant_table {
-          continue
-        }
-
-        expect_to_find(pump, planted)
-      }
-    }
+  for planted in cycles_to_plant(whole) {
+    expect solve(pump, air_for(pump, planted)) is not :off(_)
   }
 }
 
