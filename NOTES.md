@@ -5,11 +5,9 @@
   14350 W for 1435 moves the balance point from -7.9 to -19.1 °C, and enthalpies in J/kg give
   "Balance point: none", both with exit code 0. A check would need limits on what's plausible, which
   the spec doesn't give.
-- **May the tables be extended, just to tell off from unsolved?** They aren't, so the answer goes by
-  the edges at which the search stopped. That errs both ways if they don't cover the envelope. With
-  the example's map cut to 30 °C and up and an indoor `ua_w_k` of 1500, -24.9 to -21.7 °C is unsolved,
-  though the full map shows it off. And if the envelope steps up above the map's top, about a degree
-  beside the step is called off where the pump may run, which is a known exception to rule 6.
+- **Does the envelope "rise above" or "dip below" the tables where they have no rows at all?** It's
+  taken to do both, since saying no would extend a table. So if the map starts at -20 °C and the
+  envelope at -25, every balance below the tables is unsolved, even if their bottoms are level.
 - **Should the first line and the exit code say more about what's uncertain?** The first line goes
   only by the tenth of a degree below the balance point, even if a colder range is unsolved. An
   unknown or "or colder" balance point exits with 0 if no input hour is unsolved.
@@ -37,6 +35,7 @@
 5. The pump keeps up at the reported balance point, and isn't found to at any colder tenth of a
    degree.
 6. What couldn't be solved is never passed off as pump heat, backup heat or a known balance point.
+   That includes hours that the tables can't settle as running or off.
 7. A balance that both tables cover is found, whatever shape they have elsewhere.
 
 ## Other rules
@@ -47,6 +46,8 @@
   edge, so that -17.6 minus 5.6 is on -23.2.
 - With no superheat, air that's exactly at the envelope's coldest evaporating temperature is off,
   since the refrigerant would have to be colder still.
+- Beside a steep edge of the map, a balance can look both above and below the tables, or above them
+  at two places. The compressor is then off only if the cautious rule says so for each.
 - If a bumpy map has several balances, the limits don't change which is reported, unless it's past one.
 - The balance point counts as known if the tenth of a degree below it was solved, even if a colder
   range is unsolved. That range is still listed.

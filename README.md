@@ -67,7 +67,17 @@ checks that the map is smooth, so a mistyped value can give a wrong answer with 
 | no demand | It's at least `base_c` outdoors. |
 | pump alone | The pump's output meets the demand. |
 | backup needed | The output falls short, or the balance is outside the envelope and the compressor is off. |
-| unsolved | The balance is beyond a table that ends inside the envelope, the parts can't be made to agree, or the cycle fails the check below. These hours count toward the demand, but not the heat or the electricity. |
+| unsolved | The balance is beyond a table and may be inside the envelope, the parts can't be made to agree, or the cycle fails the check below. These hours count toward the demand, but not the heat or the electricity. |
+
+No table is extended, so a balance that's beyond the tables goes by a cautious rule:
+- *Above them,* take the evaporating temperature that goes with their top. The compressor is off only
+  if the envelope rises above the tables nowhere from there up to outdoor minus `superheat_k`.
+- *Below them,* take the one that goes with their bottom. It's off only if the envelope dips below
+  the tables nowhere from there to its cold end.
+- *Past their cold or warm end,* it's off only if the envelope has ended there too.
+
+Otherwise the hours are unsolved, beyond the table that ended. At an evaporating temperature that the
+tables don't reach, the envelope counts as both above and below them.
 
 A balance inside the envelope gets one physical check. The cycle has to draw heat from outdoors, with
 a COP no better than Carnot's.
@@ -93,7 +103,8 @@ The proofs are about runs that get as far as a report. They don't rule out a cra
   - If it ended by itself and each coil agrees or is held, it's off just when that's outside the
     envelope. Inside, it runs unless the physical check fails. If a coil does neither, it's unsolved.
   - The search is stopped short only at a table's edge, by a coil or an air's limit that calls for
-    going further. It's then off if the envelope has ended too on every side that stopped it, and unsolved if not.
+    going further. It's then off if the cautious rule allows that on every side that stopped it, and
+    unsolved if not. The rule is proved for the ends of its span and each corner between them.
   - The search is abandoned, as unsolved, only if the tables lack a cycle inside the map's outline.
 - *Ranges.* They hold each tenth of a degree from -273.1 to 1000 °C once, in the group that a row of
   hours at that temperature gets.
@@ -114,9 +125,10 @@ held at its air's limit and could pass more.
 **Only tested**
 - That the search brings the coils to agree when they can, and that a balance beyond a table's edge
   is on the side where the search stopped. The solver is compared with a separate model that has no
-  tables, and has to find balances that are planted in ragged maps and short tables. Where the
-  tables don't cover the envelope, a pump that's off may be called unsolved, and beside a nearly
-  vertical edge of the envelope, one that runs may be called off.
+  tables, and has to find balances that are planted in ragged maps and short tables.
+- That the cautious rule never calls a pump off where it would run with whole tables. Balances are
+  planted in the parts of drawn envelopes that the tables miss. A pump that's off may be called
+  unsolved where the tables don't cover the envelope.
 - Reading the files, the values interpolated in the map and the refrigerant table, that the map has
   one everywhere in its outline, and the formulas for a coil and for the heat that's taken up.
 - That the season's three kinds of heat add up to its demand, the COPs, and which of the two tables

@@ -8,7 +8,7 @@
 // Neither coil can take the refrigerant past its air. Where one would, the valve throttles or
 // liquid backs up indoors, which holds that temperature at its bound while the coil has capacity to
 // spare.
-part solver_pieces, solver_terms
+part solver_pieces, solver_stops, solver_terms
 
 import ./heat_pump { Cycle, HeatPump, Uncovered }
 import ./interpolation { Span, snap_k }
@@ -84,7 +84,7 @@ pub fn solve(pump: HeatPump, air: Air) -> Operation {
     if stops.is_empty() {
       is_due_at_balance(result, pump, air, cycle)
     } else {
-      is_due_at_stop(result, pump, cycle, stops)
+      is_due_at_stop(result, pump, Bounds.of(pump, air), cycle, stops)
     }
   }
 
@@ -109,7 +109,8 @@ pub fn solve(pump: HeatPump, air: Air) -> Operation {
     }
   }
 
-  if stops.is_empty() { judge_balance(pump, air, cycle) } else { judge_stop(pump, cycle, stops) }
+  if stops.is_empty() { return judge_balance(pump, air, cycle) }
+  judge_stop(pump, Bounds.of(pump, air), cycle, stops)
 }
 
 fn Bounds.of(pump: HeatPump, air: Air) -> Bounds {
@@ -178,7 +179,12 @@ fn search_tables(pump: HeatPump, air: Air, bounds: Bounds) -> (Cycle, List<Side>
   for piece in split_evaporating_span(pump, air, bounds) {
     (cycle, stops) = search_within(pump, air, bounds, piece) else continue
     if stops.is_empty() { return (cycle, stops) }
-    if ending is none { ending = (cycle, stops) }
+
+    // Beside a steep edge there can be several stops. The compressor is off only if all say so.
+    looks_off = ending is some((at, sides)) and not may_run(pump, bounds, at, sides)
+    if ending is none or (looks_off and may_run(pump, bounds, cycle, stops)) {
+      ending = (cycle, stops)
+    }
   }
 
   ending else fail Uncovered.refrigerant_table
@@ -304,19 +310,4 @@ fn judge_balance(pump: HeatPump, air: Air, cycle: Cycle) -> Operation {
 fn is_settled(surplus_w: F64, past_air_k: F64) -> Bool {
   is_held = past_air_k >= -held_k
   past_air_k <= held_k and surplus_w >= -agreement_w and (surplus_w <= agreement_w or is_held)
-}
-
-// The balance is beyond the tables. If the envelope has ended there too, the compressor is off. If
-// the envelope goes on, the compressor may be running, and the tables can't say.
-fn judge_stop(pump: HeatPump, cycle: Cycle, stops: [Side]) -> Operation {
-  claim is_due_at_stop(result, pump, cycle, stops)
-
-  Cycle { evaporating_c, condensing_c, .. } = cycle
-  for side in stops {
-    if pump.envelope.ends_by(side, evaporating_c, condensing_c) { continue }
-    has_map_ended = pump.map.outline.ends_by(side, evaporating_c, condensing_c)
-    return :unsolved(if has_map_ended { :beyond_compressor_map } else { :beyond_refrigerant_table })
-  }
-
-  :off(stops[0])
 }

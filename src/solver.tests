@@ -346,6 +346,105 @@ test "a pump that would run if its tables were whole is never called off" (
   }
 }
 
+fn envelope_of(sections: [(F64, F64, F64)]) -> Region {
+  Region("the envelope", sections.map(((evaporating_c, min_condensing_c, max_condensing_c)) => {
+    Section { evaporating_c, min_condensing_c, max_condensing_c }
+  }))
+}
+
+test "beside a step in both of the map's edges, a pump that may run isn't called off" {
+  // The search can stop at the top just before the step, or at the bottom just after it.
+  columns = [
+    (-25.0, 20.0, 30.0),
+    (-10.0, 20.0, 30.0),
+    (-9.99, 30.0, 40.0),
+    (-9.98, 40.0, 50.0),
+    (10.0, 40.0, 50.0),
+  ]
+  (sections, evaporating_c) = each(
+    (columns.map(((at_c, _, high)) => (at_c, 20.0, high)), -9.9),
+    (columns.map(((at_c, low, _)) => (at_c, low, 50.0)), -10.1),
+  )
+
+  pump = HeatPump {
+    ..samples.pump(),
+    map: map_with_columns(columns),
+    envelope: envelope_of(sections),
+  }
+
+  for condensing_c in 31..40 {
+    planted = samples.pump().cycle_at(evaporating_c, F64(condensing_c))
+    expect solve(pump, air_for(pump, planted)) == :unsolved(:beyond_compressor_map)
+  }
+}
+
+test "above the tables, it's off just when the envelope stays under them up to the bound" {
+  // At 10 °C the bound is 5 °C, and the cycle at the top of either table evaporates at -0.04 °C.
+  (pump, obstacle) = each(
+    (
+      HeatPump { ..samples.pump(), map: samples.map(Limits { top: 35.0 }) },
+      Obstacle.beyond_compressor_map,
+    ),
+    (
+      HeatPump { ..samples.pump(), refrigerant: samples.refrigerant(-50.0, 35.0) },
+      Obstacle.beyond_refrigerant_table,
+    ),
+  )
+
+  (peak_c, is_off) = each((-0.6, true), (-0.5, false), (2.5, false), (5.4, false), (5.5, true))
+  envelope = envelope_of([
+    (-25.0, 20.0, 35.0),
+    (peak_c - 0.5, 20.0, 35.0),
+    (peak_c, 20.0, 35.1),
+    (peak_c + 0.5, 20.0, 35.0),
+    (15.0, 20.0, 35.0),
+  ])
+
+  wanted: Operation = if is_off { :off(:condensing_high) } else { :unsolved(obstacle) }
+  expect at(HeatPump { ..pump, envelope }, 10.0) == wanted
+}
+
+test "below the tables, it's off just when the envelope stays over them down to its cold end" {
+  // At 0 °C, the cycle at the bottom of the map evaporates at -7.58 °C.
+  (dip_c, is_off) = each((-24.0, false), (-7.1, false), (-7.0, true))
+  pump = HeatPump {
+    ..samples.pump(),
+    map: samples.map(Limits { bottom: 45.0 }),
+    envelope: envelope_of([
+      (-25.0, 45.0, 60.0),
+      (dip_c - 0.5, 45.0, 60.0),
+      (dip_c, 44.9, 60.0),
+      (dip_c + 0.5, 45.0, 60.0),
+      (15.0, 45.0, 60.0),
+    ]),
+  }
+
+  wanted: Operation = if is_off { :off(:condensing_low) } else { :unsolved(:beyond_compressor_map) }
+  expect at(pump, 0.0) == wanted
+}
+
+test "a table isn't extended sideways to find that the compressor is off" {
+  (allowed, mapped, outdoor_c, side) = each(
+    (Limits { top: 35.0 }, Limits { top: 35.0, right: 4.9 }, 10.0, Side.condensing_high),
+    (Limits { bottom: 45.0 }, Limits { bottom: 45.0, left: -24.9 }, 0.0, Side.condensing_low),
+  )
+
+  pump = HeatPump { ..samples.pump(), envelope: samples.envelope(allowed) }
+  expect at(HeatPump { ..pump, map: samples.map(allowed) }, outdoor_c) == :off(side)
+  expect at(HeatPump { ..pump, map: samples.map(mapped) }, outdoor_c)
+    == :unsolved(:beyond_compressor_map)
+}
+
+test "above the tables and past the envelope's warm end, it evaporates too high" {
+  pump = HeatPump {
+    ..samples.pump(),
+    map: samples.map(Limits { top: 35.0 }),
+    envelope: samples.envelope(Limits { right: -1.0 }),
+  }
+
+  expect at(pump, 10.0) == :off(:evaporating_high)
+}
+
 // These are in tenths of a degree, as they'd be typed, so that floats can't hold them exactly.
 type Offset = Int where 0 <= it <= 150
 

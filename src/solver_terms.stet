@@ -21,16 +21,62 @@ spec fn is_due_at_balance(answer: Operation, pump: HeatPump, air: Air, cycle: Cy
 }
 
 // The same, for a cycle at which the tables stopped the search.
-spec fn is_due_at_stop(answer: Operation, pump: HeatPump, cycle: Cycle, stops: [Side]) -> Bool {
-  Cycle { evaporating_c, condensing_c, .. } = cycle
+spec fn is_due_at_stop(
+  answer: Operation,
+  pump: HeatPump,
+  bounds: Bounds,
+  cycle: Cycle,
+  stops: [Side],
+) -> Bool {
   match answer {
-    :off(named) => stops.has(named)
-      and every side in stops { pump.envelope.ends_by(side, evaporating_c, condensing_c) }
+    :off(named) => pump.envelope.ends_by(named, cycle.evaporating_c, cycle.condensing_c)
+      and every side in stops { is_ruled_out(pump, bounds, cycle, side) }
     :unsolved(:beyond_compressor_map | :beyond_refrigerant_table) => any side in stops {
-      not pump.envelope.ends_by(side, evaporating_c, condensing_c)
+      not is_ruled_out(pump, bounds, cycle, side)
     }
     else => false
   }
+}
+
+// Whether the envelope has ended everywhere that a balance beyond this side of the tables could be.
+spec fn is_ruled_out(pump: HeatPump, bounds: Bounds, cycle: Cycle, side: Side) -> Bool {
+  Span { low: cold_end_c, high: warm_end_c } = pump.envelope.evaporating()
+  stop_c = cycle.evaporating_c
+  match side {
+    :evaporating_low => stop_c <= cold_end_c
+    :evaporating_high => stop_c >= warm_end_c
+    :condensing_low => is_covered_between(pump, :low, cold_end_c, min(stop_c, warm_end_c))
+    :condensing_high => is_covered_between(
+      pump,
+      :high,
+      max(stop_c, cold_end_c),
+      min(bounds.warmest_evaporating_c, warm_end_c),
+    )
+  }
+}
+
+// Whether the tables reach this end of the envelope at both temperatures, and at every section of
+// the envelope and column of the map between them.
+spec fn is_covered_between(pump: HeatPump, end: End, from_c: F64, to_c: F64) -> Bool {
+  (from_c > to_c or (is_covered_at(pump, end, from_c) and is_covered_at(pump, end, to_c)))
+    and (every section in pump.envelope.sections {
+      if from_c <= section.evaporating_c <= to_c { is_covered_at(pump, end, section.evaporating_c) }
+    })
+    and every column in pump.map.outline.sections {
+      if from_c <= column.evaporating_c <= to_c { is_covered_at(pump, end, column.evaporating_c) }
+    }
+}
+
+spec fn is_covered_at(pump: HeatPump, end: End, evaporating_c: F64) -> Bool {
+  allowed = pump.envelope.condensing_at(evaporating_c) else return true
+  pump.refrigerant.span().has(evaporating_c)
+    and condensing_span(pump, evaporating_c) returns covered
+    and not covered.is_empty()
+    and if end == :low {
+      allowed.low >= covered.low - 1e-9
+    } else {
+      allowed.high <= covered.high + 1e-9
+    }
 }
 
 // The coil agrees short of its air's limit, or is at that limit and could pass at least the heat.
