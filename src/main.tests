@@ -303,6 +303,40 @@ test "a bad input is refused with its file's name, and nothing is printed" with 
   })
 }
 
+test "a slipped decimal point in the map is refused" with scenarios {
+  (right, slipped, message) = each(
+    (
+      "101.7,1805",
+      "101.7,18050",
+      "evaporating at -10 °C, power_w differs by a factor of more than 5 between condensing at 30 °C and at 40 °C",
+    ),
+    (
+      "55.1,1435",
+      "5.51,1435",
+      "evaporating at -25 °C, mass_flow_kg_h differs by a factor of more than 5 between condensing at 30 °C and at 40 °C",
+    ),
+  )
+
+  with_example(() => {
+    change_file("c.csv", right, slipped)
+    expect run_command(arguments) == refused("c.csv: {message}")
+  })
+}
+
+test "enthalpies in joules are refused" with scenarios {
+  with_example(() => {
+    lines = example_refrigerant.utf8_lossy().lines()
+    rows = lines[1..].map(line => {
+      cells = line.split(',').list()
+      "{cells[0]},{cells[1]},{cells[2]}000,{cells[3]}000,{cells[4]}\n"
+    })
+
+    write_file("r.csv", "{lines[0]}\n" + rows.join(""))
+    expect run_command(arguments)
+      == refused("r.csv: at -40 °C, vapor_kj_kg is more than 3000 above liquid_kj_kg")
+  })
+}
+
 test "a reader that goes away ends the tool with 141" with scenarios {
   with_example(() => {
     process = start_command(arguments)
