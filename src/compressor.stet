@@ -16,6 +16,16 @@ Row is csv.Csv
 
 // The rows that share an evaporating temperature, in order of rising condensing temperature.
 type Column { rows: List<Row> } where rows.size >= 2
+  // No neighbors differ as they would with a slipped decimal point.
+  claim every at in 1..@rows.size {
+    are_alike(@rows[at - 1].mass_flow_kg_h, @rows[at].mass_flow_kg_h)
+      and are_alike(@rows[at - 1].power_w, @rows[at].power_w)
+  }
+
+// Whether they're within a factor of 5, apart from rounding.
+spec fn are_alike(first: F64, second: F64) -> Bool {
+  first <= 5.000001 * second and second <= 5.000001 * first
+}
 
 // The columns are in order of rising evaporating temperature. They may differ in height, since
 // makers leave out the corners where the compressor mustn't run.

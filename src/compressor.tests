@@ -82,3 +82,39 @@ test "a map that covers no area, or contradicts itself, is refused" {
     == "evaporating at 0 °C and at 5 °C have no condensing temperature in common"
   expect refusal("30,0,180,1600\n").contains("condensing_c must be above evaporating_c")
 }
+
+const example: [u8] = embed "../example/compressor.csv"
+
+test "a decimal point that slips either way in any flow or power of the example is refused" {
+  lines = example.utf8_lossy().lines()
+  (column, name) = each((2, "mass_flow_kg_h"), (3, "power_w"))
+  exponent = each("e1", "e-1")
+  for at in 1..lines.size {
+    var cells = lines[at].split(',').map(cell => "{cell}")
+    cells[column] += exponent
+
+    // The row goes last, away from its neighbors.
+    others = lines[1..].filter(line => line != lines[at]).join("\n")
+    message = refusal("{others}\n{cells.join(",")}\n")
+    expect message.starts_with("evaporating at {cells[0]} °C, {name} differs")
+    expect message.contains("at {cells[1]} °C")
+  }
+}
+
+test "a factor of exactly 5 is accepted however it rounds, and any more isn't" {
+  (before, after) = each(("", ",100"), ("100,", ""))
+  is_rising = each(true, false)
+  for hundredths in 1000..1200 {
+    for excess in ["0000000", "0000001"] {
+      (small, large) = ("{hundredths}e-2", "{5 * hundredths}{excess}e-9")
+      (first, second) = if is_rising { (small, large) } else { (large, small) }
+      message =
+        refusal("0,30,{before}{first}{after}\n0,40,{before}{second}{after}\n5,30,1,1\n5,40,1,1\n")
+      expect (message == "accepted") == (excess == "0000000")
+    }
+  }
+}
+
+test "only neighbors at one evaporating temperature are compared" {
+  expect refusal("0,30,10,10\n0,50,160,160\n0,40,40,40\n5,30,900,900\n5,50,900,900\n") == "accepted"
+}

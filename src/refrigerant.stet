@@ -16,6 +16,8 @@ Row is csv.Csv
 
 // The rows are in order of rising temperature.
 pub type Refrigerant { rows: List<Row> } where rows.size >= 2
+  // No row takes more than 3000 kJ/kg to boil, apart from rounding.
+  claim every row in @rows { row.vapor_kj_kg - row.liquid_kj_kg <= 3000.001 }
 
 // The properties of the boiling liquid and its vapor at one temperature.
 pub data Saturation {

@@ -32,3 +32,13 @@ test "a bad cell is reported with its line and column" {
     == "pressure_kpa: must be from 0.000001 to 1000000000, on line 3"
   expect refusal("0,400,200,420,1\nNaN,500,210,421,1\n").starts_with("temperature_c: ")
 }
+
+test "vapor that's exactly 3000 above its liquid is accepted however it rounds, and any more isn't" {
+  other = each("-10,300,-4000,-3900,1", "10,500,4000,4100,1")
+  for tenths in -29_999..30_000 by 97 {
+    row = "0,400,{tenths}e-1,{tenths + 30_000}"
+    expect refusal("{other}\n{row}e-1,1\n") == "accepted"
+    expect refusal("{other}\n{row}000001e-7,1\n")
+      == "at 0 °C, vapor_kj_kg is more than 3000 above liquid_kj_kg"
+  }
+}
