@@ -1,10 +1,6 @@
 # Notes
 
 ## Open questions
-- **Should a table that looks mistyped be refused?** Values are taken as given. In the example's map,
-  14350 W for 1435 moves the balance point from -7.9 to -19.1 °C, and enthalpies in J/kg give
-  "Balance point: none", both with exit code 0. A check would need limits on what's plausible, which
-  the spec doesn't give.
 - **Does the envelope "rise above" or "dip below" the tables where they have no rows at all?** It's
   taken to do both, since saying no would extend a table. So if the map starts at -20 °C and the
   envelope at -25, every balance below the tables is unsolved, even if their bottoms are level.

@@ -46,6 +46,13 @@ are made up to resemble an R-410A scroll compressor, so use the makers' data for
 - `envelope` gives the lowest and highest allowed condensing temperature at two or more evaporating
   temperatures. Straight lines join them, and a point on the edge is allowed.
 
+A table that looks mistyped is refused:
+- a map in which two neighboring rows at one evaporating temperature, in order of condensing
+  temperature, differ by a factor of more than 5 in `mass_flow_kg_h` or `power_w`
+- a refrigerant row whose `vapor_kj_kg` is more than 3000 above its `liquid_kj_kg`, as in J/kg
+
+Smaller slips still pass, and can give a wrong answer with no warning.
+
 ## The model
 The refrigerant takes up `mass flow × (suction enthalpy − liquid enthalpy)` outdoors, and gives that
 up indoors along with the compressor's power. A coil passes `C × (1 − exp(−UA / C))` watts for each
@@ -59,8 +66,7 @@ coil agrees, and `indoor_c` plus `subcooling_k`. Both are true at once, and all 
 tables at those temperatures. If outdoor minus `superheat_k` is below the envelope's coldest
 evaporating temperature, the compressor is off, whatever the tables cover.
 
-The search assumes that there's one balance at each outdoor temperature, as on a smooth map. Nothing
-checks that the map is smooth, so a mistyped value can give a wrong answer with no warning.
+The search assumes that there's one balance at each outdoor temperature, as on a smooth map.
 
 | Group | When |
 |-|-|
@@ -96,7 +102,8 @@ The proofs are about runs that get as far as a report. They don't rule out a cra
 - *Energy.* Each total is the sum of those figures over the hours. Unsolved hours count as demand,
   and as nobody's heat or electricity.
 - *Tables.* No cycle comes from beyond the refrigerant table or the map's outline. The envelope is
-  the area inside its straight edges, to within a billionth of a kelvin.
+  the area inside its straight edges, to within a billionth of a kelvin. No table is accepted that's
+  past either limit on slips by more than a millionth of it.
 - *Running, off or unsolved.* The compressor is off if outdoor minus `superheat_k` is below the
   envelope's coldest evaporating temperature by more than rounding, or the air is no warmer than
   that. Otherwise the answer follows from where the search ended:
@@ -129,6 +136,7 @@ held at its air's limit and could pass more.
 - That the cautious rule never calls a pump off where it would run with whole tables. Balances are
   planted in the parts of drawn envelopes that the tables miss. A pump that's off may be called
   unsolved where the tables don't cover the envelope.
+- That a table exactly on a limit on slips is accepted, and what a refusal says.
 - Reading the files, the values interpolated in the map and the refrigerant table, that the map has
   one everywhere in its outline, and the formulas for a coil and for the heat that's taken up.
 - That the season's three kinds of heat add up to its demand, the COPs, and which of the two tables

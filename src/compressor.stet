@@ -1,9 +1,12 @@
 // A compressor's performance map: the refrigerant that it moves and the power that it draws.
 import csv
 import ./interpolation { Span, blend, locate, repeated_key }
-import ./quantities { Celsius, Invalid, Positive }
+import ./quantities { Celsius, Invalid, Positive, rounding_share }
 import ./region { Region, Section }
 import ./tables
+
+// Neighboring rows that differ by more than this factor are taken to be mistyped.
+const max_factor = 5.0
 
 data Row {
   evaporating_c: Celsius,
@@ -90,7 +93,28 @@ fn Column.new(rows: [Row]) -> Column {
     fail Invalid { message: "{place} and condensing at {repeated} °C is listed twice" }
   }
 
+  for at in 1..rows.size {
+    (colder, warmer) = (rows[at - 1], rows[at])
+    if colder.slipped_column(warmer) is some(name) {
+      fail Invalid {
+        message: "{place}, {name} differs by a factor of more than {max_factor} between "
+          + "condensing at {colder.condensing_c} °C and at {warmer.condensing_c} °C",
+      }
+    }
+  }
+
   Column { rows: copy rows }
+}
+
+// Returns the name of a column in which the two rows are too far apart.
+fn Row.slipped_column(self, other: Row) -> Str? {
+  if is_slip(@mass_flow_kg_h, other.mass_flow_kg_h) { return "mass_flow_kg_h" }
+  if is_slip(@power_w, other.power_w) { return "power_w" }
+  none
+}
+
+fn is_slip(first: Positive, second: Positive) -> Bool {
+  max(first, second) > max_factor * (1.0 + rounding_share) * min(first, second)
 }
 
 fn Column.evaporating_c(self) -> Celsius { @rows[0].evaporating_c }

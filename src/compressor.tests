@@ -19,14 +19,14 @@ test "a rectangular map is bilinear" {
 test "a taller neighbor doesn't change a cell that has all four corners" {
   map = CompressorMap.parse(
     header
-      + "0,50,160,2600\n-10,30,120,1500\n0,30,180,1600\n-10,50,80,2400\n0,60,1,9000\n0,20,999,1\n"
+      + "0,50,160,2600\n-10,30,120,1500\n0,30,180,1600\n-10,50,80,2400\n0,60,41,9000\n0,20,799,401\n"
   )
 
   expect map.at(-5.0, 35.0) == Performance { mass_flow_kg_h: 142.5, power_w: 1787.5 }
 
   // The sloping edges run straight between the columns' ends.
-  expect map.at(-5.0, 55.0) == Performance { mass_flow_kg_h: 40.5, power_w: 5700.0 }
-  expect map.at(-5.0, 25.0) == Performance { mass_flow_kg_h: 559.5, power_w: 750.5 }
+  expect map.at(-5.0, 55.0) == Performance { mass_flow_kg_h: 60.5, power_w: 5700.0 }
+  expect map.at(-5.0, 25.0) == Performance { mass_flow_kg_h: 459.5, power_w: 950.5 }
 }
 
 type Step = Int where 0 <= it <= 60

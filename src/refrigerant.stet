@@ -1,8 +1,11 @@
 // A refrigerant's saturation table.
 import csv
 import ./interpolation { Span, blend, locate, repeated_key }
-import ./quantities { Celsius, Invalid, Positive, Signed }
+import ./quantities { Celsius, Invalid, Positive, Signed, rounding_share }
 import ./tables
+
+// A row that takes more than this to boil is taken to be mistyped, or in J/kg.
+const max_latent_kj_kg = 3000.0
 
 data Row {
   temperature_c: Celsius,
@@ -42,6 +45,13 @@ pub fn Refrigerant.parse(text: Str) -> Refrigerant {
       fail Invalid { message: "at {row.temperature_c} °C, vapor_kj_kg is below liquid_kj_kg" }
     }
 
+    if row.has_too_much_latent_heat() {
+      fail Invalid {
+        message: "at {row.temperature_c} °C, vapor_kj_kg is more than {max_latent_kj_kg} above "
+          + "liquid_kj_kg",
+      }
+    }
+
     if index > 0 and not row.rises_from(rows[index - 1]) {
       fail Invalid {
         message: "at {row.temperature_c} °C, pressure_kpa and liquid_kj_kg must be above the "
@@ -51,6 +61,11 @@ pub fn Refrigerant.parse(text: Str) -> Refrigerant {
   }
 
   Refrigerant { rows }
+}
+
+fn Row.has_too_much_latent_heat(self) -> Bool {
+  rounding_kj_kg = rounding_share * (@vapor_kj_kg.abs() + @liquid_kj_kg.abs())
+  @vapor_kj_kg - @liquid_kj_kg > max_latent_kj_kg + rounding_kj_kg
 }
 
 fn Row.rises_from(self, colder: Row) -> Bool {
