@@ -4,19 +4,9 @@
 - **Does the envelope "rise above" or "dip below" the tables where they have no rows at all?** It's
   taken to do both, since saying no would extend a table. So if the map starts at -20 °C and the
   envelope at -25, every balance below the tables is unsolved, even if their bottoms are level.
-- **Should the first line and the exit code say more about what's uncertain?** The first line goes
-  only by the tenth of a degree below the balance point, even if a colder range is unsolved. An
-  unknown or "or colder" balance point exits with 0 if no input hour is unsolved.
-- **Should hours with more than six decimal places be rounded?** They're refused, so that totals are
-  exact, but a spreadsheet may well export 0.333333333.
 - **Should frost and cycling count against "real output"?** The spec lists no input for either, so
   the model is steady state. A real unit does worse in damp weather near freezing, so its balance
   point is somewhat warmer than the one reported.
-- **What is the backup?** The spec doesn't say. It's taken to be electric resistance heat of any
-  size needed, and is reported apart from the pump's electricity.
-- **Which is the balance point if the pump keeps up in several separate ranges?** The envelope can
-  stop the compressor in mild weather too. The balance point is the cold end of the coldest range,
-  and the report lists every range.
 
 ## Rules that must always hold
 1. Every input hour lands in exactly one group: no demand, pump alone, backup needed or unsolved.
@@ -47,6 +37,8 @@
 - If a bumpy map has several balances, the limits don't change which is reported, unless it's past one.
 - The balance point counts as known if the tenth of a degree below it was solved, even if a colder
   range is unsolved. That range is still listed.
+- If the pump keeps up in several separate ranges, the balance point is the cold end of the coldest.
+- The backup is resistance heat of any size that's needed.
 - The exit code is 1 only for unsolved input hours. An unknown balance point alone doesn't set it.
 - Hours are counted exactly, so a value with more than six decimal places is refused, not rounded.
 - An hours file with a header and no rows is accepted, and still gives the balance point.
