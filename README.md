@@ -136,7 +136,8 @@ held at its air's limit and could pass more.
 - That the cautious rule never calls a pump off where it would run with whole tables. Balances are
   planted in the parts of drawn envelopes that the tables miss. A pump that's off may be called
   unsolved where the tables don't cover the envelope.
-- That a table exactly on a limit on slips is accepted, and what a refusal says.
+- That a table exactly on a limit on slips is accepted, which of a map's rows are neighbors, and what
+  a refusal says.
 - Reading the files, the values interpolated in the map and the refrigerant table, that the map has
   one everywhere in its outline, and the formulas for a coil and for the heat that's taken up.
 - That the season's three kinds of heat add up to its demand, the COPs, and which of the two tables

@@ -232,21 +232,27 @@ fn find_condensing(pump: HeatPump, air: Air, bounds: Bounds, evaporating_c: F64)
     succeeds and pump.cycle_at(evaporating_c, result.at) succeeds
   }
 
-  claim if succeeds and result.past == :low {
-    is_stopped(pump, air, bounds, pump.cycle_at(evaporating_c, result.at), :condensing_low)
+  claim if succeeds
+      and result.past == :low
+      and pump.cycle_at(evaporating_c, result.at) returns cycle {
+    is_stopped(pump, air, bounds, cycle, :condensing_low)
   }
 
-  claim if succeeds and result.past == :high {
-    is_stopped(pump, air, bounds, pump.cycle_at(evaporating_c, result.at), :condensing_high)
+  claim if succeeds
+      and result.past == :high
+      and pump.cycle_at(evaporating_c, result.at) returns cycle {
+    is_stopped(pump, air, bounds, cycle, :condensing_high)
   }
 
   span = condensing_span(pump, evaporating_c)
   if span.is_empty() { fail Uncovered.refrigerant_table }
+  prove span.low.abs() <= 1000.0 and span.high.abs() <= 1000.0
   allowed = Span {
     low: coldest_condensing_c(pump, bounds, evaporating_c, span),
     high: F64.infinity(),
   }
 
+  prove if allowed.low > span.high { bounds.coldest_condensing_c > span.high - 1e-9 }
   find_held_crossing(span, allowed, search_tolerance_w, trial_c => {
     indoor_mismatch_w(pump, air, pump.cycle_at(evaporating_c, trial_c))
   })
@@ -254,6 +260,11 @@ fn find_condensing(pump: HeatPump, air: Air, bounds: Bounds, evaporating_c: F64)
 
 // The bound, moved onto an edge of the envelope or of `covered` if only rounding has it outside.
 fn coldest_condensing_c(pump: HeatPump, bounds: Bounds, evaporating_c: F64, covered: Span) -> F64 {
+  claim if covered.low.abs() <= 1000.0 and covered.high.abs() <= 1000.0 {
+    (if result < covered.low { bounds.coldest_condensing_c < covered.low + 1e-9 })
+      and (if result > covered.high { bounds.coldest_condensing_c > covered.high - 1e-9 })
+  }
+
   allowed = pump.envelope.condensing_at(evaporating_c) else covered
   covered.snap(allowed.snap(bounds.coldest_condensing_c))
 }
@@ -266,6 +277,18 @@ fn evaporating_span(pump: HeatPump) -> Span {
 // The condensing temperatures at which there's a cycle. The subcooled liquid is colder than that,
 // and has to be in the refrigerant table too.
 fn condensing_span(pump: HeatPump, evaporating_c: F64) -> Span {
+  claim succeeds == (pump.map.outline.condensing_at(evaporating_c) is not none)
+  claim if succeeds and pump.map.outline.condensing_at(evaporating_c) is some(outline) {
+    both = outline.overlap(pump.refrigerant.span())
+    coldest_liquid_c = pump.refrigerant.span().low
+    result.high == both.high
+      and if both.low - pump.subcooling_k >= coldest_liquid_c {
+        result.low == both.low
+      } else {
+        coldest_liquid_c - 1e-6 <= result.low - pump.subcooling_k <= coldest_liquid_c + 1e-6
+      }
+  }
+
   mapped = pump.map.outline.condensing_at(evaporating_c) else fail Uncovered.compressor_map
   listed = pump.refrigerant.span()
   span = mapped.overlap(listed)
@@ -276,7 +299,7 @@ fn condensing_span(pump: HeatPump, evaporating_c: F64) -> Span {
 // The condensing temperature whose subcooled liquid is at `liquid_c`, or a hair warmer.
 fn subcools_to(liquid_c: F64, subcooling_k: F64) -> F64 {
   claim if liquid_c.abs() <= 1000.0 and 0.0 <= subcooling_k <= 1e9 {
-    result - subcooling_k <= liquid_c + 1e-6
+    liquid_c - 1e-6 <= result - subcooling_k <= liquid_c + 1e-6
   }
 
   liquid_c + subcooling_k + margin_k

@@ -24,6 +24,8 @@ fn may_run(pump: HeatPump, bounds: Bounds, cycle: Cycle, stops: [Side]) -> Bool 
 
 // Whether the envelope may hold a balance that's beyond this side of the tables.
 fn may_run_past(pump: HeatPump, bounds: Bounds, cycle: Cycle, side: Side) -> Bool {
+  claim result == not is_ruled_out(pump, bounds, cycle, side)
+
   // Warmer condensing takes less heat from outdoors, so a balance above the tables evaporates
   // warmer than the cycle at their top. One that's below them evaporates colder than the one at
   // their bottom.
@@ -44,6 +46,8 @@ fn may_run_past(pump: HeatPump, bounds: Bounds, cycle: Cycle, side: Side) -> Boo
 // Whether the envelope rises above the tables, or dips below them, at any of these evaporating
 // temperatures. All edges are straight, so it's enough to look at the ends and the corners.
 fn overhangs_within(pump: HeatPump, end: End, span: Span) -> Bool {
+  claim result == not is_covered_between(pump, end, span.low, span.high)
+
   if span.is_empty() { return false }
   overhangs_at(pump, end, span.low)
     or overhangs_at(pump, end, span.high)
@@ -57,6 +61,8 @@ fn overhangs_within(pump: HeatPump, end: End, span: Span) -> Bool {
 
 // Where the tables have no cycle at all, any envelope is both above and below them.
 fn overhangs_at(pump: HeatPump, end: End, evaporating_c: F64) -> Bool {
+  claim result == not is_covered_at(pump, end, evaporating_c)
+
   allowed = pump.envelope.condensing_at(evaporating_c) else return false
   covered = condensing_span(pump, evaporating_c) catch _ { return true }
   if covered.is_empty() or not pump.refrigerant.span().has(evaporating_c) { return true }

@@ -28,8 +28,10 @@ spec fn is_due_at_stop(
   cycle: Cycle,
   stops: [Side],
 ) -> Bool {
+  Cycle { evaporating_c, condensing_c, .. } = cycle
   match answer {
-    :off(named) => pump.envelope.ends_by(named, cycle.evaporating_c, cycle.condensing_c)
+    :off(named) => (pump.envelope.ends_by(named, evaporating_c, condensing_c)
+        or pump.envelope.side_past(evaporating_c, condensing_c) == named)
       and every side in stops { is_ruled_out(pump, bounds, cycle, side) }
     :unsolved(:beyond_compressor_map | :beyond_refrigerant_table) => any side in stops {
       not is_ruled_out(pump, bounds, cycle, side)
