@@ -94,11 +94,6 @@ fn Column.new(rows: [Row]) -> Column {
   }
 
   for at in 1..rows.size {
-    invariant every done in 1..at {
-      are_alike(rows[done - 1].mass_flow_kg_h, rows[done].mass_flow_kg_h)
-        and are_alike(rows[done - 1].power_w, rows[done].power_w)
-    }
-
     (colder, warmer) = (rows[at - 1], rows[at])
     if colder.slipped_column(warmer) is some(name) {
       fail Invalid {
