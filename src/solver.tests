@@ -435,6 +435,17 @@ test "a table isn't extended sideways to find that the compressor is off" {
     == :unsolved(:beyond_compressor_map)
 }
 
+test "an envelope that's above the tables by just the allowance for rounding gets an answer" {
+  // Floats are twice as far apart above 64 as below it, so a sum and a difference round unequally.
+  for step in 0..40 {
+    top = 64.0 - 5e-10 + F64(step) * 7e-15
+    pump = HeatPump { ..samples.pump(), map: samples.map(Limits { top }), subcooling_k: 44.0 }
+    envelope = samples.envelope(Limits { top: top + 1e-9 })
+    expect at(HeatPump { ..pump, envelope }, 10.0) is :off(:condensing_high)
+      | :unsolved(:beyond_compressor_map)
+  }
+}
+
 test "above the tables and past the envelope's warm end, it evaporates too high" {
   pump = HeatPump {
     ..samples.pump(),

@@ -63,11 +63,11 @@ fn overhangs_within(pump: HeatPump, end: End, span: Span) -> Bool {
 fn overhangs_at(pump: HeatPump, end: End, evaporating_c: F64) -> Bool {
   claim result == not is_covered_at(pump, end, evaporating_c)
 
-  allowed = pump.envelope.condensing_at(evaporating_c) else return false
+  if not pump.envelope.evaporating().has(evaporating_c) { return false }
   covered = condensing_span(pump, evaporating_c) catch _ { return true }
   if covered.is_empty() or not pump.refrigerant.span().has(evaporating_c) { return true }
   match end {
-    :low => allowed.low < covered.low - margin_k
-    :high => allowed.high > covered.high + margin_k
+    :low => not pump.envelope.ends_by(:condensing_low, evaporating_c, covered.low)
+    :high => not pump.envelope.ends_by(:condensing_high, evaporating_c, covered.high)
   }
 }

@@ -75,9 +75,9 @@ spec fn is_covered_at(pump: HeatPump, end: End, evaporating_c: F64) -> Bool {
     and condensing_span(pump, evaporating_c) returns covered
     and not covered.is_empty()
     and if end == :low {
-      allowed.low >= covered.low - 1e-9
+      covered.low <= allowed.low + 1e-9
     } else {
-      allowed.high <= covered.high + 1e-9
+      covered.high >= allowed.high - 1e-9
     }
 }
 
