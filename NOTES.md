@@ -34,7 +34,8 @@
   since the refrigerant would have to be colder still.
 - Beside a steep edge of the map, a balance can look both above and below the tables, or above them
   at two places. The compressor is then off only if the cautious rule says so for each.
-- If a bumpy map has several balances, the limits don't change which is reported, unless it's past one.
+- If a bumpy map has several balances, the one that's found with neither temperature held is
+  reported, unless it's past a limit.
 - The balance point counts as known if the tenth of a degree below it was solved, even if a colder
   range is unsolved. That range is still listed.
 - If the pump keeps up in several separate ranges, the balance point is the cold end of the coldest.

@@ -60,11 +60,15 @@ kelvin between the refrigerant and the incoming air, where C is the airflow's he
 compressor has one speed. Frost and cycling losses are left out, and the backup is resistance heat.
 
 Neither coil can take the refrigerant past its air. Where one would, the valve throttles or liquid
-backs up indoors. So the evaporating temperature is the colder of two: where the outdoor coil agrees,
-and outdoor minus `superheat_k`. The condensing temperature is the warmer of two: where the indoor
-coil agrees, and `indoor_c` plus `subcooling_k`. Both are true at once, and all figures come from the
-tables at those temperatures. If outdoor minus `superheat_k` is below the envelope's coldest
-evaporating temperature, the compressor is off, whatever the tables cover.
+backs up indoors, and that temperature is *held* at its air's limit.
+- The evaporating temperature is the colder of two: where the outdoor coil agrees, and outdoor minus
+  `superheat_k`.
+- The condensing temperature is the warmer of two: where the indoor coil agrees, and `indoor_c` plus
+  `subcooling_k`.
+
+Both are true at once, and all figures come from the tables at those temperatures. If outdoor minus
+`superheat_k` is below the envelope's coldest evaporating temperature, the compressor is off,
+whatever the tables cover.
 
 The search assumes that there's one balance at each outdoor temperature, as on a smooth map.
 
@@ -106,7 +110,7 @@ The proofs are about runs that get as far as a report. They don't rule out a cra
   past either limit on slips by more than a millionth of it.
 - *Running, off or unsolved.* The compressor is off if outdoor minus `superheat_k` is below the
   envelope's coldest evaporating temperature by more than rounding, or the air is no warmer than
-  that. Otherwise the answer follows from where the search ended:
+  that temperature. Otherwise the answer follows from where the search ended:
   - If it ended by itself and each coil agrees or is held, it's off just when that's outside the
     envelope. Inside, it runs unless the physical check fails. If a coil does neither, it's unsolved.
   - The search is stopped short only at a table's edge, by a coil or an air's limit that calls for
@@ -132,7 +136,8 @@ held at its air's limit and could pass more.
 **Only tested**
 - That the search brings the coils to agree when they can, and that a balance beyond a table's edge
   is on the side where the search stopped. The solver is compared with a separate model that has no
-  tables, and has to find balances that are planted in ragged maps and short tables.
+  tables, and has to find balances that are planted in ragged maps and short tables, or
+  held exactly on an edge.
 - That the cautious rule never calls a pump off where it would run with whole tables. Balances are
   planted in the parts of drawn envelopes that the tables miss. A pump that's off may be called
   unsolved where the tables don't cover the envelope.

@@ -175,7 +175,7 @@ fn search_tables(pump: HeatPump, air: Air, bounds: Bounds) -> (Cycle, List<Side>
     return (cycle, stops)
   }
 
-  // It met a gap in the tables, or was held at their top or bottom. Either can hide a balance.
+  // It met a gap in the tables, or was stopped at their top or bottom. Either can hide a balance.
   for piece in split_evaporating_span(pump, air, bounds) {
     (cycle, stops) = search_within(pump, air, bounds, piece) else continue
     if stops.is_empty() { return (cycle, stops) }

@@ -4,7 +4,8 @@
 // fall while the inner search is held at a steep edge of the map. So each piece has just one hold.
 part of solver
 
-// What keeps the indoor coil from agreeing at an evaporating temperature.
+// What keeps the indoor coil from agreeing at an evaporating temperature. The bound has cases of
+// its own, or one hold could come back on the other side of it.
 type Hold = nothing | no_cycle | bound | bound_above_tables | map_edge(End) | table_edge(End)
 
 // The pieces are coldest first, and those that are wholly past the bound are left out.
