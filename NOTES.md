@@ -1,32 +1,31 @@
 # Notes
 
 ## Open questions
-- **Does the envelope "rise above" or "dip below" the tables where they have no rows at all?** It's
-  taken to do both, since saying no would extend a table. So if the map starts at -20 °C and the
-  envelope at -25, every balance below the tables is unsolved, even if their bottoms are level.
-- **Should frost and cycling count against "real output"?** The spec lists no input for either, so
-  the model is steady state. A real unit does worse in damp weather near freezing, so its balance
-  point is somewhat warmer than the one reported.
+None.
 
 ## Rules that must always hold
 1. Every input hour lands in exactly one group: no demand, pump alone, backup needed or unsolved.
 2. The compressor is never counted as running outside its envelope. There it gives no heat and uses
-   no electricity, and the backup carries the whole house.
+   no electricity, and the whole demand falls to the backup.
 3. An output is reported only at temperatures where each coil either agrees with the compressor and
    the refrigerant, or is held at its limit and could pass at least the cycle's heat. The limits are
    outdoor minus `superheat_k`, and `indoor_c` plus `subcooling_k`. So neither coil takes the
    refrigerant past its air, or passes more heat than its size allows. Nothing is guessed from beyond
    the end of a table.
-4. The house gets the heat that it loses: the pump gives what it can, and the backup gives the rest.
-5. The pump keeps up at the reported balance point, and isn't found to at any colder tenth of a
-   degree.
+4. The pump's heat, the backup's and the unmet heat add up to the demand. The backup never exceeds
+   its capacity, and nothing is unmet while it has some to spare.
+5. Without its lockout, the pump keeps up at the reported balance point, and isn't found to at any
+   colder tenth of a degree.
 6. What couldn't be solved is never passed off as pump heat, backup heat or a known balance point.
-   That includes hours that the tables can't settle as running or off.
+   That includes hours that the tables can't settle as running or off. Below the lockout the pump
+   plays no part, so those hours are the backup's whether it was solved or not.
 7. A balance that both tables cover is found, whatever shape they have elsewhere.
+8. The pump never gives heat alongside a furnace, or below its lockout.
+9. Unsolved hours are never priced or called unmet.
 
 ## Other rules
 - A pump whose output exactly equals the demand needs no backup.
-- An hour with no demand is in that group even if the pump would be off or unsolved.
+- An hour with no demand is in that group even if the pump would be off, unsolved or locked out.
 - A balance outside the envelope is off, even if its cycle would also fail the physical check.
 - A held temperature that misses an edge of the envelope or of a table by at most 1e-10 K is on that
   edge, so that -17.6 minus 5.6 is on -23.2.
@@ -39,8 +38,17 @@
 - The balance point counts as known if the tenth of a degree below it was solved, even if a colder
   range is unsolved. That range is still listed.
 - If the pump keeps up in several separate ranges, the balance point is the cold end of the coldest.
-- The backup is resistance heat of any size that's needed.
-- The exit code is 1 only for unsolved input hours. An unknown balance point alone doesn't set it.
+- A backup is exactly sufficient if it's short by no more than the house loses for 1e-10 K. It then
+  gives its capacity, and nothing is unmet.
+- The peak backup load is 0 if no hours need backup.
+- `lockout_c` has the range of any other temperature, from -273.15 to 1000.
+- In the JSON, a locked-out row's `compressor` and `cycle` describe the pump without a lockout, as
+  its output does. `cost.fuel` is 0 without a furnace.
+- For the economic changeover, the pump's heat costs the same as the furnace's if it's dearer by at
+  most a trillionth, so that rounding doesn't break a tie.
+- Each cost is rounded by itself, so the printed total can be 0.01 from the sum of its parts.
+- The exit code is 1 only for unsolved input hours. An unknown balance point or changeover alone
+  doesn't set it.
 - Hours are counted exactly, so a value with more than six decimal places is refused, not rounded.
 - An hours file with a header and no rows is accepted, and still gives the balance point.
 - The balance point and the ranges come from trying every tenth of a degree, so the balance point is
