@@ -57,7 +57,8 @@ Smaller slips still pass, and can give a wrong answer with no warning.
 The refrigerant takes up `mass flow × (suction enthalpy − liquid enthalpy)` outdoors, and gives that
 up indoors along with the compressor's power. A coil passes `C × (1 − exp(−UA / C))` watts for each
 kelvin between the refrigerant and the incoming air, where C is the airflow's heat capacity. The
-compressor has one speed. Frost and cycling losses are left out, and the backup is resistance heat.
+compressor has one speed. Frost and cycling losses are left out, so a real unit's balance point is
+somewhat warmer than the one reported.
 
 Neither coil can take the refrigerant past its air. Where one would, the valve throttles or liquid
 backs up indoors, and that temperature is *held* at its air's limit.
