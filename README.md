@@ -45,6 +45,7 @@ are made up to resemble an R-410A scroll compressor, so use the makers' data for
 - `superheat_k` and `subcooling_k` are the same in all weather.
 - `envelope` gives the lowest and highest allowed condensing temperature at two or more evaporating
   temperatures. Straight lines join them, and a point on the edge is allowed.
+- `backup` is optional, and is described [below](#the-backup).
 
 A table that looks mistyped is refused:
 - a map in which two neighboring rows at one evaporating temperature, in order of condensing
@@ -92,6 +93,20 @@ tables don't reach, the envelope counts as both above and below them.
 
 A balance inside the envelope gets one physical check. The cycle has to draw heat from outdoors, with
 a COP no better than Carnot's.
+
+## The backup
+Without `backup`, it's resistance heat of any size that's needed.
+
+    "backup": {"kind": "electric", "capacity_w": 12000}
+
+- `kind` is `electric`, which tops up the pump.
+- `capacity_w` is optional, and is the most heat that the backup gives. The rest is *unmet*. Those
+  hours stay in "backup needed", and don't change the exit code.
+
+With `backup`, the report adds the unmet heat, its hours and the *peak backup load*. That's the most
+that's asked of the backup, before `capacity_w`, at any temperature with more than 0 hours. If any
+hours are unsolved, the last two say "or more". The JSON always has these, as `unmet_w`,
+`unmet_kwh`, `unmet_hours` and `peak_backup_w`.
 
 ## What's proved, and what's only tested
 The proofs are about runs that get as far as a report. They don't rule out a crash.

@@ -2,6 +2,7 @@
 //
 // This tries every tenth of a degree, whatever hours were given. A bisection would be quicker, but
 // could miss a range, since the envelope can stop the compressor in mild weather as well as cold.
+import ./backup { Backup }
 import ./duty { Duty, Group, House, duty_at }
 import ./heat_pump { HeatPump }
 import ./quantities { Celsius }
@@ -141,7 +142,7 @@ fn regime_at(pump: HeatPump, house: House, tenths: Tenths) -> Regime {
   claim (result == :no_demand) == (celsius(tenths) >= house.no_demand_from_c())
 
   // It's the group and the reason that a row of hours at this temperature gets.
-  claim if duty_at(pump, house, celsius(tenths)) returns duty {
+  claim if duty_at(pump, house, Backup {}, celsius(tenths)) returns duty {
     result.group() == duty.group and match result {
       :no_demand => true
       :pump_alone | :falls_short => duty.operation is :running(_)
@@ -152,7 +153,7 @@ fn regime_at(pump: HeatPump, house: House, tenths: Tenths) -> Regime {
 
   outdoor_c = celsius(tenths)
   if outdoor_c >= house.no_demand_from_c() { return :no_demand }
-  regime_of(duty_at(pump, house, outdoor_c))
+  regime_of(duty_at(pump, house, Backup {}, outdoor_c))
 }
 
 fn balance_point_of(ranges: [Range]) -> BalancePoint {

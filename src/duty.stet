@@ -1,7 +1,8 @@
 // How a house is heated at one outdoor temperature.
 import json { Json }
+import ./backup { Backup }
 import ./heat_pump { HeatPump }
-import ./quantities { Celsius, Positive }
+import ./quantities { Amount, Celsius, Positive }
 import ./solver { Air, Operation, solve }
 
 // `base_c` is the outdoor temperature at which sun, people and appliances are enough to heat the
@@ -26,17 +27,29 @@ pub table Group | label: Str {
 }
 
 // These are averages over time, so they count only the part of it for which the pump runs.
-pub data Supply { pump_heat_w: F64 = 0.0, pump_electricity_w: F64 = 0.0, backup_w: F64 = 0.0 }
+pub data Supply {
+  pump_heat_w: F64 = 0.0,
+  pump_electricity_w: F64 = 0.0,
+  backup_w: F64 = 0.0,
+  unmet_w: F64 = 0.0,
+}
+
+// The pump's part of a supply, and the load that it leaves to the backup.
+data Share { pump_heat_w: F64 = 0.0, pump_electricity_w: F64 = 0.0, backup_load_w: Amount = 0.0 }
+
+// Rounding moves the demand by less than a change of this much in the outdoor temperature would.
+const demand_rounding_k = 1e-10
 
 pub data Duty {
   outdoor_c: Celsius,
   demand_w: F64,
   operation: Operation,
   group: Group,
-  supply: Supply?,  // This is none in the unsolved group.
+  supply: Supply?,              // This is none in the unsolved group.
+  backup_load_w: Amount = 0.0,  // This is what's asked of the backup, whatever its capacity.
 }
 
-pub fn duty_at(pump: HeatPump, house: House, outdoor_c: Celsius) -> Duty {
+pub fn duty_at(pump: HeatPump, house: House, backup: Backup, outdoor_c: Celsius) -> Duty {
   claim identical(result.operation, solve(pump, Air { outdoor_c, indoor_c: house.indoor_c }))
   claim identical(result.outdoor_c, outdoor_c)
 
@@ -59,64 +72,117 @@ pub fn duty_at(pump: HeatPump, house: House, outdoor_c: Celsius) -> Duty {
   // No heat is credited to anything in the unsolved group.
   claim (result.supply is none) == (result.group == :unsolved)
 
+  // Only hours that need backup ask anything of it.
+  claim if result.group != :backup_needed { result.backup_load_w == 0.0 }
+
   // With no demand, nothing gives heat or uses electricity, whatever the pump could do.
   claim if not has_demand {
     identical(result.supply, some(Supply {
       pump_heat_w: 0.0,
       pump_electricity_w: 0.0,
       backup_w: 0.0,
+      unmet_w: 0.0,
     }))
   }
 
-  // A compressor that's off gives nothing and uses nothing, and the backup carries the house.
+  // A compressor that's off gives nothing and uses nothing, and the demand falls to the backup.
   claim if has_demand and result.operation is :off(_) {
-    result.group == :backup_needed and identical(result.supply, some(Supply {
+    result.group == :backup_needed and has_share(result, Share {
       pump_heat_w: 0.0,
       pump_electricity_w: 0.0,
-      backup_w: result.demand_w,
-    }))
+      backup_load_w: result.demand_w,
+    })
   }
 
   // One that's running shares the demand with the backup.
   claim if has_demand and result.operation is :running(cycle) {
-    identical(
-      result.supply,
-      some(share_demand(result.demand_w, pump.output_w(cycle), pump.electricity_w(cycle))),
+    has_share(
+      result,
+      share_demand(result.demand_w, pump.output_w(cycle), pump.electricity_w(cycle)),
     )
+  }
+
+  // The backup gives what it can of its load, and the rest is unmet.
+  claim if result.supply is some(supply) { covers(supply, result.backup_load_w, backup, house) }
+
+  // No heat goes missing or is counted twice, apart from rounding.
+  claim if result.supply is some(supply) {
+    (supply.pump_heat_w + supply.backup_w + supply.unmet_w - result.demand_w).abs()
+      <= 1e-12 * result.demand_w + 1e-12 + 1e-10 * house.heat_loss_w_k
+  }
+
+  // The backup never exceeds its capacity, and nothing is unmet while it has some to spare.
+  claim if result.supply is some(supply) {
+    if backup.capacity_w is some(capacity_w) {
+      supply.backup_w <= capacity_w and (supply.unmet_w == 0.0 or supply.backup_w == capacity_w)
+    } else {
+      supply.unmet_w == 0.0
+    }
   }
 
   demand_w = house.demand_w(outdoor_c)
   operation = solve(pump, Air { outdoor_c, indoor_c: house.indoor_c })
   idle = Duty { outdoor_c, demand_w, operation, group: :no_demand, supply: Supply {} }
   if outdoor_c >= house.no_demand_from_c() { return idle }
-  match operation {
-    :unsolved(_) => Duty { ..idle, group: :unsolved, supply: none }
-    :off(_) => Duty { ..idle, group: :backup_needed, supply: Supply { backup_w: demand_w } }
-    :running(cycle) => {
-      output_w = pump.output_w(cycle)
-      Duty {
-        ..idle,
-        group: if output_w >= demand_w { :pump_alone } else { :backup_needed },
-        supply: share_demand(demand_w, output_w, pump.electricity_w(cycle)),
-      }
-    }
+  share = match operation {
+    :unsolved(_) => return Duty { ..idle, group: :unsolved, supply: none }
+    :off(_) => Share { backup_load_w: demand_w }
+    :running(cycle) => share_demand(demand_w, pump.output_w(cycle), pump.electricity_w(cycle))
+  }
+
+  keeps_up = operation is :running(cycle) and pump.output_w(cycle) >= demand_w
+  Duty {
+    ..idle,
+    group: if keeps_up { :pump_alone } else { :backup_needed },
+    supply: supply_of(share, backup, house),
+    backup_load_w: share.backup_load_w,
+  }
+}
+
+spec fn has_share(duty: Duty, share: Share) -> Bool {
+  duty.supply is some(supply)
+    and identical(supply.pump_heat_w, share.pump_heat_w)
+    and identical(supply.pump_electricity_w, share.pump_electricity_w)
+    and identical(duty.backup_load_w, share.backup_load_w)
+}
+
+// Whether the backup gives all of this load or else its capacity, and the rest is unmet unless it's
+// only rounding.
+spec fn covers(supply: Supply, load_w: F64, backup: Backup, house: House) -> Bool {
+  if backup.capacity_w is some(capacity_w) and load_w > capacity_w {
+    rest_w = load_w - capacity_w
+    supply.backup_w == capacity_w
+      and supply.unmet_w == if rest_w > 1e-10 * house.heat_loss_w_k { rest_w } else { 0.0 }
+  } else {
+    supply.backup_w == load_w and supply.unmet_w == 0.0
+  }
+}
+
+fn supply_of(share: Share, backup: Backup, house: House) -> Supply {
+  backup_w = backup.heat_w(share.backup_load_w)
+  rest_w = share.backup_load_w - backup_w
+  Supply {
+    pump_heat_w: share.pump_heat_w,
+    pump_electricity_w: share.pump_electricity_w,
+    backup_w,
+    unmet_w: if rest_w > demand_rounding_k * house.heat_loss_w_k { rest_w } else { 0.0 },
   }
 }
 
 // A pump with output to spare runs for part of the time. The ranges of the inputs keep real values
 // far below these bounds.
-fn share_demand(demand_w: F64, output_w: F64, electricity_w: F64) -> Supply {
+fn share_demand(demand_w: F64, output_w: F64, electricity_w: F64) -> Share {
   require 0.0 <= demand_w <= 1e20, 0.0 < output_w <= 1e20, 0.0 <= electricity_w <= 1e20
 
-  // The house gets the heat that it loses, apart from rounding.
-  claim (result.pump_heat_w + result.backup_w - demand_w).abs() <= 1e-12 * demand_w + 1e-12
+  // All of the demand is asked of one or the other, apart from rounding.
+  claim (result.pump_heat_w + result.backup_load_w - demand_w).abs() <= 1e-12 * demand_w + 1e-12
 
   // The pump never gives more than it can, and the backup runs only when the pump is flat out.
-  claim 0.0 <= result.pump_heat_w <= output_w and result.backup_w >= 0.0
-  claim result.backup_w == 0.0 or result.pump_heat_w == output_w
+  claim 0.0 <= result.pump_heat_w <= output_w and result.backup_load_w >= 0.0
+  claim result.backup_load_w == 0.0 or result.pump_heat_w == output_w
 
   // The backup runs just when the output falls short.
-  claim (result.backup_w > 0.0) == (output_w < demand_w)
+  claim (result.backup_load_w > 0.0) == (output_w < demand_w)
 
   // The pump uses its nonstop electricity for the share of the time that it has to run.
   spec running_share = result.pump_heat_w / output_w
@@ -127,12 +193,12 @@ fn share_demand(demand_w: F64, output_w: F64, electricity_w: F64) -> Supply {
   claim 0.0 <= result.pump_electricity_w <= electricity_w
 
   if output_w >= demand_w {
-    Supply { pump_heat_w: demand_w, pump_electricity_w: electricity_w * (demand_w / output_w) }
+    Share { pump_heat_w: demand_w, pump_electricity_w: electricity_w * (demand_w / output_w) }
   } else {
-    Supply {
+    Share {
       pump_heat_w: output_w,
       pump_electricity_w: electricity_w,
-      backup_w: demand_w - output_w,
+      backup_load_w: demand_w - output_w,
     }
   }
 }

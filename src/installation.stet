@@ -1,10 +1,11 @@
 // The system file, which holds every input that isn't a CSV table.
 import json { Json }
+import ./backup { Backup }
 import ./coil { Coil }
 import ./compressor { CompressorMap }
 import ./duty { House }
 import ./heat_pump { HeatPump }
-import ./quantities { Invalid, NonNegative }
+import ./quantities { Amount, Invalid, NonNegative }
 import ./refrigerant { Refrigerant }
 import ./region { Region, Section }
 
@@ -15,11 +16,19 @@ data SystemFile {
   superheat_k: NonNegative,
   subcooling_k: NonNegative,
   envelope: List<Section>,
+  backup: BackupEntry?,
 }
+
+data BackupEntry { kind: KindName, capacity_w: Amount? }
+
+type KindName = | electric
 
 SystemFile is Json
 
-pub data Installation { pump: HeatPump, house: House }
+// `backup` is none if the file has none, and the text report then says nothing of its size.
+pub data Installation { pump: HeatPump, house: House, backup: Backup? }
+
+pub fn Installation.backup_in_use(self) -> Backup { @backup else Backup {} }
 
 // An unknown name is refused, or a misspelled optional one would silently take its default.
 pub fn Installation.parse(text: Str, refrigerant: Refrigerant, map: CompressorMap) -> Installation {
@@ -34,5 +43,7 @@ pub fn Installation.parse(text: Str, refrigerant: Refrigerant, map: CompressorMa
     subcooling_k: file.subcooling_k,
   }
 
-  Installation { pump, house: file.house }
+  Installation { pump, house: file.house, backup: file.backup.map(entry => backup_of(entry)) }
 }
+
+fn backup_of(entry: BackupEntry) -> Backup { Backup { capacity_w: entry.capacity_w } }

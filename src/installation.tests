@@ -13,7 +13,7 @@ fn refusal(from: Str, to: Str) -> Text {
 }
 
 test "each part of the file goes to its place" {
-  Installation { pump, house } = parse_with(`, "fan_w": 120`, "")
+  Installation { pump, house, .. } = parse_with(`, "fan_w": 120`, "")
   expect house == House { heat_loss_w_k: 250.0, indoor_c: 21.0, base_c: 17.0 }
   expect pump.outdoor_coil == Coil { ua_w_k: 1300.0, airflow_m3_h: 4200.0, fan_w: 0.0 }
   expect pump.indoor_coil == Coil { ua_w_k: 800.0, airflow_m3_h: 1700.0, fan_w: 250.0 }
@@ -27,4 +27,28 @@ test "a mistake in the file is named" {
   expect refusal("1300", each("0", `"NaN"`, "1e999")).contains("outdoor_coil.ua_w_k")
   expect refusal(`: 40`, `: 19`).contains("min_condensing_c is above max_condensing_c")
   expect refusal("-25", "-10") == "the envelope lists evaporating at -10 °C twice"
+}
+
+fn parse_adding(fields: Str) -> Installation { parse_with(`"house"`, fields + `, "house"`) }
+
+fn refusal_of(fields: Str) -> Text { refusal(`"house"`, fields + `, "house"`) }
+
+test "a backup's capacity is optional, and may be 0 or of any size" {
+  expect parse_with("house", "house").backup is none
+  expect parse_adding(`"backup": {"kind": "electric"}`).backup == Backup {}
+  capacity_w = each(0.0, 4000.0, 1e12)
+  expect parse_adding(`"backup": {"kind": "electric", "capacity_w": ` + "{capacity_w}}").backup
+    == Backup { capacity_w }
+}
+
+test "a mistake in the backup is named" {
+  (fields, name) = each(
+    (`{}`, "kind"),
+    (`{"kind": "stove"}`, "backup.kind"),
+    (`{"kind": "electric", "capacity_w": -1}`, "backup.capacity_w"),
+    (`{"kind": "electric", "capacity_w": "NaN"}`, "backup.capacity_w"),
+    (`{"kind": "electric", "capacity_kw": 4}`, "capacity_kw"),
+  )
+
+  expect refusal_of(`"backup": ` + fields).contains(name)
 }

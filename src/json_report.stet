@@ -14,6 +14,8 @@ data Report {
   energy: Energy,
   electricity_kwh: F64,
   seasonal_cop: F64?,
+  peak_backup_w: F64,
+  unmet_hours: Hours,
 }
 
 data Balance { status: Status, outdoor_c: F64? = none, limit: Limit? = none }
@@ -57,6 +59,8 @@ fn report_of(pump: HeatPump, season: Season, survey: Survey) -> Report {
   claim result.temperatures.size == season.lines.size
     and every at, line in season.lines { shows_line(result.temperatures[at], pump, line) }
   claim result.hours == season.hours and identical(result.energy, season.energy)
+  claim identical(result.peak_backup_w, season.peak_backup_w)
+    and result.unmet_hours == season.unmet_hours
   claim identical(
     result.electricity_kwh,
     season.energy.pump_electricity_kwh + season.energy.backup_heat_kwh,
@@ -70,6 +74,8 @@ fn report_of(pump: HeatPump, season: Season, survey: Survey) -> Report {
     energy: season.energy,
     electricity_kwh: season.energy.electricity_kwh(),
     seasonal_cop: season.energy.seasonal_cop(),
+    peak_backup_w: season.peak_backup_w,
+    unmet_hours: season.unmet_hours,
   }
 }
 

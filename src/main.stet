@@ -44,16 +44,18 @@ fn load_inputs(options: Options) -> (Installation, List<Bin>) {
 
 fn main() -> u8 {
   options = cli.read<Options>("heat-pump") catch e { return cli.report(e) }
-  (Installation { pump, house }, bins) = load_inputs(options) catch e {
+  (installation, bins) = load_inputs(options) catch e {
     return io.report(exit_bad_input, "heat-pump: {system.unquoted_line(e.message)}")
   }
 
-  season = Season.of(pump, house, bins)
+  Installation { pump, house, .. } = installation
+  backup = installation.backup_in_use()
+  season = Season.of(pump, house, backup, bins)
   survey = Survey.of(pump, house)
   report = if options.json {
     json_report.render(pump, season, survey)
   } else {
-    text_report.render(pump, season, survey)
+    text_report.render(installation, season, survey)
   }
 
   io.with_stdout(add => add(report)) catch e {

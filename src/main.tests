@@ -345,6 +345,39 @@ test "a reader that goes away ends the tool with 141" with scenarios {
   })
 }
 
+fn add_to_system(name: Str, value: Str) {
+  change_file("s.json", `"house"`, "\"{name}\": {value}, \"house\"")
+}
+
+fn printed_lines() -> List<Text> {
+  run_command(arguments).stdout.lines().map(line => line.words().list().join(" "))
+}
+
+test "a small backup leaves heat unmet, which isn't a failure" with scenarios {
+  with_example(() => {
+    add_to_system("backup", `{"kind": "electric", "capacity_w": 4000}`)
+    expect run_command(arguments).exit_code == 0
+    lines = printed_lines()
+    expect lines.has("-20 48 9.25 -25.0 30.6 4.36 1.69 2.58 4.00 0.89 backup needed")
+    expect lines.has("met by the backup 1001.0") and lines.has("unmet 120.7")
+    expect lines.last_items(2) == ["Peak backup load: 10.50 kW", "Hours with unmet heat: 60"]
+
+    shorten_refrigerant_table()
+    expect printed_lines().last_items(2)
+      == ["Peak backup load: 10.50 kW or more", "Hours with unmet heat: 12 or more"]
+  })
+}
+
+test "the JSON report has the backup's fields even with no backup" with scenarios {
+  with_example(() => {
+    report = json.parse(run_command("{arguments} --json").stdout)
+    expect report.at("peak_backup_w").float() == 10_500.0
+    expect report.at("unmet_hours").float() == 0.0
+    expect report.at("energy").at("unmet_kwh").float() == 0.0
+    expect report.at("temperatures").item(0).at("supply").at("unmet_w").float() == 0.0
+  })
+}
+
 // The parts of the JSON report that the rules are about, as another program would read them.
 data Printed is json.Json {
   balance_point: PrintedPoint,

@@ -13,5 +13,8 @@ pub type Positive = F64 where 1e-6 <= it <= 1e9, "must be from 0.000001 to 10000
 pub type NonNegative = F64 where 0.0 <= it <= 1e9, "must be from 0 to 1000000000"
 pub type Signed = F64 where -1e9 <= it <= 1e9, "must be from -1000000000 to 1000000000"
 
+// A size or a price, which has no limit but to be finite.
+pub type Amount = F64 where 0.0 <= it <= F64.max_value(), "must be a finite number, 0 or more"
+
 // An input that can't be used, with the reason in words for whoever wrote it.
 pub data Invalid { message: Text }

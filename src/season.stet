@@ -1,26 +1,34 @@
 // Adds up a heating season.
+import ./backup { Backup }
 import ./duty { Duty, Group, House, duty_at }
 import ./heat_pump { HeatPump }
-import ./quantities { watts_per_kilowatt }
+import ./quantities { Amount, watts_per_kilowatt }
 import ./weather { Bin, Hours, merge_bins }
 
 pub data Line { hours: Hours, duty: Duty }
 
 pub data GroupHours { no_demand: Hours, pump_alone: Hours, backup_needed: Hours, unsolved: Hours }
 
-// The demand is the sum of the pump's heat, the backup's heat and the unsolved demand.
+// The demand is the sum of the pump's heat, the backup's, the unmet heat and the unsolved demand.
 pub data Energy {
   demand_kwh: F64,
   pump_heat_kwh: F64,
   backup_heat_kwh: F64,
   unsolved_demand_kwh: F64,
   pump_electricity_kwh: F64,
+  unmet_kwh: F64,
 }
 
 // There's a line for each outdoor temperature, coldest first.
-pub data Season { lines: List<Line>, hours: GroupHours, energy: Energy }
+pub data Season {
+  lines: List<Line>,
+  hours: GroupHours,
+  energy: Energy,
+  peak_backup_w: F64,
+  unmet_hours: Hours,
+}
 
-pub fn Season.of(pump: HeatPump, house: House, bins: [Bin]) -> Season {
+pub fn Season.of(pump: HeatPump, house: House, backup: Backup, bins: [Bin]) -> Season {
   // Every input hour lands in exactly one group.
   claim result.hours.no_demand
       + result.hours.pump_alone
@@ -36,14 +44,50 @@ pub fn Season.of(pump: HeatPump, house: House, bins: [Bin]) -> Season {
   claim result.lines.size == merge_bins(bins).size
   claim every at, bin in merge_bins(bins) {
     result.lines[at].hours == bin.hours
-      and identical(result.lines[at].duty, duty_at(pump, house, bin.outdoor_c))
+      and identical(result.lines[at].duty, duty_at(pump, house, backup, bin.outdoor_c))
   }
 
   claim is_total_of(result.energy, result.lines)
+  claim is_peak_of(result.peak_backup_w, result.lines)
+  claim result.unmet_hours == result.lines.sum(line => {
+    if line.duty.supply is some(supply) and supply.unmet_w > 0.0 { line.hours } else { 0 }
+  })
 
   lines = merge_bins(bins)
-    .map(bin => Line { hours: bin.hours, duty: duty_at(pump, house, bin.outdoor_c) })
-  Season { lines, hours: count_hours(lines), energy: add_up_energy(lines) }
+    .map(bin => Line { hours: bin.hours, duty: duty_at(pump, house, backup, bin.outdoor_c) })
+  Season {
+    lines,
+    hours: count_hours(lines),
+    energy: add_up_energy(lines),
+    peak_backup_w: peak_backup_w(lines),
+    unmet_hours: unmet_hours(lines),
+  }
+}
+
+// Whether this is the largest backup load of any line that has hours, or 0 if none has a load.
+spec fn is_peak_of(peak_w: F64, lines: [Line]) -> Bool {
+  (every line in lines { line.hours <= 0 or line.duty.backup_load_w <= peak_w })
+    and (peak_w == 0.0
+      or any line in lines { line.hours > 0 and line.duty.backup_load_w == peak_w })
+}
+
+fn peak_backup_w(lines: [Line]) -> F64 {
+  claim is_peak_of(result, lines)
+
+  var peak_w: Amount = 0.0
+  for at, line in lines {
+    invariant is_peak_of(peak_w, lines[..at])
+
+    if line.hours > 0 { peak_w = max(peak_w, line.duty.backup_load_w) }
+  }
+
+  peak_w
+}
+
+fn unmet_hours(lines: [Line]) -> Hours {
+  lines.sum(line => {
+    if line.duty.supply is some(supply) and supply.unmet_w > 0.0 { line.hours } else { 0 }
+  })
 }
 
 // Whether each total is the sum of its watts over the lines' hours. A line with no supply counts as
@@ -52,6 +96,7 @@ spec fn is_total_of(energy: Energy, lines: [Line]) -> Bool {
   identical(energy.demand_kwh, lines.sum(line => kwh(line, line.duty.demand_w)))
     and identical(energy.pump_heat_kwh, lines.sum(line => kwh(line, line.duty.supply?.pump_heat_w)))
     and identical(energy.backup_heat_kwh, lines.sum(line => kwh(line, line.duty.supply?.backup_w)))
+    and identical(energy.unmet_kwh, lines.sum(line => kwh(line, line.duty.supply?.unmet_w)))
     and identical(
       energy.pump_electricity_kwh,
       lines.sum(line => kwh(line, line.duty.supply?.pump_electricity_w)),
@@ -104,6 +149,7 @@ fn add_up_energy(lines: [Line]) -> Energy {
       none
     }),
     pump_electricity_kwh: total_kwh(lines, duty => duty.supply?.pump_electricity_w),
+    unmet_kwh: total_kwh(lines, duty => duty.supply?.unmet_w),
   }
 }
 

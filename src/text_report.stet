@@ -3,19 +3,23 @@ import unicode { Align }
 import ./balance { BalancePoint, Range, Regime, Survey }
 import ./duty { Group }
 import ./heat_pump { HeatPump }
+import ./installation { Installation }
 import ./quantities { watts_per_kilowatt }
 import ./season { Energy, GroupHours, Line, Season }
 import ./weather { Hours }
 
-pub fn render(pump: HeatPump, season: Season, survey: Survey) -> Text {
-  sections = [
+pub fn render(installation: Installation, season: Season, survey: Survey) -> Text {
+  shows_unmet = installation.backup is not none
+  has_unsolved = season.hours.unsolved > 0
+  var sections: List<Text> = [
     headline(survey.point) + "\n",
     range_table(survey.ranges),
-    temperature_table(pump, season.lines),
+    temperature_table(installation.pump, season.lines, shows_unmet),
     hours_table(season.hours),
-    energy_table(season.energy, has_unsolved: season.hours.unsolved > 0),
+    energy_table(season.energy, shows_unmet, has_unsolved),
   ]
 
+  if shows_unmet { sections.push(peak_line(season) + unmet_hours_line(season)) }
   sections.join("\n")
 }
 
@@ -79,25 +83,31 @@ table describe_regime(regime: Regime) -> Str {
 // Whatever the reason, it follows the name of the group that the hours are counted in.
 claim every regime: Regime { describe_regime(regime).starts_with(regime.group().label) }
 
-fn temperature_table(pump: HeatPump, lines: [Line]) -> Text {
-  var rows: List<List<Text>> = [
-    ["Outdoor", "Hours", "Demand", "Evap", "Cond", "Output", "Power", "COP", "Backup", "Group"],
-    ["°C", "", "kW", "°C", "°C", "kW", "kW", "", "kW"],
+fn temperature_table(pump: HeatPump, lines: [Line], shows_unmet: Bool) -> Text {
+  var names: List<Text> = [
+    "Outdoor", "Hours", "Demand", "Evap", "Cond", "Output", "Power", "COP", "Backup",
   ]
+  var units: List<Text> = ["°C", "", "kW", "°C", "°C", "kW", "kW", "", "kW"]
+  if shows_unmet {
+    names.push("Unmet")
+    units.push("kW")
+  }
 
-  for line in lines { rows.push(temperature_row(pump, line)) }
-  unicode.format_table(rows, List.filled(9, Align.right))
+  var rows: List<List<Text>> = [names + ["Group"], units]
+  for line in lines { rows.push(temperature_row(pump, line, shows_unmet)) }
+  unicode.format_table(rows, List.filled(units.size, Align.right))
 }
 
-fn temperature_row(pump: HeatPump, line: Line) -> List<Text> {
-  // These are the columns Output, Power and Backup.
-  claim result.size == 10
+fn temperature_row(pump: HeatPump, line: Line, shows_unmet: Bool) -> List<Text> {
+  // These are the columns Output, Power, Backup and Unmet.
+  claim result.size == if shows_unmet { 11 } else { 10 }
   claim if line.duty.operation is :off(_) {
     result[5] == kilowatts(0.0) and result[6] == kilowatts(0.0)
   }
 
   claim if line.duty.operation is :unsolved(_) { result[5] == "?" and result[6] == "?" }
   claim if line.duty.supply is none { result[8] == "?" }
+  claim if line.duty.supply is none and shows_unmet { result[9] == "?" }
 
   duty = line.duty
   pump_cells: List<Text> = match duty.operation {
@@ -115,6 +125,10 @@ fn temperature_row(pump: HeatPump, line: Line) -> List<Text> {
   var row: List<Text> = ["{duty.outdoor_c}", hours_text(line.hours), kilowatts(duty.demand_w)]
   row.append(pump_cells)
   row.push(if duty.supply is some(supply) { kilowatts(supply.backup_w) } else { "?" })
+  if shows_unmet {
+    row.push(if duty.supply is some(supply) { kilowatts(supply.unmet_w) } else { "?" })
+  }
+
   row.push(describe_regime(balance.regime_of(duty)))
   row
 }
@@ -126,17 +140,21 @@ fn hours_table(hours: GroupHours) -> Text {
   unicode.format_table(rows, [:left, :right])
 }
 
-fn energy_table(energy: Energy, has_unsolved: Bool) -> Text {
-  rows: List<List<Text>> = [
+fn energy_table(energy: Energy, shows_unmet: Bool, has_unsolved: Bool) -> Text {
+  var rows: List<List<Text>> = [
     ["Energy", "kWh"],
     ["heat demand", fixed(energy.demand_kwh, 1)],
     ["  met by the pump", fixed(energy.pump_heat_kwh, 1)],
     ["  met by the backup", fixed(energy.backup_heat_kwh, 1)],
+  ]
+
+  if shows_unmet { rows.push(["  unmet", fixed(energy.unmet_kwh, 1)]) }
+  rows.append([
     ["  unsolved", fixed(energy.unsolved_demand_kwh, 1)],
     ["electricity", fixed(energy.electricity_kwh(), 1)],
     ["  used by the pump", fixed(energy.pump_electricity_kwh, 1)],
     ["  used by the backup", fixed(energy.backup_heat_kwh, 1)],
-  ]
+  ])
 
   var text = unicode.format_table(rows, [:left, :right])
   if energy.seasonal_cop() is some(cop) {
@@ -148,6 +166,23 @@ fn energy_table(energy: Energy, has_unsolved: Bool) -> Text {
   }
 
   text
+}
+
+fn peak_line(season: Season) -> Text {
+  claim if season.hours.unsolved > 0 { result.ends_with(" or more\n") }
+
+  "Peak backup load: {kilowatts(season.peak_backup_w)} kW{or_more(season)}\n"
+}
+
+fn unmet_hours_line(season: Season) -> Text {
+  claim if season.hours.unsolved > 0 { result.ends_with(" or more\n") }
+
+  "Hours with unmet heat: {hours_text(season.unmet_hours)}{or_more(season)}\n"
+}
+
+// Unsolved hours may ask more of the backup than any that were solved.
+fn or_more(season: Season) -> Str {
+  if season.hours.unsolved > 0 { " or more" } else { "" }
 }
 
 fn hours_text(hours: Hours) -> Text { hours.text().without_trailing_zeros() }
