@@ -97,16 +97,21 @@ a COP no better than Carnot's.
 ## The backup
 Without `backup`, it's resistance heat of any size that's needed.
 
-    "backup": {"kind": "electric", "capacity_w": 12000}
+    "backup": {"kind": "furnace", "efficiency": 0.92, "capacity_w": 12000}
 
-- `kind` is `electric`, which tops up the pump.
+- `kind` is `electric` or `furnace`. Electric tops up the pump. A furnace can't run with the pump, so
+  a pump that falls short gives and uses nothing, and the whole demand falls to the furnace, even one
+  that's too small.
+- `efficiency` is for a furnace only, which needs one from 0.1 to 1. It burns its heat divided by
+  that, and uses no electricity.
 - `capacity_w` is optional, and is the most heat that the backup gives. The rest is *unmet*. Those
   hours stay in "backup needed", and don't change the exit code.
 
 With `backup`, the report adds the unmet heat, its hours and the *peak backup load*. That's the most
 that's asked of the backup, before `capacity_w`, at any temperature with more than 0 hours. If any
 hours are unsolved, the last two say "or more". The JSON always has these, as `unmet_w`,
-`unmet_kwh`, `unmet_hours` and `peak_backup_w`.
+`unmet_kwh`, `unmet_hours` and `peak_backup_w`, along with `fuel_w` and `fuel_kwh`. The seasonal COP
+is the heat that's delivered, over the electricity plus the fuel.
 
 ## What's proved, and what's only tested
 The proofs are about runs that get as far as a report. They don't rule out a crash.

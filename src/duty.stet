@@ -32,6 +32,7 @@ pub data Supply {
   pump_electricity_w: F64 = 0.0,
   backup_w: F64 = 0.0,
   unmet_w: F64 = 0.0,
+  fuel_w: F64 = 0.0,
 }
 
 // The pump's part of a supply, and the load that it leaves to the backup.
@@ -82,11 +83,16 @@ pub fn duty_at(pump: HeatPump, house: House, backup: Backup, outdoor_c: Celsius)
       pump_electricity_w: 0.0,
       backup_w: 0.0,
       unmet_w: 0.0,
+      fuel_w: 0.0,
     }))
   }
 
-  // A compressor that's off gives nothing and uses nothing, and the demand falls to the backup.
-  claim if has_demand and result.operation is :off(_) {
+  // A compressor that's off gives nothing and uses nothing, and the demand falls to the backup. The
+  // same goes for a pump that falls short beside a furnace.
+  spec gives_way = backup.kind is :furnace(_)
+    and result.operation is :running(cycle)
+    and pump.output_w(cycle) < result.demand_w
+  claim if has_demand and (result.operation is :off(_) or gives_way) {
     result.group == :backup_needed and has_share(result, Share {
       pump_heat_w: 0.0,
       pump_electricity_w: 0.0,
@@ -94,8 +100,8 @@ pub fn duty_at(pump: HeatPump, house: House, backup: Backup, outdoor_c: Celsius)
     })
   }
 
-  // One that's running shares the demand with the backup.
-  claim if has_demand and result.operation is :running(cycle) {
+  // Any other that's running shares the demand with the backup.
+  claim if has_demand and not gives_way and result.operation is :running(cycle) {
     has_share(
       result,
       share_demand(result.demand_w, pump.output_w(cycle), pump.electricity_w(cycle)),
@@ -104,6 +110,17 @@ pub fn duty_at(pump: HeatPump, house: House, backup: Backup, outdoor_c: Celsius)
 
   // The backup gives what it can of its load, and the rest is unmet.
   claim if result.supply is some(supply) { covers(supply, result.backup_load_w, backup, house) }
+
+  // Only a furnace burns fuel, and only for the heat that it gives.
+  claim if result.supply is some(supply) {
+    supply.fuel_w
+      == if backup.kind is :furnace(efficiency) { supply.backup_w / efficiency } else { 0.0 }
+  }
+
+  // The pump never gives heat alongside a furnace.
+  claim if backup.kind is :furnace(_) and result.supply is some(supply) {
+    supply.pump_heat_w == 0.0 or (supply.backup_w == 0.0 and supply.fuel_w == 0.0)
+  }
 
   // No heat goes missing or is counted twice, apart from rounding.
   claim if result.supply is some(supply) {
@@ -124,13 +141,14 @@ pub fn duty_at(pump: HeatPump, house: House, backup: Backup, outdoor_c: Celsius)
   operation = solve(pump, Air { outdoor_c, indoor_c: house.indoor_c })
   idle = Duty { outdoor_c, demand_w, operation, group: :no_demand, supply: Supply {} }
   if outdoor_c >= house.no_demand_from_c() { return idle }
+  keeps_up = operation is :running(cycle) and pump.output_w(cycle) >= demand_w
   share = match operation {
     :unsolved(_) => return Duty { ..idle, group: :unsolved, supply: none }
-    :off(_) => Share { backup_load_w: demand_w }
-    :running(cycle) => share_demand(demand_w, pump.output_w(cycle), pump.electricity_w(cycle))
+    :running(cycle) if keeps_up or backup.kind is :electric =>
+      share_demand(demand_w, pump.output_w(cycle), pump.electricity_w(cycle))
+    :running(_) | :off(_) => Share { backup_load_w: demand_w }
   }
 
-  keeps_up = operation is :running(cycle) and pump.output_w(cycle) >= demand_w
   Duty {
     ..idle,
     group: if keeps_up { :pump_alone } else { :backup_needed },
@@ -166,6 +184,7 @@ fn supply_of(share: Share, backup: Backup, house: House) -> Supply {
     pump_electricity_w: share.pump_electricity_w,
     backup_w,
     unmet_w: if rest_w > demand_rounding_k * house.heat_loss_w_k { rest_w } else { 0.0 },
+    fuel_w: backup.kind.fuel_for(backup_w),
   }
 }
 

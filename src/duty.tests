@@ -1,3 +1,4 @@
+import ./backup { Kind }
 import ./coil { Coil }
 import ./quantities { NonNegative }
 import ./samples { Limits, house }
@@ -22,7 +23,7 @@ test "a pump that exactly meets the demand needs no backup" {
   pump = samples.pump()
   :running(cycle) = duty_at(pump, house, Backup {}, 15.0).operation else panic("it should run")
   exact = House { ..house, heat_loss_w_k: pump.output_w(cycle) }
-  duty = duty_at(pump, exact, Backup {}, 15.0)
+  duty = duty_at(pump, exact, Backup { kind: each(Kind.electric, :furnace(0.9)) }, 15.0)
   expect duty.group == :pump_alone
   expect duty.supply
     == Supply { pump_heat_w: duty.demand_w, pump_electricity_w: pump.electricity_w(cycle) }
@@ -93,4 +94,12 @@ test "an exactly sufficient backup leaves nothing unmet, however the decimals ro
     short = duty_at(always_off, heated, Backup { capacity_w: capacity_w - 0.001 }, outdoor_c)
     expect short.supply is some(supply) and supply.unmet_w.is_near(0.001, 1e-6)
   }
+}
+
+test "a pump that falls short gives way to a furnace, even one that's too small" {
+  capacity_w = each(0.0, 1000.0, 9300.0)
+  duty = duty_at(samples.pump(), house, Backup { kind: :furnace(0.5), capacity_w }, -15.0)
+  expect duty.operation is :running(_) and duty.group == :backup_needed
+  expect duty.supply
+    == Supply { backup_w: capacity_w, unmet_w: 9300.0 - capacity_w, fuel_w: 2.0 * capacity_w }
 }

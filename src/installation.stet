@@ -1,6 +1,6 @@
 // The system file, which holds every input that isn't a CSV table.
 import json { Json }
-import ./backup { Backup }
+import ./backup { Backup, Efficiency, Kind }
 import ./coil { Coil }
 import ./compressor { CompressorMap }
 import ./duty { House }
@@ -19,9 +19,9 @@ data SystemFile {
   backup: BackupEntry?,
 }
 
-data BackupEntry { kind: KindName, capacity_w: Amount? }
+data BackupEntry { kind: KindName, efficiency: Efficiency?, capacity_w: Amount? }
 
-type KindName = | electric
+type KindName = electric | furnace
 
 SystemFile is Json
 
@@ -46,4 +46,13 @@ pub fn Installation.parse(text: Str, refrigerant: Refrigerant, map: CompressorMa
   Installation { pump, house: file.house, backup: file.backup.map(entry => backup_of(entry)) }
 }
 
-fn backup_of(entry: BackupEntry) -> Backup { Backup { capacity_w: entry.capacity_w } }
+fn backup_of(entry: BackupEntry) -> Backup {
+  kind: Kind = match (entry.kind, entry.efficiency) {
+    (:electric, none) => :electric
+    (:furnace, some(efficiency)) => :furnace(efficiency)
+    (:electric, some(_)) => fail Invalid { message: `"backup.efficiency": is only for a furnace` }
+    (:furnace, none) => fail Invalid { message: `"backup.efficiency": is needed for a furnace` }
+  }
+
+  Backup { kind, capacity_w: entry.capacity_w }
+}

@@ -41,6 +41,12 @@ test "a backup's capacity is optional, and may be 0 or of any size" {
     == Backup { capacity_w }
 }
 
+test "a furnace's efficiency may be at either end of its range" {
+  efficiency = each(0.1, 1.0)
+  expect parse_adding(`"backup": {"kind": "furnace", "efficiency": ` + "{efficiency}}").backup
+    == Backup { kind: :furnace(efficiency) }
+}
+
 test "a mistake in the backup is named" {
   (fields, name) = each(
     (`{}`, "kind"),
@@ -48,6 +54,10 @@ test "a mistake in the backup is named" {
     (`{"kind": "electric", "capacity_w": -1}`, "backup.capacity_w"),
     (`{"kind": "electric", "capacity_w": "NaN"}`, "backup.capacity_w"),
     (`{"kind": "electric", "capacity_kw": 4}`, "capacity_kw"),
+    (`{"kind": "electric", "efficiency": 1}`, "backup.efficiency"),
+    (`{"kind": "furnace"}`, "backup.efficiency"),
+    (`{"kind": "furnace", "efficiency": 0.099}`, "backup.efficiency"),
+    (`{"kind": "furnace", "efficiency": 1.001}`, "backup.efficiency"),
   )
 
   expect refusal_of(`"backup": ` + fields).contains(name)

@@ -3,6 +3,7 @@ import json { Json }
 import ./balance { BalancePoint, Limit, Range, Survey }
 import ./duty { Group, Supply }
 import ./heat_pump { Cycle, HeatPump }
+import ./installation { Installation }
 import ./season { Energy, GroupHours, Line, Season }
 import ./weather { Hours }
 
@@ -46,34 +47,42 @@ Balance is Json { writes_null = true }
 RangeEntry is Json { writes_null = true }
 TemperatureEntry is Json { writes_null = true }
 
-pub fn render(pump: HeatPump, season: Season, survey: Survey) -> Text {
-  claim json.means(result, report_of(pump, season, survey))
+pub fn render(installation: Installation, season: Season, survey: Survey) -> Text {
+  claim json.means(result, report_of(installation, season, survey))
 
-  json.pretty(json.encode(report_of(pump, season, survey))) + "\n"
+  json.pretty(json.encode(report_of(installation, season, survey))) + "\n"
 }
 
-fn report_of(pump: HeatPump, season: Season, survey: Survey) -> Report {
+fn report_of(installation: Installation, season: Season, survey: Survey) -> Report {
   claim shows_point(result.balance_point, survey.point)
   claim result.ranges.size == survey.ranges.size
     and every at, range in survey.ranges { shows_range(result.ranges[at], range) }
-  claim result.temperatures.size == season.lines.size
-    and every at, line in season.lines { shows_line(result.temperatures[at], pump, line) }
+  claim result.temperatures.size == season.lines.size and every at, line in season.lines {
+    shows_line(result.temperatures[at], installation.pump, line)
+  }
+
   claim result.hours == season.hours and identical(result.energy, season.energy)
   claim identical(result.peak_backup_w, season.peak_backup_w)
     and result.unmet_hours == season.unmet_hours
   claim identical(
     result.electricity_kwh,
-    season.energy.pump_electricity_kwh + season.energy.backup_heat_kwh,
+    season.energy.pump_electricity_kwh
+      + if installation.backup?.kind is some(:furnace(_)) {
+        0.0
+      } else {
+        season.energy.backup_heat_kwh
+      },
   )
 
+  kind = installation.backup_in_use().kind
   Report {
     balance_point: balance_entry(survey.point),
     ranges: survey.ranges.map(range => range_entry(range)),
-    temperatures: season.lines.map(line => temperature_entry(pump, line)),
+    temperatures: season.lines.map(line => temperature_entry(installation.pump, line)),
     hours: season.hours,
     energy: season.energy,
-    electricity_kwh: season.energy.electricity_kwh(),
-    seasonal_cop: season.energy.seasonal_cop(),
+    electricity_kwh: season.energy.electricity_kwh(kind),
+    seasonal_cop: season.energy.seasonal_cop(kind),
     peak_backup_w: season.peak_backup_w,
     unmet_hours: season.unmet_hours,
   }

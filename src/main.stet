@@ -53,7 +53,7 @@ fn main() -> u8 {
   season = Season.of(pump, house, backup, bins)
   survey = Survey.of(pump, house)
   report = if options.json {
-    json_report.render(pump, season, survey)
+    json_report.render(installation, season, survey)
   } else {
     text_report.render(installation, season, survey)
   }

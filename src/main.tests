@@ -368,6 +368,20 @@ test "a small backup leaves heat unmet, which isn't a failure" with scenarios {
   })
 }
 
+test "a furnace carries the whole house below the balance point" with scenarios {
+  with_example(() => {
+    add_to_system("backup", `{"kind": "furnace", "efficiency": 0.92}`)
+    lines = printed_lines()
+    expect lines.has("met by the backup 4482.5") and lines.has("fuel 4872.3")
+    expect lines.has("electricity 4853.7") and lines.has("used by the backup 0.0")
+    expect lines.has("Seasonal COP, with the backup: 2.24")
+
+    shorten_refrigerant_table()
+    expect printed_lines()
+      .has("The electricity, the fuel and the COP leave out the unsolved hours.")
+  })
+}
+
 test "the JSON report has the backup's fields even with no backup" with scenarios {
   with_example(() => {
     report = json.parse(run_command("{arguments} --json").stdout)
@@ -375,6 +389,8 @@ test "the JSON report has the backup's fields even with no backup" with scenario
     expect report.at("unmet_hours").float() == 0.0
     expect report.at("energy").at("unmet_kwh").float() == 0.0
     expect report.at("temperatures").item(0).at("supply").at("unmet_w").float() == 0.0
+    expect report.at("energy").at("fuel_kwh").float() == 0.0
+    expect report.at("temperatures").item(0).at("supply").at("fuel_w").float() == 0.0
   })
 }
 

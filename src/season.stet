@@ -1,5 +1,5 @@
 // Adds up a heating season.
-import ./backup { Backup }
+import ./backup { Backup, Kind }
 import ./duty { Duty, Group, House, duty_at }
 import ./heat_pump { HeatPump }
 import ./quantities { Amount, watts_per_kilowatt }
@@ -17,6 +17,7 @@ pub data Energy {
   unsolved_demand_kwh: F64,
   pump_electricity_kwh: F64,
   unmet_kwh: F64,
+  fuel_kwh: F64,
 }
 
 // There's a line for each outdoor temperature, coldest first.
@@ -97,6 +98,7 @@ spec fn is_total_of(energy: Energy, lines: [Line]) -> Bool {
     and identical(energy.pump_heat_kwh, lines.sum(line => kwh(line, line.duty.supply?.pump_heat_w)))
     and identical(energy.backup_heat_kwh, lines.sum(line => kwh(line, line.duty.supply?.backup_w)))
     and identical(energy.unmet_kwh, lines.sum(line => kwh(line, line.duty.supply?.unmet_w)))
+    and identical(energy.fuel_kwh, lines.sum(line => kwh(line, line.duty.supply?.fuel_w)))
     and identical(
       energy.pump_electricity_kwh,
       lines.sum(line => kwh(line, line.duty.supply?.pump_electricity_w)),
@@ -150,6 +152,7 @@ fn add_up_energy(lines: [Line]) -> Energy {
     }),
     pump_electricity_kwh: total_kwh(lines, duty => duty.supply?.pump_electricity_w),
     unmet_kwh: total_kwh(lines, duty => duty.supply?.unmet_w),
+    fuel_kwh: total_kwh(lines, duty => duty.supply?.fuel_w),
   }
 }
 
@@ -160,15 +163,21 @@ fn total_kwh(lines: [Line], watts_of: fn(Duty) -> F64?) -> F64 {
   })
 }
 
-// The backup is resistance heat, so it uses as much electricity as it gives heat.
-pub fn Energy.electricity_kwh(self) -> F64 {
-  claim identical(result, @pump_electricity_kwh + @backup_heat_kwh)
+// Resistance heat uses as much electricity as it gives heat, and a furnace uses none.
+pub fn Energy.electricity_kwh(self, kind: Kind) -> F64 {
+  claim identical(
+    result,
+    @pump_electricity_kwh + if kind is :electric { @backup_heat_kwh } else { 0.0 },
+  )
 
-  @pump_electricity_kwh + @backup_heat_kwh
+  @pump_electricity_kwh + kind.electricity_for(@backup_heat_kwh)
 }
 
-// The heat for each unit of electricity, with the backup counted. It's none if nothing was used.
-pub fn Energy.seasonal_cop(self) -> F64? {
-  if @electricity_kwh() == 0.0 { return none }
-  (@pump_heat_kwh + @backup_heat_kwh) / @electricity_kwh()
+pub fn Energy.delivered_kwh(self) -> F64 { @pump_heat_kwh + @backup_heat_kwh }
+
+// The heat that's delivered for each unit of electricity or fuel. It's none if nothing was used.
+pub fn Energy.seasonal_cop(self, kind: Kind) -> F64? {
+  used_kwh = @electricity_kwh(kind) + @fuel_kwh
+  if used_kwh == 0.0 { return none }
+  @delivered_kwh() / used_kwh
 }

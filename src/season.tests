@@ -19,12 +19,13 @@ test "hours and energy are added up by group" {
   expect season.energy.pump_heat_kwh.is_near(91.5, 1e-9)
   expect season.energy.backup_heat_kwh.is_near(48.0, 1e-9)
   expect season.energy.pump_electricity_kwh.is_near(pump_kwh, 1e-9)
-  expect season.energy.seasonal_cop() is some(cop) and cop.is_near(139.5 / (pump_kwh + 48.0), 1e-9)
+  expect season.energy.seasonal_cop(:electric) is some(cop)
+    and cop.is_near(139.5 / (pump_kwh + 48.0), 1e-9)
 }
 
 test "a season with no hours has no COP" {
   season = Season.of(samples.pump(), house, Backup {}, [])
-  expect season.hours.total() == 0 and season.energy.seasonal_cop() is none
+  expect season.hours.total() == 0 and season.energy.seasonal_cop(:electric) is none
 }
 
 test "each row's hours go to the group of its own temperature" (rows: List<(i8, u16)>) {
@@ -58,4 +59,12 @@ test "a season that needs no backup has a peak load of 0" {
   bins = weather.parse_bins("outdoor_c,hours\n" + each("", "-30,0\n6,10\n15,10\n20,10\n"))
   season = Season.of(short_mapped_pump(), house, Backup { capacity_w: 0.0 }, bins)
   expect season.peak_backup_w == 0.0 and season.unmet_hours == 0
+}
+
+test "a furnace's fuel counts in the COP, and heat that's unmet doesn't" {
+  furnace = Backup { kind: :furnace(0.8), capacity_w: 8000.0 }
+  bins = weather.parse_bins("outdoor_c,hours\n-24,4\n")
+  energy = Season.of(samples.pump(), house, furnace, bins).energy
+  expect energy.fuel_kwh.is_near(40.0, 1e-9) and energy.electricity_kwh(furnace.kind) == 0.0
+  expect energy.seasonal_cop(furnace.kind) is some(cop) and cop.is_near(0.8, 1e-9)
 }

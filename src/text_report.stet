@@ -1,5 +1,6 @@
 // The report for people.
 import unicode { Align }
+import ./backup { Kind }
 import ./balance { BalancePoint, Range, Regime, Survey }
 import ./duty { Group }
 import ./heat_pump { HeatPump }
@@ -9,6 +10,7 @@ import ./season { Energy, GroupHours, Line, Season }
 import ./weather { Hours }
 
 pub fn render(installation: Installation, season: Season, survey: Survey) -> Text {
+  kind = installation.backup_in_use().kind
   shows_unmet = installation.backup is not none
   has_unsolved = season.hours.unsolved > 0
   var sections: List<Text> = [
@@ -16,7 +18,7 @@ pub fn render(installation: Installation, season: Season, survey: Survey) -> Tex
     range_table(survey.ranges),
     temperature_table(installation.pump, season.lines, shows_unmet),
     hours_table(season.hours),
-    energy_table(season.energy, shows_unmet, has_unsolved),
+    energy_table(season.energy, kind, shows_unmet, has_unsolved),
   ]
 
   if shows_unmet { sections.push(peak_line(season) + unmet_hours_line(season)) }
@@ -140,7 +142,7 @@ fn hours_table(hours: GroupHours) -> Text {
   unicode.format_table(rows, [:left, :right])
 }
 
-fn energy_table(energy: Energy, shows_unmet: Bool, has_unsolved: Bool) -> Text {
+fn energy_table(energy: Energy, kind: Kind, shows_unmet: Bool, has_unsolved: Bool) -> Text {
   var rows: List<List<Text>> = [
     ["Energy", "kWh"],
     ["heat demand", fixed(energy.demand_kwh, 1)],
@@ -151,18 +153,20 @@ fn energy_table(energy: Energy, shows_unmet: Bool, has_unsolved: Bool) -> Text {
   if shows_unmet { rows.push(["  unmet", fixed(energy.unmet_kwh, 1)]) }
   rows.append([
     ["  unsolved", fixed(energy.unsolved_demand_kwh, 1)],
-    ["electricity", fixed(energy.electricity_kwh(), 1)],
+    ["electricity", fixed(energy.electricity_kwh(kind), 1)],
     ["  used by the pump", fixed(energy.pump_electricity_kwh, 1)],
-    ["  used by the backup", fixed(energy.backup_heat_kwh, 1)],
+    ["  used by the backup", fixed(kind.electricity_for(energy.backup_heat_kwh), 1)],
   ])
 
+  if kind is :furnace(_) { rows.push(["fuel", fixed(energy.fuel_kwh, 1)]) }
   var text = unicode.format_table(rows, [:left, :right])
-  if energy.seasonal_cop() is some(cop) {
+  if energy.seasonal_cop(kind) is some(cop) {
     text += "\nSeasonal COP, with the backup: {fixed(cop, 2)}\n"
   }
 
   if has_unsolved {
-    text += "\nThe electricity and the COP leave out the unsolved hours.\n"
+    used = if kind is :furnace(_) { "electricity, the fuel" } else { "electricity" }
+    text += "\nThe {used} and the COP leave out the unsolved hours.\n"
   }
 
   text
