@@ -78,7 +78,7 @@ The search assumes that there's one balance at each outdoor temperature, as on a
 |-|-|
 | no demand | It's at least `base_c` outdoors. |
 | pump alone | The pump's output meets the demand. |
-| backup needed | The output falls short, or the balance is outside the envelope and the compressor is off. |
+| backup needed | The output falls short, the pump is locked out, or the balance is outside the envelope and the compressor is off. |
 | unsolved | The balance is beyond a table and may be inside the envelope, the parts can't be made to agree, or the cycle fails the check below. These hours count toward the demand, but not the heat or the electricity. |
 
 No table is extended, so a balance that's beyond the tables goes by a cautious rule:
@@ -97,7 +97,7 @@ a COP no better than Carnot's.
 ## The backup
 Without `backup`, it's resistance heat of any size that's needed.
 
-    "backup": {"kind": "furnace", "efficiency": 0.92, "capacity_w": 12000}
+    "backup": {"kind": "furnace", "efficiency": 0.92, "capacity_w": 12000, "lockout_c": -2}
 
 - `kind` is `electric` or `furnace`. Electric tops up the pump. A furnace can't run with the pump, so
   a pump that falls short gives and uses nothing, and the whole demand falls to the furnace, even one
@@ -106,6 +106,10 @@ Without `backup`, it's resistance heat of any size that's needed.
   that, and uses no electricity.
 - `capacity_w` is optional, and is the most heat that the backup gives. The rest is *unmet*. Those
   hours stay in "backup needed", and don't change the exit code.
+- `lockout_c` is optional. Strictly below it, the pump gives and uses nothing, and hours with demand
+  are "backup needed: locked out", even where the pump would be off or unsolved. The ranges show
+  this, and the JSON's `reason` is `locked_out`. The balance point and the columns Evap to COP still
+  describe the pump without a lockout.
 
 With `backup`, the report adds the unmet heat, its hours and the *peak backup load*. That's the most
 that's asked of the backup, before `capacity_w`, at any temperature with more than 0 hours. If any

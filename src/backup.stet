@@ -1,5 +1,5 @@
 // The heater that gives the heat that the pump doesn't.
-import ./quantities { Amount }
+import ./quantities { Amount, Celsius }
 
 // An electric backup tops up the pump, and a furnace runs in its place.
 pub type Kind = electric | furnace(Efficiency)
@@ -16,7 +16,11 @@ pub fn Kind.fuel_for(self, heat: F64) -> F64 {
 }
 
 // The defaults are for a system file with no `backup`: resistance heat of any size that's needed.
-pub data Backup { kind: Kind = :electric, capacity_w: Amount? = none }
+pub data Backup { kind: Kind = :electric, capacity_w: Amount? = none, lockout_c: Celsius? = none }
+
+pub fn Backup.locks_out_pump(self, outdoor_c: Celsius) -> Bool {
+  @lockout_c is some(lockout_c) and outdoor_c < lockout_c
+}
 
 // The heat that it gives when it's asked for this much.
 pub fn Backup.heat_w(self, load_w: Amount) -> Amount {

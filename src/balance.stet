@@ -27,32 +27,36 @@ pub type Limit =
   | unsolved  // It isn't known, so the true balance point may be colder.
 
 // A group, with the reason for it.
-pub type Regime = no_demand | pump_alone | falls_short | off(Side) | unsolved(Obstacle)
+pub type Regime = no_demand | pump_alone | falls_short | locked_out | off(Side) | unsolved(Obstacle)
 
 // A range that includes both of its ends.
 pub data Range { from: Tenths, to: Tenths, regime: Regime }
 
-// The ranges are coldest first.
+// The ranges are coldest first. They show a lockout, but the point is the pump's without one.
 pub data Survey { point: BalancePoint, ranges: List<Range> }
 
-pub fn Survey.of(pump: HeatPump, house: House) -> Survey {
+// Nothing else about a backup changes the group of an hour.
+pub const no_lockout = Backup {}
+
+pub fn Survey.of(pump: HeatPump, house: House, backup: Backup) -> Survey {
   // The ranges cover the whole scale, and each is true of every tenth of a degree in it.
-  claim are_ranges_of(result.ranges, pump, house, warmest + 1)
+  claim are_ranges_of(result.ranges, pump, house, backup, warmest + 1)
 
   // The pump keeps up at the balance point, and at no tenth of a degree below it.
   claim if result.point is :at(point, _) {
-    regime_at(pump, house, point) == :pump_alone
-      and every colder in coldest..point { regime_at(pump, house, colder) != :pump_alone }
+    regime_at(pump, house, no_lockout, point) == :pump_alone and every colder in coldest..point {
+      regime_at(pump, house, no_lockout, colder) != :pump_alone
+    }
   }
 
-  // That's where a listed range begins.
-  claim if result.point is :at(point, _) {
+  // That's where a listed range begins, unless the pump is locked out there.
+  claim if result.point is :at(point, _) and not backup.locks_out_pump(celsius(point)) {
     any range in result.ranges { range.from == point and range.regime == :pump_alone }
   }
 
   // The limit is what happens a tenth of a degree below it.
   claim if result.point is :at(point, limit) and point > coldest {
-    below = regime_at(pump, house, point - 1)
+    below = regime_at(pump, house, no_lockout, point - 1)
     match limit {
       :output => below == :falls_short
       :envelope => below is :off(_)
@@ -63,22 +67,27 @@ pub fn Survey.of(pump: HeatPump, house: House) -> Survey {
   // It's said never to keep up only if every tenth of a degree with demand needs backup.
   claim if result.point is :never_keeps_up {
     every tenths in coldest..=warmest {
-      regime_at(pump, house, tenths) is :falls_short | :off(_) | :no_demand
+      regime_at(pump, house, no_lockout, tenths) is :falls_short | :off(_) | :no_demand
     }
   }
 
   // It's unknown only if the pump keeps up nowhere, and some temperature is unsolved.
   claim if result.point is :unknown {
-    every tenths in coldest..=warmest { regime_at(pump, house, tenths) != :pump_alone }
+    every tenths in coldest..=warmest { regime_at(pump, house, no_lockout, tenths) != :pump_alone }
   }
 
   claim if result.point is :unknown {
-    any tenths in coldest..=warmest { regime_at(pump, house, tenths) is :unsolved(_) }
+    any tenths in coldest..=warmest { regime_at(pump, house, no_lockout, tenths) is :unsolved(_) }
   }
 
-  ranges = find_ranges(pump, house)
-  prove every range in ranges { regime_at(pump, house, range.from) == range.regime }
-  Survey { point: balance_point_of(ranges), ranges }
+  unlocked = find_ranges(pump, house, no_lockout)
+  prove every range in unlocked {
+    regime_at(pump, house, no_lockout, range.from) == range.regime
+  }
+
+  point = balance_point_of(unlocked)
+  if backup.lockout_c is none { return Survey { point, ranges: unlocked } }
+  Survey { point, ranges: find_ranges(pump, house, backup) }
 }
 
 proof fn celsius_rises(colder: Tenths, warmer: Tenths) {
@@ -87,7 +96,13 @@ proof fn celsius_rises(colder: Tenths, warmer: Tenths) {
 }
 
 // Whether the ranges hold each tenth of a degree below `end` once, in order, under its own regime.
-spec fn are_ranges_of(ranges: [Range], pump: HeatPump, house: House, end: Int) -> Bool {
+spec fn are_ranges_of(
+  ranges: [Range],
+  pump: HeatPump,
+  house: House,
+  backup: Backup,
+  end: Int,
+) -> Bool {
   (every tenths in coldest..end {
     any range in ranges { range.from <= tenths <= range.to }
   })
@@ -99,19 +114,21 @@ spec fn are_ranges_of(ranges: [Range], pump: HeatPump, house: House, end: Int) -
       ranges[at - 1].to + 1 == ranges[at].from and ranges[at - 1].regime != ranges[at].regime
     })
     and every range in ranges {
-      every tenths in range.from..=range.to { regime_at(pump, house, tenths) == range.regime }
+      every tenths in range.from..=range.to {
+        regime_at(pump, house, backup, tenths) == range.regime
+      }
     }
 }
 
-fn find_ranges(pump: HeatPump, house: House) -> List<Range> {
-  claim are_ranges_of(result, pump, house, warmest + 1)
+fn find_ranges(pump: HeatPump, house: House, backup: Backup) -> List<Range> {
+  claim are_ranges_of(result, pump, house, backup, warmest + 1)
 
   // Only the last range can be without demand.
   claim every at in 1..result.size { result[at - 1].regime != :no_demand }
 
   var ranges = List<Range>()
   for tenths in coldest..warmest + 1 {
-    invariant are_ranges_of(ranges, pump, house, tenths)
+    invariant are_ranges_of(ranges, pump, house, backup, tenths)
     invariant if ranges.is_empty() {
       tenths == coldest
     } else {
@@ -126,7 +143,7 @@ fn find_ranges(pump: HeatPump, house: House) -> List<Range> {
       proof celsius_rises(tenths - 1, tenths)
     }
 
-    regime = regime_at(pump, house, tenths)
+    regime = regime_at(pump, house, backup, tenths)
     if ranges.last()?.regime == regime {
       ranges[ranges.size - 1].to = tenths
     } else {
@@ -138,22 +155,24 @@ fn find_ranges(pump: HeatPump, house: House) -> List<Range> {
 }
 
 // Most of the scale has no demand, and needs no solving.
-fn regime_at(pump: HeatPump, house: House, tenths: Tenths) -> Regime {
+fn regime_at(pump: HeatPump, house: House, backup: Backup, tenths: Tenths) -> Regime {
   claim (result == :no_demand) == (celsius(tenths) >= house.no_demand_from_c())
 
   // It's the group and the reason that a row of hours at this temperature gets.
-  claim if duty_at(pump, house, Backup {}, celsius(tenths)) returns duty {
-    result.group() == duty.group and match result {
-      :no_demand => true
-      :pump_alone | :falls_short => duty.operation is :running(_)
-      :off(side) => duty.operation == :off(side)
-      :unsolved(obstacle) => duty.operation == :unsolved(obstacle)
-    }
+  claim if duty_at(pump, house, backup, celsius(tenths)) returns duty {
+    result.group() == duty.group
+      and (result == :locked_out) == duty.is_locked_out
+      and match result {
+        :no_demand | :locked_out => true
+        :pump_alone | :falls_short => duty.operation is :running(_)
+        :off(side) => duty.operation == :off(side)
+        :unsolved(obstacle) => duty.operation == :unsolved(obstacle)
+      }
   }
 
   outdoor_c = celsius(tenths)
   if outdoor_c >= house.no_demand_from_c() { return :no_demand }
-  regime_of(duty_at(pump, house, Backup {}, outdoor_c))
+  regime_of(duty_at(pump, house, backup, outdoor_c))
 }
 
 fn balance_point_of(ranges: [Range]) -> BalancePoint {
@@ -176,6 +195,7 @@ fn balance_point_of(ranges: [Range]) -> BalancePoint {
 
 pub fn regime_of(duty: Duty) -> Regime {
   if duty.group == :no_demand { return :no_demand }
+  if duty.is_locked_out { return :locked_out }
   match duty.operation {
     :running(_) => if duty.group == :pump_alone { :pump_alone } else { :falls_short }
     :off(side) => :off(side)
@@ -187,7 +207,7 @@ pub fn Regime.group(self) -> Group {
   match self {
     :no_demand => :no_demand
     :pump_alone => :pump_alone
-    :falls_short | :off(_) => :backup_needed
+    :falls_short | :locked_out | :off(_) => :backup_needed
     :unsolved(_) => :unsolved
   }
 }

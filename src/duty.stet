@@ -44,7 +44,8 @@ const demand_rounding_k = 1e-10
 pub data Duty {
   outdoor_c: Celsius,
   demand_w: F64,
-  operation: Operation,
+  operation: Operation,         // This is what the pump would do with no lockout.
+  is_locked_out: Bool = false,  // This is false if there's no demand.
   group: Group,
   supply: Supply?,              // This is none in the unsolved group.
   backup_load_w: Amount = 0.0,  // This is what's asked of the backup, whatever its capacity.
@@ -62,11 +63,16 @@ pub fn duty_at(pump: HeatPump, house: House, backup: Backup, outdoor_c: Celsius)
     if has_demand { house.heat_loss_w_k * (base_c - outdoor_c) } else { 0.0 },
   )
 
+  // The lockout holds strictly below its temperature, whatever the pump could do.
+  spec is_below_lockout = backup.lockout_c is some(lockout_c) and outdoor_c < lockout_c
+  spec calls_on_pump = has_demand and not is_below_lockout
+  claim result.is_locked_out == (has_demand and is_below_lockout)
+
   // Each group means what it says.
   claim (result.group == :no_demand) == not has_demand
-  claim (result.group == :unsolved) == (has_demand and result.operation is :unsolved(_))
+  claim (result.group == :unsolved) == (calls_on_pump and result.operation is :unsolved(_))
   claim (result.group == :pump_alone)
-    == (has_demand
+    == (calls_on_pump
       and result.operation is :running(cycle)
       and pump.output_w(cycle) >= result.demand_w)
 
@@ -88,11 +94,11 @@ pub fn duty_at(pump: HeatPump, house: House, backup: Backup, outdoor_c: Celsius)
   }
 
   // A compressor that's off gives nothing and uses nothing, and the demand falls to the backup. The
-  // same goes for a pump that falls short beside a furnace.
+  // same goes for a pump that's locked out, or that falls short beside a furnace.
   spec gives_way = backup.kind is :furnace(_)
     and result.operation is :running(cycle)
     and pump.output_w(cycle) < result.demand_w
-  claim if has_demand and (result.operation is :off(_) or gives_way) {
+  claim if has_demand and (result.operation is :off(_) or is_below_lockout or gives_way) {
     result.group == :backup_needed and has_share(result, Share {
       pump_heat_w: 0.0,
       pump_electricity_w: 0.0,
@@ -101,7 +107,7 @@ pub fn duty_at(pump: HeatPump, house: House, backup: Backup, outdoor_c: Celsius)
   }
 
   // Any other that's running shares the demand with the backup.
-  claim if has_demand and not gives_way and result.operation is :running(cycle) {
+  claim if calls_on_pump and not gives_way and result.operation is :running(cycle) {
     has_share(
       result,
       share_demand(result.demand_w, pump.output_w(cycle), pump.electricity_w(cycle)),
@@ -120,6 +126,11 @@ pub fn duty_at(pump: HeatPump, house: House, backup: Backup, outdoor_c: Celsius)
   // The pump never gives heat alongside a furnace.
   claim if backup.kind is :furnace(_) and result.supply is some(supply) {
     supply.pump_heat_w == 0.0 or (supply.backup_w == 0.0 and supply.fuel_w == 0.0)
+  }
+
+  // Nor does it give or use anything below its lockout.
+  claim if is_below_lockout {
+    result.supply is some(supply) and supply.pump_heat_w == 0.0 and supply.pump_electricity_w == 0.0
   }
 
   // No heat goes missing or is counted twice, apart from rounding.
@@ -141,8 +152,10 @@ pub fn duty_at(pump: HeatPump, house: House, backup: Backup, outdoor_c: Celsius)
   operation = solve(pump, Air { outdoor_c, indoor_c: house.indoor_c })
   idle = Duty { outdoor_c, demand_w, operation, group: :no_demand, supply: Supply {} }
   if outdoor_c >= house.no_demand_from_c() { return idle }
-  keeps_up = operation is :running(cycle) and pump.output_w(cycle) >= demand_w
+  is_locked_out = backup.locks_out_pump(outdoor_c)
+  keeps_up = not is_locked_out and operation is :running(cycle) and pump.output_w(cycle) >= demand_w
   share = match operation {
+    _ if is_locked_out => Share { backup_load_w: demand_w }
     :unsolved(_) => return Duty { ..idle, group: :unsolved, supply: none }
     :running(cycle) if keeps_up or backup.kind is :electric =>
       share_demand(demand_w, pump.output_w(cycle), pump.electricity_w(cycle))
@@ -151,6 +164,7 @@ pub fn duty_at(pump: HeatPump, house: House, backup: Backup, outdoor_c: Celsius)
 
   Duty {
     ..idle,
+    is_locked_out,
     group: if keeps_up { :pump_alone } else { :backup_needed },
     supply: supply_of(share, backup, house),
     backup_load_w: share.backup_load_w,

@@ -103,3 +103,15 @@ test "a pump that falls short gives way to a furnace, even one that's too small"
   expect duty.supply
     == Supply { backup_w: capacity_w, unmet_w: 9300.0 - capacity_w, fuel_w: 2.0 * capacity_w }
 }
+
+test "a pump is locked out strictly below its lockout, whether it's off, running or unsolved" {
+  pump = HeatPump { ..samples.pump(), map: samples.map(Limits { right: 5.0 }) }
+  outdoor_c = each(-24.0, -15.0, 5.0, 15.0)
+  unlocked = duty_at(pump, house, Backup {}, outdoor_c)
+  expect duty_at(pump, house, Backup { lockout_c: outdoor_c }, outdoor_c) == unlocked
+
+  locked = duty_at(pump, house, Backup { lockout_c: outdoor_c + 0.001 }, outdoor_c)
+  expect locked.is_locked_out and locked.group == :backup_needed
+  expect locked.supply == Supply { backup_w: 300.0 * (16.0 - outdoor_c) }
+  expect locked.operation == unlocked.operation
+}

@@ -5,7 +5,7 @@ import ./coil { Coil }
 import ./compressor { CompressorMap }
 import ./duty { House }
 import ./heat_pump { HeatPump }
-import ./quantities { Amount, Invalid, NonNegative }
+import ./quantities { Amount, Celsius, Invalid, NonNegative }
 import ./refrigerant { Refrigerant }
 import ./region { Region, Section }
 
@@ -19,7 +19,12 @@ data SystemFile {
   backup: BackupEntry?,
 }
 
-data BackupEntry { kind: KindName, efficiency: Efficiency?, capacity_w: Amount? }
+data BackupEntry {
+  kind: KindName,
+  efficiency: Efficiency?,
+  capacity_w: Amount?,
+  lockout_c: Celsius?,
+}
 
 type KindName = electric | furnace
 
@@ -54,5 +59,5 @@ fn backup_of(entry: BackupEntry) -> Backup {
     (:furnace, none) => fail Invalid { message: `"backup.efficiency": is needed for a furnace` }
   }
 
-  Backup { kind, capacity_w: entry.capacity_w }
+  Backup { kind, capacity_w: entry.capacity_w, lockout_c: entry.lockout_c }
 }

@@ -54,6 +54,7 @@ test "a mistake in the backup is named" {
     (`{"kind": "electric", "capacity_w": -1}`, "backup.capacity_w"),
     (`{"kind": "electric", "capacity_w": "NaN"}`, "backup.capacity_w"),
     (`{"kind": "electric", "capacity_kw": 4}`, "capacity_kw"),
+    (`{"kind": "electric", "lockout_c": "NaN"}`, "backup.lockout_c"),
     (`{"kind": "electric", "efficiency": 1}`, "backup.efficiency"),
     (`{"kind": "furnace"}`, "backup.efficiency"),
     (`{"kind": "furnace", "efficiency": 0.099}`, "backup.efficiency"),

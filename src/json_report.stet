@@ -42,6 +42,8 @@ data TemperatureEntry {
 
 type CompressorState = running | off | unsolved
 
+const locked_out_reason = "locked_out"
+
 Report is Json { writes_null = true }
 Balance is Json { writes_null = true }
 RangeEntry is Json { writes_null = true }
@@ -146,6 +148,7 @@ fn range_entry(range: Range) -> RangeEntry {
     :no_demand => entry
     :pump_alone => RangeEntry { ..entry, group: :pump_alone }
     :falls_short => RangeEntry { ..entry, group: :backup_needed }
+    :locked_out => RangeEntry { ..entry, group: :backup_needed, reason: locked_out_reason }
     :off(side) => RangeEntry { ..entry, group: :backup_needed, reason: side.name }
     :unsolved(obstacle) => RangeEntry { ..entry, group: :unsolved, reason: obstacle.name }
   }
@@ -161,7 +164,7 @@ fn temperature_entry(pump: HeatPump, line: Line) -> TemperatureEntry {
     supply: line.duty.supply,
   }
 
-  match line.duty.operation {
+  unlocked = match line.duty.operation {
     :running(cycle) => TemperatureEntry {
       ..entry,
       compressor: :running,
@@ -179,4 +182,7 @@ fn temperature_entry(pump: HeatPump, line: Line) -> TemperatureEntry {
     }
     :unsolved(obstacle) => TemperatureEntry { ..entry, reason: obstacle.name }
   }
+
+  if not line.duty.is_locked_out { return unlocked }
+  TemperatureEntry { ..unlocked, reason: locked_out_reason }
 }

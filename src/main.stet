@@ -51,7 +51,7 @@ fn main() -> u8 {
   Installation { pump, house, .. } = installation
   backup = installation.backup_in_use()
   season = Season.of(pump, house, backup, bins)
-  survey = Survey.of(pump, house)
+  survey = Survey.of(pump, house, backup)
   report = if options.json {
     json_report.render(installation, season, survey)
   } else {

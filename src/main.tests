@@ -382,6 +382,26 @@ test "a furnace carries the whole house below the balance point" with scenarios 
   })
 }
 
+test "hours that are locked out aren't unsolved, though the pump's figures may be" with scenarios {
+  with_example(() => {
+    shorten_refrigerant_table()
+    add_to_system("backup", `{"kind": "electric", "lockout_c": 1}`)
+    expect printed_ranges()[0] == "0.9 and below backup needed: locked out"
+    expect printed_lines().has("-10 390 6.75 ? ? ? ? ? 6.75 0.00 backup needed: locked out")
+
+    result = run_command("{arguments} --json")
+    expect result.exit_code == 0
+    report = json.parse(result.stdout)
+    expect report.at("balance_point").at("status").text() == "at_or_below"
+    expect report.at("ranges").item(0).at("reason").text() == "locked_out"
+    for (at, compressor) in [(0, "off"), (3, "unsolved"), (5, "running")] {
+      row = report.at("temperatures").item(at)
+      expect row.at("reason").text() == "locked_out" and row.at("group").text() == "backup_needed"
+      expect row.at("compressor").text() == compressor
+    }
+  })
+}
+
 test "the JSON report has the backup's fields even with no backup" with scenarios {
   with_example(() => {
     report = json.parse(run_command("{arguments} --json").stdout)

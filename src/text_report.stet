@@ -72,6 +72,7 @@ table describe_regime(regime: Regime) -> Str {
   :no_demand                           => "no demand"
   :pump_alone                          => "pump alone"
   :falls_short                         => "backup needed"
+  :locked_out                          => "backup needed: locked out"
   :off(:evaporating_low)               => "backup needed: off, evaporating too low"
   :off(:evaporating_high)              => "backup needed: off, evaporating too high"
   :off(:condensing_low)                => "backup needed: off, condensing too low"
