@@ -45,7 +45,7 @@ are made up to resemble an R-410A scroll compressor, so use the makers' data for
 - `superheat_k` and `subcooling_k` are the same in all weather.
 - `envelope` gives the lowest and highest allowed condensing temperature at two or more evaporating
   temperatures. Straight lines join them, and a point on the edge is allowed.
-- `backup` is optional, and is described [below](#the-backup).
+- [`backup`](#the-backup) and [`prices`](#prices) are optional, and either can be given alone.
 
 A table that looks mistyped is refused:
 - a map in which two neighboring rows at one evaporating temperature, in order of condensing
@@ -116,6 +116,15 @@ that's asked of the backup, before `capacity_w`, at any temperature with more th
 hours are unsolved, the last two say "or more". The JSON always has these, as `unmet_w`,
 `unmet_kwh`, `unmet_hours` and `peak_backup_w`, along with `fuel_w` and `fuel_kwh`. The seasonal COP
 is the heat that's delivered, over the electricity plus the fuel.
+
+## Prices
+    "prices": {"electricity_per_kwh": 0.30, "fuel_per_kwh": 0.08}
+
+`fuel_per_kwh` is for a furnace only, which needs it. A price may be 0, but not negative.
+
+The report then ends with the cost of the electricity, of any fuel, their total, and *backup alone*:
+the same delivered heat, all from an unlimited backup of that kind. Unmet heat and unsolved hours
+aren't priced. In the JSON these are in `cost`, which is null without `prices`.
 
 ## What's proved, and what's only tested
 The proofs are about runs that get as far as a report. They don't rule out a crash.

@@ -6,6 +6,7 @@ import ./compressor { CompressorMap }
 import ./duty { House }
 import ./heat_pump { HeatPump }
 import ./quantities { Amount, Celsius, Invalid, NonNegative }
+import ./quote { Prices }
 import ./refrigerant { Refrigerant }
 import ./region { Region, Section }
 
@@ -17,6 +18,7 @@ data SystemFile {
   subcooling_k: NonNegative,
   envelope: List<Section>,
   backup: BackupEntry?,
+  prices: PricesEntry?,
 }
 
 data BackupEntry {
@@ -28,10 +30,12 @@ data BackupEntry {
 
 type KindName = electric | furnace
 
+data PricesEntry { electricity_per_kwh: Amount, fuel_per_kwh: Amount? }
+
 SystemFile is Json
 
 // `backup` is none if the file has none, and the text report then says nothing of its size.
-pub data Installation { pump: HeatPump, house: House, backup: Backup? }
+pub data Installation { pump: HeatPump, house: House, backup: Backup?, prices: Prices? }
 
 pub fn Installation.backup_in_use(self) -> Backup { @backup else Backup {} }
 
@@ -48,7 +52,10 @@ pub fn Installation.parse(text: Str, refrigerant: Refrigerant, map: CompressorMa
     subcooling_k: file.subcooling_k,
   }
 
-  Installation { pump, house: file.house, backup: file.backup.map(entry => backup_of(entry)) }
+  backup = file.backup.map(entry => backup_of(entry))
+  has_furnace = backup?.kind is some(:furnace(_))
+  prices = file.prices.map(entry => prices_of(entry, has_furnace))
+  Installation { pump, house: file.house, backup, prices }
 }
 
 fn backup_of(entry: BackupEntry) -> Backup {
@@ -60,4 +67,14 @@ fn backup_of(entry: BackupEntry) -> Backup {
   }
 
   Backup { kind, capacity_w: entry.capacity_w, lockout_c: entry.lockout_c }
+}
+
+fn prices_of(entry: PricesEntry, has_furnace: Bool) -> Prices {
+  PricesEntry { electricity_per_kwh, .. } = entry
+  match (has_furnace, entry.fuel_per_kwh) {
+    (false, none) => Prices { electricity_per_kwh }
+    (true, some(fuel_per_kwh)) => Prices { electricity_per_kwh, fuel_per_kwh }
+    (false, some(_)) => fail Invalid { message: `"prices.fuel_per_kwh": is only for a furnace` }
+    (true, none) => fail Invalid { message: `"prices.fuel_per_kwh": is needed for a furnace` }
+  }
 }

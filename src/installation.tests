@@ -63,3 +63,28 @@ test "a mistake in the backup is named" {
 
   expect refusal_of(`"backup": ` + fields).contains(name)
 }
+
+const electric = `"backup": {"kind": "electric"}, `
+const furnace = `"backup": {"kind": "furnace", "efficiency": 0.9}, `
+
+test "prices need no backup, and may be 0" {
+  expect parse_adding(each("", electric) + `"prices": {"electricity_per_kwh": 0}`).prices
+    == Prices { electricity_per_kwh: 0.0 }
+  expect parse_adding(furnace + `"prices": {"electricity_per_kwh": 2, "fuel_per_kwh": 0}`).prices
+    == Prices { electricity_per_kwh: 2.0, fuel_per_kwh: 0.0 }
+}
+
+test "a mistake in the prices is named" {
+  (backup_field, prices, name) = each(
+    ("", `{}`, "electricity_per_kwh"),
+    ("", `{"electricity_per_kwh": -0.01}`, "prices.electricity_per_kwh"),
+    ("", `{"electricity_per_kwh": 1e999}`, "prices.electricity_per_kwh"),
+    ("", `{"electricity_per_kwh": 1, "fuel_per_kwh": 0}`, "prices.fuel_per_kwh"),
+    (electric, `{"electricity_per_kwh": 1, "fuel_per_kwh": 1}`, "prices.fuel_per_kwh"),
+    (furnace, `{"fuel_per_kwh": 1}`, "electricity_per_kwh"),
+    (furnace, `{"electricity_per_kwh": 1}`, "prices.fuel_per_kwh"),
+    (furnace, `{"electricity_per_kwh": 1, "fuel_per_kwh": -1}`, "prices.fuel_per_kwh"),
+  )
+
+  expect refusal_of(backup_field + `"prices": ` + prices).contains(name)
+}

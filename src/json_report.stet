@@ -4,6 +4,7 @@ import ./balance { BalancePoint, Limit, Range, Survey }
 import ./duty { Group, Supply }
 import ./heat_pump { Cycle, HeatPump }
 import ./installation { Installation }
+import ./quote { Cost }
 import ./season { Energy, GroupHours, Line, Season }
 import ./weather { Hours }
 
@@ -17,6 +18,7 @@ data Report {
   seasonal_cop: F64?,
   peak_backup_w: F64,
   unmet_hours: Hours,
+  cost: Cost?,
 }
 
 data Balance { status: Status, outdoor_c: F64? = none, limit: Limit? = none }
@@ -49,13 +51,13 @@ Balance is Json { writes_null = true }
 RangeEntry is Json { writes_null = true }
 TemperatureEntry is Json { writes_null = true }
 
-pub fn render(installation: Installation, season: Season, survey: Survey) -> Text {
-  claim json.means(result, report_of(installation, season, survey))
+pub fn render(installation: Installation, season: Season, survey: Survey, cost: Cost?) -> Text {
+  claim json.means(result, report_of(installation, season, survey, cost))
 
-  json.pretty(json.encode(report_of(installation, season, survey))) + "\n"
+  json.pretty(json.encode(report_of(installation, season, survey, cost))) + "\n"
 }
 
-fn report_of(installation: Installation, season: Season, survey: Survey) -> Report {
+fn report_of(installation: Installation, season: Season, survey: Survey, cost: Cost?) -> Report {
   claim shows_point(result.balance_point, survey.point)
   claim result.ranges.size == survey.ranges.size
     and every at, range in survey.ranges { shows_range(result.ranges[at], range) }
@@ -66,6 +68,7 @@ fn report_of(installation: Installation, season: Season, survey: Survey) -> Repo
   claim result.hours == season.hours and identical(result.energy, season.energy)
   claim identical(result.peak_backup_w, season.peak_backup_w)
     and result.unmet_hours == season.unmet_hours
+  claim identical(result.cost, cost)
   claim identical(
     result.electricity_kwh,
     season.energy.pump_electricity_kwh
@@ -87,6 +90,7 @@ fn report_of(installation: Installation, season: Season, survey: Survey) -> Repo
     seasonal_cop: season.energy.seasonal_cop(kind),
     peak_backup_w: season.peak_backup_w,
     unmet_hours: season.unmet_hours,
+    cost,
   }
 }
 

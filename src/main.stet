@@ -9,6 +9,7 @@ import ./compressor { CompressorMap }
 import ./installation { Installation }
 import ./json_report
 import ./quantities { Invalid }
+import ./quote { Cost }
 import ./refrigerant { Refrigerant }
 import ./season { Season }
 import ./text_report
@@ -52,10 +53,11 @@ fn main() -> u8 {
   backup = installation.backup_in_use()
   season = Season.of(pump, house, backup, bins)
   survey = Survey.of(pump, house, backup)
+  cost = installation.prices.map(prices => Cost.of(season.energy, backup.kind, prices))
   report = if options.json {
-    json_report.render(installation, season, survey)
+    json_report.render(installation, season, survey, cost)
   } else {
-    text_report.render(installation, season, survey)
+    text_report.render(installation, season, survey, cost)
   }
 
   io.with_stdout(add => add(report)) catch e {

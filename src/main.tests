@@ -411,6 +411,38 @@ test "the JSON report has the backup's fields even with no backup" with scenario
     expect report.at("temperatures").item(0).at("supply").at("unmet_w").float() == 0.0
     expect report.at("energy").at("fuel_kwh").float() == 0.0
     expect report.at("temperatures").item(0).at("supply").at("fuel_w").float() == 0.0
+    expect report.at("cost").json() == "null"
+  })
+}
+
+const small_electric_report: [u8] = embed "../golden/small_electric_backup.txt"
+const prices_alone_report: [u8] = embed "../golden/prices_alone.txt"
+
+test "unmet heat costs nothing" with scenarios {
+  with_example(() => {
+    add_to_system("backup", `{"kind": "electric", "capacity_w": 4000}`)
+    add_to_system("prices", `{"electricity_per_kwh": 0.3}`)
+    expect run_command(arguments) == CommandResult { stdout: small_electric_report.utf8_lossy() }
+  })
+}
+
+test "prices alone add only the costs" with scenarios {
+  with_example(() => {
+    add_to_system("prices", `{"electricity_per_kwh": 0.28}`)
+    write_file("h.csv", "outdoor_c,hours\n-15,160\n0,1350\n20,1900\n")
+    expect run_command(arguments) == CommandResult { stdout: prices_alone_report.utf8_lossy() }
+  })
+}
+
+test "a furnace needs an efficiency that's a fraction, and a price for its fuel" with scenarios {
+  with_example(() => {
+    add_to_system("backup", `{"kind": "furnace", "efficiency": 92}`)
+    add_to_system("prices", `{"electricity_per_kwh": 0.3, "fuel_per_kwh": 0.077}`)
+    expect run_command(arguments) == refused(`s.json: "backup.efficiency": must be from 0.1 to 1`)
+    change_file("s.json", ": 92", ": 0.92")
+    change_file("s.json", `, "fuel_per_kwh": 0.077`, "")
+    expect run_command(arguments)
+      == refused(`s.json: "prices.fuel_per_kwh": is needed for a furnace`)
   })
 }
 

@@ -6,10 +6,11 @@ import ./duty { Group }
 import ./heat_pump { HeatPump }
 import ./installation { Installation }
 import ./quantities { watts_per_kilowatt }
+import ./quote { Cost }
 import ./season { Energy, GroupHours, Line, Season }
 import ./weather { Hours }
 
-pub fn render(installation: Installation, season: Season, survey: Survey) -> Text {
+pub fn render(installation: Installation, season: Season, survey: Survey, cost: Cost?) -> Text {
   kind = installation.backup_in_use().kind
   shows_unmet = installation.backup is not none
   has_unsolved = season.hours.unsolved > 0
@@ -22,6 +23,7 @@ pub fn render(installation: Installation, season: Season, survey: Survey) -> Tex
   ]
 
   if shows_unmet { sections.push(peak_line(season) + unmet_hours_line(season)) }
+  if cost is some(known) { sections.push(cost_table(known, kind, has_unsolved)) }
   sections.join("\n")
 }
 
@@ -188,6 +190,16 @@ fn unmet_hours_line(season: Season) -> Text {
 // Unsolved hours may ask more of the backup than any that were solved.
 fn or_more(season: Season) -> Str {
   if season.hours.unsolved > 0 { " or more" } else { "" }
+}
+
+fn cost_table(cost: Cost, kind: Kind, has_unsolved: Bool) -> Text {
+  var rows: List<List<Text>> = [["Item", "Cost"], ["electricity", fixed(cost.electricity, 2)]]
+  if kind is :furnace(_) { rows.push(["fuel", fixed(cost.fuel, 2)]) }
+  rows.append([["total", fixed(cost.total, 2)], ["backup alone", fixed(cost.backup_alone, 2)]])
+
+  var text = unicode.format_table(rows, [:left, :right])
+  if has_unsolved { text += "\nThe costs leave out the unsolved hours.\n" }
+  text
 }
 
 fn hours_text(hours: Hours) -> Text { hours.text().without_trailing_zeros() }
