@@ -126,6 +126,19 @@ The report then ends with the cost of the electricity, of any fuel, their total,
 the same delivered heat, all from an unlimited backup of that kind. Unmet heat and unsolved hours
 aren't priced. In the JSON these are in `cost`, which is null without `prices`.
 
+With a furnace, the second line gives the *economic changeover*. It's the coldest tenth of a degree
+with demand at which the pump keeps up and its heat costs no more than the furnace's, ignoring
+`lockout_c` and `capacity_w`. The costs are for the `lockout_c` that was given, so set it to the
+changeover to see what that saves. The JSON's `economic_changeover` has `outdoor_c` and a `status`,
+and is null without a furnace and prices.
+
+| The line says | `status` | When |
+|-|-|-|
+| 2.1 °C | `found` | The tenth below is solved. |
+| 2.1 °C or colder | `at_or_below` | The tenth below is unsolved. |
+| unknown | `unknown` | There's no such tenth, and some tenth with demand is unsolved. |
+| none | `none` | There's no such tenth, and all of those are solved. |
+
 ## What's proved, and what's only tested
 The proofs are about runs that get as far as a report. They don't rule out a crash.
 

@@ -12,8 +12,8 @@ import ./solver { Obstacle }
 // An outdoor temperature in tenths of a degree.
 pub type Tenths = Int where coldest <= it <= warmest
 
-const coldest = -2731
-const warmest = 10_000
+pub const coldest = -2731
+pub const warmest = 10_000
 
 pub type BalancePoint =
   | at(Tenths, Limit)

@@ -1,6 +1,7 @@
 // The report for other programs. Numbers aren't rounded, and what isn't known is null.
 import json { Json }
 import ./balance { BalancePoint, Limit, Range, Survey }
+import ./changeover { Changeover }
 import ./duty { Group, Supply }
 import ./heat_pump { Cycle, HeatPump }
 import ./installation { Installation }
@@ -19,12 +20,17 @@ data Report {
   peak_backup_w: F64,
   unmet_hours: Hours,
   cost: Cost?,
+  economic_changeover: ChangeoverEntry?,
 }
 
 data Balance { status: Status, outdoor_c: F64? = none, limit: Limit? = none }
 
 // With `at_or_below`, `outdoor_c` is only an upper bound.
 type Status = found | at_or_below | never_keeps_up | unknown
+
+data ChangeoverEntry { outdoor_c: F64? = none, status: ChangeoverStatus }
+
+type ChangeoverStatus = found | at_or_below | never_pays | unknown
 
 data RangeEntry { from_c: F64?, to_c: F64?, group: Group, reason: Text? }
 
@@ -48,16 +54,30 @@ const locked_out_reason = "locked_out"
 
 Report is Json { writes_null = true }
 Balance is Json { writes_null = true }
+ChangeoverEntry is Json { writes_null = true }
+ChangeoverStatus is Json { never_pays as "none" }
 RangeEntry is Json { writes_null = true }
 TemperatureEntry is Json { writes_null = true }
 
-pub fn render(installation: Installation, season: Season, survey: Survey, cost: Cost?) -> Text {
-  claim json.means(result, report_of(installation, season, survey, cost))
+pub fn render(
+  installation: Installation,
+  season: Season,
+  survey: Survey,
+  cost: Cost?,
+  changeover: Changeover?,
+) -> Text {
+  claim json.means(result, report_of(installation, season, survey, cost, changeover))
 
-  json.pretty(json.encode(report_of(installation, season, survey, cost))) + "\n"
+  json.pretty(json.encode(report_of(installation, season, survey, cost, changeover))) + "\n"
 }
 
-fn report_of(installation: Installation, season: Season, survey: Survey, cost: Cost?) -> Report {
+fn report_of(
+  installation: Installation,
+  season: Season,
+  survey: Survey,
+  cost: Cost?,
+  changeover: Changeover?,
+) -> Report {
   claim shows_point(result.balance_point, survey.point)
   claim result.ranges.size == survey.ranges.size
     and every at, range in survey.ranges { shows_range(result.ranges[at], range) }
@@ -69,6 +89,7 @@ fn report_of(installation: Installation, season: Season, survey: Survey, cost: C
   claim identical(result.peak_backup_w, season.peak_backup_w)
     and result.unmet_hours == season.unmet_hours
   claim identical(result.cost, cost)
+  claim shows_changeover(result.economic_changeover, changeover)
   claim identical(
     result.electricity_kwh,
     season.energy.pump_electricity_kwh
@@ -91,6 +112,7 @@ fn report_of(installation: Installation, season: Season, survey: Survey, cost: C
     peak_backup_w: season.peak_backup_w,
     unmet_hours: season.unmet_hours,
     cost,
+    economic_changeover: changeover.map(known => changeover_entry(known)),
   }
 }
 
@@ -105,6 +127,19 @@ spec fn shows_point(entry: Balance, point: BalancePoint) -> Bool {
         and (if limit == :unsolved { entry.limit is none } else { entry.limit == limit })
     } else {
       entry.outdoor_c is none and entry.limit is none
+    }
+}
+
+spec fn shows_changeover(shown: ChangeoverEntry?, changeover: Changeover?) -> Bool {
+  entry = shown else return changeover is none
+  (entry.status == :found) == (changeover is some(:at(_)))
+    and (entry.status == :at_or_below) == (changeover is some(:at_or_below(_)))
+    and (entry.status == :never_pays) == (changeover is some(:never_pays))
+    and (entry.status == :unknown) == (changeover is some(:unknown))
+    and if changeover is some(:at(tenths) | :at_or_below(tenths)) {
+      identical(entry.outdoor_c, some(balance.celsius(tenths)))
+    } else {
+      entry.outdoor_c is none
     }
 }
 
@@ -143,6 +178,18 @@ fn balance_entry(point: BalancePoint) -> Balance {
     :at(tenths, limit) => Balance { status: :found, outdoor_c: balance.celsius(tenths), limit }
     :never_keeps_up => Balance { status: :never_keeps_up }
     :unknown => Balance { status: :unknown }
+  }
+}
+
+fn changeover_entry(point: Changeover) -> ChangeoverEntry {
+  match point {
+    :at(tenths) => ChangeoverEntry { status: :found, outdoor_c: balance.celsius(tenths) }
+    :at_or_below(tenths) => ChangeoverEntry {
+      status: :at_or_below,
+      outdoor_c: balance.celsius(tenths),
+    }
+    :never_pays => ChangeoverEntry { status: :never_pays }
+    :unknown => ChangeoverEntry { status: :unknown }
   }
 }
 

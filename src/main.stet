@@ -5,6 +5,7 @@ import cli
 import io
 import system
 import ./balance { Survey }
+import ./changeover { Changeover }
 import ./compressor { CompressorMap }
 import ./installation { Installation }
 import ./json_report
@@ -54,10 +55,15 @@ fn main() -> u8 {
   season = Season.of(pump, house, backup, bins)
   survey = Survey.of(pump, house, backup)
   cost = installation.prices.map(prices => Cost.of(season.energy, backup.kind, prices))
+  changeover: Changeover? = match (backup.kind, installation.prices) {
+    (:furnace(efficiency), some(prices)) => Changeover.of(pump, house, efficiency, prices)
+    else => none
+  }
+
   report = if options.json {
-    json_report.render(installation, season, survey, cost)
+    json_report.render(installation, season, survey, cost, changeover)
   } else {
-    text_report.render(installation, season, survey, cost)
+    text_report.render(installation, season, survey, cost, changeover)
   }
 
   io.with_stdout(add => add(report)) catch e {

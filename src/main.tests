@@ -412,6 +412,7 @@ test "the JSON report has the backup's fields even with no backup" with scenario
     expect report.at("energy").at("fuel_kwh").float() == 0.0
     expect report.at("temperatures").item(0).at("supply").at("fuel_w").float() == 0.0
     expect report.at("cost").json() == "null"
+    expect report.at("economic_changeover").json() == "null"
   })
 }
 
@@ -431,6 +432,73 @@ test "prices alone add only the costs" with scenarios {
     add_to_system("prices", `{"electricity_per_kwh": 0.28}`)
     write_file("h.csv", "outdoor_c,hours\n-15,160\n0,1350\n20,1900\n")
     expect run_command(arguments) == CommandResult { stdout: prices_alone_report.utf8_lossy() }
+  })
+}
+
+const furnace_report: [u8] = embed "../golden/furnace.txt"
+const exact_furnace_report: [u8] = embed "../golden/exact_furnace_with_lockout.txt"
+const unsolved_furnace_report: [u8] = embed "../golden/furnace_with_unsolved_hours.txt"
+const cheap_fuel_report: [u8] = embed "../golden/small_furnace_with_cheap_fuel.txt"
+
+fn changeover_in_json() -> Text {
+  report = json.parse(run_command("{arguments} --json").stdout)
+  report.at("economic_changeover").json().words().list().join("")
+}
+
+test "a furnace with prices has an economic changeover" with scenarios {
+  with_example(() => {
+    add_to_system("backup", `{"kind": "furnace", "efficiency": 0.92}`)
+    add_to_system("prices", `{"electricity_per_kwh": 0.3, "fuel_per_kwh": 0.077}`)
+    expect run_command(arguments) == CommandResult { stdout: furnace_report.utf8_lossy() }
+    expect changeover_in_json() == `{"outdoor_c":2.1,"status":"found"}`
+  })
+}
+
+test "the changeover ignores the lockout, and a furnace of just the right size is enough"
+    with scenarios {
+  with_example(() => {
+    add_to_system(
+      "backup",
+      `{"kind": "furnace", "efficiency": 0.95, "capacity_w": 8050, "lockout_c": 0}`,
+    )
+    add_to_system("prices", `{"electricity_per_kwh": 0.15, "fuel_per_kwh": 0.11}`)
+    write_file(
+      "h.csv",
+      "outdoor_c,hours\n-30,0\n-15.2,40\n-5,760\n-0.04,100\n0,1350\n10,1380\n17,500\n",
+    )
+    expect run_command(arguments) == CommandResult { stdout: exact_furnace_report.utf8_lossy() }
+  })
+}
+
+test "unsolved hours aren't priced or unmet, and leave the answers open" with scenarios {
+  with_example(() => {
+    add_to_system(
+      "backup",
+      `{"kind": "furnace", "efficiency": 0.8, "capacity_w": 7000, "lockout_c": -10}`,
+    )
+    add_to_system("prices", `{"electricity_per_kwh": 0.2, "fuel_per_kwh": 0.09}`)
+    rows = example_compressor.utf8_lossy().lines().filter(row => {
+      not row.starts_with("-25,") and not row.contains(",20,") and not row.contains(",30,")
+    })
+
+    write_file("c.csv", rows.join("\n"))
+    write_file("h.csv", "outdoor_c,hours\n-25,12\n-15,160\n-10,390\n0,1350\n10,1380\n20,1900\n")
+    expect run_command(arguments)
+      == CommandResult { exit_code: 1, stdout: unsolved_furnace_report.utf8_lossy() }
+    expect changeover_in_json() == `{"outdoor_c":5.1,"status":"at_or_below"}`
+
+    change_file("s.json", "0.09", "0.01")
+    expect changeover_in_json() == `{"outdoor_c":null,"status":"unknown"}`
+  })
+}
+
+test "with cheap enough fuel there's no changeover" with scenarios {
+  with_example(() => {
+    add_to_system("backup", `{"kind": "furnace", "efficiency": 1, "capacity_w": 5000}`)
+    add_to_system("prices", `{"electricity_per_kwh": 0.4, "fuel_per_kwh": 0.04}`)
+    write_file("h.csv", "outdoor_c,hours\n-25,12\n-10,390\n-8,200\n5,1420\n")
+    expect run_command(arguments) == CommandResult { stdout: cheap_fuel_report.utf8_lossy() }
+    expect changeover_in_json() == `{"outdoor_c":null,"status":"none"}`
   })
 }
 

@@ -2,6 +2,7 @@
 import unicode { Align }
 import ./backup { Kind }
 import ./balance { BalancePoint, Range, Regime, Survey }
+import ./changeover { Changeover }
 import ./duty { Group }
 import ./heat_pump { HeatPump }
 import ./installation { Installation }
@@ -10,12 +11,20 @@ import ./quote { Cost }
 import ./season { Energy, GroupHours, Line, Season }
 import ./weather { Hours }
 
-pub fn render(installation: Installation, season: Season, survey: Survey, cost: Cost?) -> Text {
+pub fn render(
+  installation: Installation,
+  season: Season,
+  survey: Survey,
+  cost: Cost?,
+  changeover: Changeover?,
+) -> Text {
   kind = installation.backup_in_use().kind
   shows_unmet = installation.backup is not none
   has_unsolved = season.hours.unsolved > 0
+  var summary = headline(survey.point) + "\n"
+  if changeover is some(point) { summary += changeover_line(point) + "\n" }
   var sections: List<Text> = [
-    headline(survey.point) + "\n",
+    summary,
     range_table(survey.ranges),
     temperature_table(installation.pump, season.lines, shows_unmet),
     hours_table(season.hours),
@@ -49,6 +58,15 @@ fn headline(point: BalancePoint) -> Text {
     :never_keeps_up => "Balance point: none. Backup is needed whenever the house needs heat."
     :unknown =>
       "Balance point: unknown. The pump doesn't keep up at any temperature that was solved."
+  }
+}
+
+fn changeover_line(point: Changeover) -> Text {
+  match point {
+    :at(tenths) => "Economic changeover: {fixed(balance.celsius(tenths), 1)} °C."
+    :at_or_below(tenths) => "Economic changeover: {fixed(balance.celsius(tenths), 1)} °C or colder."
+    :never_pays => "Economic changeover: none."
+    :unknown => "Economic changeover: unknown."
   }
 }
 

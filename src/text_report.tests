@@ -13,4 +13,11 @@ test headline {
   :at(12, :unsolved) => "Balance point: 1.2 °C or colder. Just below that is unsolved."
 }
 
+test changeover_line {
+  :at(-5)         => "Economic changeover: -0.5 °C."
+  :at_or_below(0) => "Economic changeover: 0.0 °C or colder."
+  :never_pays     => "Economic changeover: none."
+  :unknown        => "Economic changeover: unknown."
+}
+
 expect describe_range(Range { from: -2731, to: 10_000, regime: :no_demand }) == "any"
