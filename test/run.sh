@@ -3,9 +3,10 @@
 set -eu
 
 example=$(dirname "$0")/../example
+system=$example/system.json
 
 heat_pump() {
-  "$PROGRAM" "$example/system.json" --refrigerant "$example/refrigerant.csv" \
+  "$PROGRAM" "$system" --refrigerant "$example/refrigerant.csv" \
     --compressor "$example/compressor.csv" "$@"
 }
 
@@ -22,6 +23,17 @@ no_demand=$(awk -F, 'NR > 1 && $1 >= 17' long.csv | wc -l)
 grep -Eq "^no demand +$((no_demand))\$" out
 grep -Eq '^unsolved +0$' out
 grep -Eq '^total +262800$' out
+
+# The same hours with a furnace that's just enough at -19 °C.
+sed 's/"house"/"backup": {"kind": "furnace", "efficiency": 0.9, "capacity_w": 9000, "lockout_c": -2},\
+  "prices": {"electricity_per_kwh": 0.3, "fuel_per_kwh": 0.08}, &/' "$system" > furnace.json
+system=furnace.json
+heat_pump --hours long.csv > out
+locked_out=$(awk -F, 'NR > 1 && $1 < -2' long.csv | wc -l)
+unmet=$(awk -F, 'NR > 1 && $1 < -19' long.csv | wc -l)
+grep -Eq "^backup needed +$((locked_out))\$" out
+grep -q "^Hours with unmet heat: $((unmet))\$" out
+grep -q '^Peak backup load: 11.75 kW$' out
 
 # A report that can't be written isn't passed off as a full one.
 if [ -w /dev/full ]; then
