@@ -44,9 +44,8 @@ pub fn Survey.of(pump: HeatPump, house: House, backup: Backup) -> Survey {
 
   // The pump keeps up at the balance point, and at no tenth of a degree below it.
   claim if result.point is :at(point, _) {
-    regime_at(pump, house, no_lockout, point) == :pump_alone and every colder in coldest..point {
-      regime_at(pump, house, no_lockout, colder) != :pump_alone
-    }
+    regime_at(pump, house, point) == :pump_alone
+      and every colder in coldest..point { regime_at(pump, house, colder) != :pump_alone }
   }
 
   // That's where a listed range begins, unless the pump is locked out there.
@@ -56,7 +55,7 @@ pub fn Survey.of(pump: HeatPump, house: House, backup: Backup) -> Survey {
 
   // The limit is what happens a tenth of a degree below it.
   claim if result.point is :at(point, limit) and point > coldest {
-    below = regime_at(pump, house, no_lockout, point - 1)
+    below = regime_at(pump, house, point - 1)
     match limit {
       :output => below == :falls_short
       :envelope => below is :off(_)
@@ -67,27 +66,31 @@ pub fn Survey.of(pump: HeatPump, house: House, backup: Backup) -> Survey {
   // It's said never to keep up only if every tenth of a degree with demand needs backup.
   claim if result.point is :never_keeps_up {
     every tenths in coldest..=warmest {
-      regime_at(pump, house, no_lockout, tenths) is :falls_short | :off(_) | :no_demand
+      regime_at(pump, house, tenths) is :falls_short | :off(_) | :no_demand
     }
   }
 
   // It's unknown only if the pump keeps up nowhere, and some temperature is unsolved.
   claim if result.point is :unknown {
-    every tenths in coldest..=warmest { regime_at(pump, house, no_lockout, tenths) != :pump_alone }
+    every tenths in coldest..=warmest { regime_at(pump, house, tenths) != :pump_alone }
   }
 
   claim if result.point is :unknown {
-    any tenths in coldest..=warmest { regime_at(pump, house, no_lockout, tenths) is :unsolved(_) }
+    any tenths in coldest..=warmest { regime_at(pump, house, tenths) is :unsolved(_) }
   }
 
   unlocked = find_ranges(pump, house, no_lockout)
-  prove every range in unlocked {
-    regime_at(pump, house, no_lockout, range.from) == range.regime
-  }
+  prove every range in unlocked { regime_at(pump, house, range.from) == range.regime }
 
   point = balance_point_of(unlocked)
-  if backup.lockout_c is none { return Survey { point, ranges: unlocked } }
-  Survey { point, ranges: find_ranges(pump, house, backup) }
+  if backup == no_lockout { return Survey { point, ranges: unlocked } }
+  ranges = find_ranges(pump, house, backup)
+  prove if point is :at(tenths, _) and not backup.locks_out_pump(celsius(tenths)) {
+    listed_regime_at(pump, house, backup, tenths) == :pump_alone
+      and (tenths == coldest or listed_regime_at(pump, house, backup, tenths - 1) != :pump_alone)
+  }
+
+  Survey { point, ranges }
 }
 
 proof fn celsius_rises(colder: Tenths, warmer: Tenths) {
@@ -115,7 +118,7 @@ spec fn are_ranges_of(
     })
     and every range in ranges {
       every tenths in range.from..=range.to {
-        regime_at(pump, house, backup, tenths) == range.regime
+        listed_regime_at(pump, house, backup, tenths) == range.regime
       }
     }
 }
@@ -143,7 +146,7 @@ fn find_ranges(pump: HeatPump, house: House, backup: Backup) -> List<Range> {
       proof celsius_rises(tenths - 1, tenths)
     }
 
-    regime = regime_at(pump, house, backup, tenths)
+    regime = listed_regime_at(pump, house, backup, tenths)
     if ranges.last()?.regime == regime {
       ranges[ranges.size - 1].to = tenths
     } else {
@@ -154,25 +157,46 @@ fn find_ranges(pump: HeatPump, house: House, backup: Backup) -> List<Range> {
   ranges
 }
 
-// Most of the scale has no demand, and needs no solving.
-fn regime_at(pump: HeatPump, house: House, backup: Backup, tenths: Tenths) -> Regime {
+fn listed_regime_at(pump: HeatPump, house: House, backup: Backup, tenths: Tenths) -> Regime {
   claim (result == :no_demand) == (celsius(tenths) >= house.no_demand_from_c())
 
+  // A lockout changes nothing but the temperatures below it that have demand.
+  claim if celsius(tenths) < house.no_demand_from_c() and backup.locks_out_pump(celsius(tenths)) {
+    result == :locked_out
+  } else {
+    result == regime_at(pump, house, tenths)
+  }
+
   // It's the group and the reason that a row of hours at this temperature gets.
-  claim if duty_at(pump, house, backup, celsius(tenths)) returns duty {
-    result.group() == duty.group
-      and (result == :locked_out) == duty.is_locked_out
-      and match result {
-        :no_demand | :locked_out => true
-        :pump_alone | :falls_short => duty.operation is :running(_)
-        :off(side) => duty.operation == :off(side)
-        :unsolved(obstacle) => duty.operation == :unsolved(obstacle)
-      }
+  claim if duty_at(pump, house, backup, celsius(tenths)) returns duty { is_regime_of(result, duty) }
+
+  outdoor_c = celsius(tenths)
+  if outdoor_c < house.no_demand_from_c() and backup.locks_out_pump(outdoor_c) {
+    return :locked_out
+  }
+
+  regime_at(pump, house, tenths)
+}
+
+// This is with no lockout. Most of the scale has no demand, and needs no solving.
+fn regime_at(pump: HeatPump, house: House, tenths: Tenths) -> Regime {
+  claim (result == :no_demand) == (celsius(tenths) >= house.no_demand_from_c())
+  claim if duty_at(pump, house, no_lockout, celsius(tenths)) returns duty {
+    is_regime_of(result, duty)
   }
 
   outdoor_c = celsius(tenths)
   if outdoor_c >= house.no_demand_from_c() { return :no_demand }
-  regime_of(duty_at(pump, house, backup, outdoor_c))
+  regime_of(duty_at(pump, house, no_lockout, outdoor_c))
+}
+
+spec fn is_regime_of(regime: Regime, duty: Duty) -> Bool {
+  regime.group() == duty.group and (regime == :locked_out) == duty.is_locked_out and match regime {
+    :no_demand | :locked_out => true
+    :pump_alone | :falls_short => duty.operation is :running(_)
+    :off(side) => duty.operation == :off(side)
+    :unsolved(obstacle) => duty.operation == :unsolved(obstacle)
+  }
 }
 
 fn balance_point_of(ranges: [Range]) -> BalancePoint {

@@ -58,6 +58,15 @@ pub fn Changeover.of(
 
   var last_unsolved: Tenths? = none
   for tenths in coldest..warmest + 1 {
+    invariant every colder in coldest..tenths {
+      choice = choice_at(pump, house, efficiency, prices, colder)
+      choice != :pump and (choice != :unsolved or (last_unsolved is some(last) and colder <= last))
+    }
+
+    invariant if last_unsolved is some(last) {
+      last < tenths and choice_at(pump, house, efficiency, prices, last) == :unsolved
+    }
+
     match choice_at(pump, house, efficiency, prices, tenths) {
       :pump => return if last_unsolved is some(below) and below == tenths - 1 {
         :at_or_below(tenths)

@@ -95,9 +95,8 @@ pub fn duty_at(pump: HeatPump, house: House, backup: Backup, outdoor_c: Celsius)
 
   // A compressor that's off gives nothing and uses nothing, and the demand falls to the backup. The
   // same goes for a pump that's locked out, or that falls short beside a furnace.
-  spec gives_way = backup.kind is :furnace(_)
-    and result.operation is :running(cycle)
-    and pump.output_w(cycle) < result.demand_w
+  spec gives_way =
+    backup.kind is :furnace(_) and result.operation is :running(_) and result.group != :pump_alone
   claim if has_demand and (result.operation is :off(_) or is_below_lockout or gives_way) {
     result.group == :backup_needed and has_share(result, Share {
       pump_heat_w: 0.0,
@@ -134,10 +133,7 @@ pub fn duty_at(pump: HeatPump, house: House, backup: Backup, outdoor_c: Celsius)
   }
 
   // No heat goes missing or is counted twice, apart from rounding.
-  claim if result.supply is some(supply) {
-    (supply.pump_heat_w + supply.backup_w + supply.unmet_w - result.demand_w).abs()
-      <= 1e-12 * result.demand_w + 1e-12 + 1e-10 * house.heat_loss_w_k
-  }
+  claim if result.supply is some(supply) { is_all_of(supply, result.demand_w, house) }
 
   // The backup never exceeds its capacity, and nothing is unmet while it has some to spare.
   claim if result.supply is some(supply) {
@@ -162,6 +158,7 @@ pub fn duty_at(pump: HeatPump, house: House, backup: Backup, outdoor_c: Celsius)
     :running(_) | :off(_) => Share { backup_load_w: demand_w }
   }
 
+  prove adds_up(share, demand_w)
   Duty {
     ..idle,
     is_locked_out,
@@ -178,6 +175,18 @@ spec fn has_share(duty: Duty, share: Share) -> Bool {
     and identical(duty.backup_load_w, share.backup_load_w)
 }
 
+spec fn is_all_of(supply: Supply, demand_w: F64, house: House) -> Bool {
+  (supply.pump_heat_w + supply.backup_w + supply.unmet_w - demand_w).abs()
+    <= 2e-12 * demand_w + 2e-12 + 2e-10 * house.heat_loss_w_k
+}
+
+spec fn adds_up(share: Share, demand_w: F64) -> Bool {
+  0.0 <= demand_w <= 1e20
+    and 0.0 <= share.pump_heat_w <= 1e20
+    and share.backup_load_w <= 1e20
+    and (share.pump_heat_w + share.backup_load_w - demand_w).abs() <= 1e-12 * demand_w + 1e-12
+}
+
 // Whether the backup gives all of this load or else its capacity, and the rest is unmet unless it's
 // only rounding.
 spec fn covers(supply: Supply, load_w: F64, backup: Backup, house: House) -> Bool {
@@ -191,6 +200,11 @@ spec fn covers(supply: Supply, load_w: F64, backup: Backup, house: House) -> Boo
 }
 
 fn supply_of(share: Share, backup: Backup, house: House) -> Supply {
+  claim covers(result, share.backup_load_w, backup, house)
+  claim every demand_w: F64 {
+    if adds_up(share, demand_w) { is_all_of(result, demand_w, house) }
+  }
+
   backup_w = backup.heat_w(share.backup_load_w)
   rest_w = share.backup_load_w - backup_w
   Supply {
@@ -211,7 +225,7 @@ fn share_demand(demand_w: F64, output_w: F64, electricity_w: F64) -> Share {
   claim (result.pump_heat_w + result.backup_load_w - demand_w).abs() <= 1e-12 * demand_w + 1e-12
 
   // The pump never gives more than it can, and the backup runs only when the pump is flat out.
-  claim 0.0 <= result.pump_heat_w <= output_w and result.backup_load_w >= 0.0
+  claim 0.0 <= result.pump_heat_w <= output_w and 0.0 <= result.backup_load_w <= demand_w
   claim result.backup_load_w == 0.0 or result.pump_heat_w == output_w
 
   // The backup runs just when the output falls short.
