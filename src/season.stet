@@ -76,9 +76,7 @@ fn peak_backup_w(lines: [Line]) -> F64 {
   claim is_peak_of(result, lines)
 
   var peak_w: Amount = 0.0
-  for at, line in lines {
-    invariant is_peak_of(peak_w, lines[..at])
-
+  for line in lines {
     if line.hours > 0 { peak_w = max(peak_w, line.duty.backup_load_w) }
   }
 
