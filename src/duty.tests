@@ -52,6 +52,7 @@ test "any numbers that the input allows give a finite answer, or an unsolved one
   superheat_k: NonNegative,
   subcooling_k: NonNegative,
   any_house: House,
+  any_backup: Backup,
   outdoor_c: Celsius,
 ) {
   sample = samples.pump()
@@ -60,9 +61,10 @@ test "any numbers that the input allows give a finite answer, or an unsolved one
     HeatPump { ..sample, superheat_k, subcooling_k },
   )
 
-  duty = duty_at(pump, each(house, any_house), Backup {}, outdoor_c)
+  duty = duty_at(pump, each(house, any_house), each(Backup {}, any_backup), outdoor_c)
   if duty.supply is some(supply) {
     expect (supply.pump_heat_w + supply.pump_electricity_w + supply.backup_w).is_finite()
+    expect (supply.unmet_w + supply.fuel_w).is_finite()
   }
 
   if duty.operation is :running(cycle) { expect pump.cop(cycle).is_finite() }
