@@ -46,6 +46,7 @@ None.
   its output does. `cost.fuel` is 0 without a furnace.
 - For the economic changeover, the pump's heat costs the same as the furnace's if it's dearer by at
   most a trillionth, so that rounding doesn't break a tie.
+- Prices and `capacity_w` have no upper limit. A cost past about 1e308 is reported as infinite.
 - Each cost is rounded by itself, so the printed total can be 0.01 from the sum of its parts.
 - The exit code is 1 only for unsolved input hours. An unknown balance point or changeover alone
   doesn't set it.

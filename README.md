@@ -3,7 +3,7 @@
 Finds when a heat pump stops keeping up with a house. At each outdoor temperature, it solves for the
 evaporating and condensing temperatures at which the compressor, the refrigerant and both coils
 agree. It reports the output, the electricity used and the *balance point*, below which backup heat
-is needed.
+is needed. Given a backup and prices, it also sizes the backup and quotes the running cost.
 
     stet build -o tmp/heat-pump
     tmp/heat-pump example/system.json --refrigerant example/refrigerant.csv \
@@ -77,7 +77,7 @@ The search assumes that there's one balance at each outdoor temperature, as on a
 | Group | When |
 |-|-|
 | no demand | It's at least `base_c` outdoors. |
-| pump alone | The pump's output meets the demand. |
+| pump alone | The pump's output meets the demand, and it isn't locked out. |
 | backup needed | The output falls short, the pump is locked out, or the balance is outside the envelope and the compressor is off. |
 | unsolved | The balance is beyond a table and may be inside the envelope, the parts can't be made to agree, or the cycle fails the check below. These hours count toward the demand, but not the heat or the electricity. |
 
@@ -145,13 +145,20 @@ The proofs are about runs that get as far as a report. They don't rule out a cra
 **Proved**
 - *Hours.* The four groups' hours add up to exactly the hours that were read. Each temperature's
   hours go to the group found for that temperature.
-- *Heat and electricity.* With no demand, nothing gives heat or uses electricity. When there's demand
-  and the compressor is off, the pump gives nothing and uses nothing, and the backup carries the
-  house. When the pump runs, its heat and the backup's add up to the demand, apart from rounding, and
-  the backup runs just when the output falls short. The pump uses the compressor's and both fans'
-  power for the share of the time that it runs.
+- *Heat and electricity.* With no demand, nothing gives heat or uses electricity or fuel. When the
+  compressor is off, the pump is locked out, or it falls short beside a furnace, it gives nothing and
+  uses nothing, and the whole demand falls to the backup. Otherwise a running pump leaves a load to
+  the backup just when its output falls short, and uses the compressor's and both fans' power for
+  the share of the time that it runs. So it never gives heat alongside a furnace or below its lockout.
+- *The backup.* It gives its whole load or else its capacity, and the rest is unmet unless it's only
+  rounding. It never exceeds its capacity, and nothing is unmet while it has some to spare. The
+  pump's heat, the backup's and the unmet heat add up to the demand, apart from rounding. A furnace
+  burns its heat divided by its efficiency, and an electric backup uses as much as it gives.
 - *Energy.* Each total is the sum of those figures over the hours. Unsolved hours count as demand,
-  and as nobody's heat or electricity.
+  and not as anyone's heat, electricity or fuel, or as unmet. The peak backup load is the largest at
+  any temperature that has hours, and the unmet hours are those with any unmet heat.
+- *Costs.* They're those totals of electricity and fuel times their prices, and "backup alone" is for
+  the delivered heat only. So unsolved hours and unmet heat are never priced.
 - *Tables.* No cycle comes from beyond the refrigerant table or the map's outline. The envelope is
   the area inside its straight edges, to within a billionth of a kelvin. No table is accepted that's
   past either limit on slips by more than a millionth of it.
@@ -165,15 +172,21 @@ The proofs are about runs that get as far as a report. They don't rule out a cra
     unsolved if not. The rule is proved for the ends of its span and each corner between them.
   - The search is abandoned, as unsolved, only if the tables lack a cycle inside the map's outline.
 - *Ranges.* They hold each tenth of a degree from -273.1 to 1000 °C once, in the group that a row of
-  hours at that temperature gets.
-- *The balance point.* It's the start of the coldest range in which the pump keeps up. Its limit is
-  what happens a tenth of a degree below: falling short, off or unsolved. With no such range, it's
-  unknown if any tenth of a degree with demand is unsolved, and otherwise the pump never keeps up.
-- *The JSON report.* Its text has that balance point, those ranges and totals, and each row's group,
-  output, electricity and supply. A compressor that's off has zeros, and an unsolved one has nulls.
+  hours at that temperature gets. A lockout changes only the tenths below it that have demand.
+- *The balance point.* It's the coldest tenth of a degree at which the pump would keep up with no
+  lockout, and a range starts there unless that's locked out. Its limit is what would happen a tenth
+  below: falling short, off or unsolved. With no such tenth, it's unknown if any tenth with demand
+  would be unsolved, and otherwise the pump never keeps up.
+- *The economic changeover.* It's the coldest tenth at which the pump would keep up with no lockout,
+  and the price of electricity over its COP is no more than that of fuel over the efficiency, to
+  within a trillionth. It's a bound, unknown or none just as the table under Prices says.
+- *The JSON report.* Its text has that balance point and changeover, those ranges, totals and costs,
+  the peak load, the unmet hours, and each row's group, output, electricity and supply. A compressor
+  that's off has zeros, and an unsolved one has nulls.
 - *The text report's wording.* The first line says "unknown", "none" or "or colder" when that's the
   answer. A row's output and power are zero when it's off and "?" when it's unsolved, and each reason
-  follows the name of its own group.
+  follows the name of its own group. With unsolved hours, the lines for the peak load and the unmet
+  hours end in "or more".
 
 **Checked on every solve,** with a proof that the checks can't be skipped: a running compressor is
 inside its envelope, and its cycle passes the physical check. Neither coil takes the refrigerant more
@@ -192,9 +205,12 @@ held at its air's limit and could pass more.
   a refusal says.
 - Reading the files, the values interpolated in the map and the refrigerant table, that the map has
   one everywhere in its outline, and the formulas for a coil and for the heat that's taken up.
-- That the season's three kinds of heat add up to its demand, the COPs, and which of the two tables
+- That the season's four kinds of heat add up to its demand, the COPs, and which of the two tables
   is named when one is too short.
+- That the allowances for rounding are enough: an exactly sufficient backup leaves nothing unmet,
+  and equal costs go to the pump. Also which `backup` and `prices` are refused.
 - The rest of the text report, the reasons in the JSON, the exit code, and how main joins the parts.
-  One test checks the rules on both printed reports, over variations of the example.
+  One test checks the rules on both printed reports, over variations of the example. Another
+  compares the JSON report for drawn backups and prices with a plain model.
 
 Nothing has been compared with measurements of a real heat pump.
