@@ -1,7 +1,14 @@
 # Notes
 
 ## Open questions
-None.
+- **What should `--band` show for a band whose hours aren't all in one group?** The ticket asks for
+  one line a band, with Group worded as it is today, and none of its cases has such a band. But
+  nearly every real year does: with a balance point of -8.0 °C, "-10 to -5" is part "backup needed"
+  and part "pump alone". Either wording would put some hours in the wrong group, and could pass
+  unsolved ones off as solved, against rules 1 and 6. So for now that band has a line for each
+  wording of Group, with just those hours and their averages. The other way is one line that lists
+  all of its groups, which is shorter, but needs new wording and has no figures if any hour is
+  unsolved.
 
 ## Rules that must always hold
 1. Every input hour lands in exactly one group: no demand, pump alone, backup needed or unsolved.
@@ -22,6 +29,9 @@ None.
 7. A balance that both tables cover is found, whatever shape they have elsewhere.
 8. The pump never gives heat alongside a furnace, or below its lockout.
 9. Unsolved hours are never priced or called unmet.
+10. `--band` changes only the text report's table of temperatures. The rest of the report, the JSON
+    and the exit code are the same without it.
+11. That table's hours add up to exactly the hours that were read, with or without `--band`.
 
 ## Other rules
 - A pump whose output exactly equals the demand needs no backup.
@@ -55,3 +65,9 @@ None.
 - The balance point and the ranges come from trying every tenth of a degree, so the balance point is
   rounded to the warm side, and a range narrower than that can be missed. Each row of hours is still
   solved at its own temperature.
+- A band's lines are in the order of their coldest hours. Hours with the same wording of Group share
+  a line, even if another group lies between them.
+- Within "no demand" or "locked out", a band's compressor can be running, off and unsolved. Hours
+  when it's off count as 0 in Output and Power, and are left out of Evap and Cond. If it's unsolved
+  for any of the line's hours, Evap to COP are "?".
+- A band keeps its full name at the ends of the scale, such as "-300 to -250" or "1000 to 1050".
