@@ -1,5 +1,7 @@
 // Folds a season's temperatures into bands that are a whole number of degrees wide.
 import ./balance { Regime, regime_of }
+import ./duty { Duty }
+import ./heat_pump { Cycle }
 import ./quantities { Celsius }
 import ./season { Line }
 import ./weather { Hours }
@@ -33,3 +35,25 @@ fn start_of_band(outdoor_c: Celsius, width: Width) -> Int {
 }
 
 pub fn Band.hours(self) -> Hours { @lines.sum(line => line.hours) }
+
+// Weights a figure by hours, over the lines that have it. It's none if no line does.
+pub fn Band.average(self, figure_of: fn(Duty) -> F64?) -> F64? {
+  figures = @lines.filter_map(line => figure_of(line.duty).map(value => (value, F64(line.hours))))
+  (first, _) = try figures.first()
+
+  // Measuring from the first keeps a steady figure exact, so it's rounded as it is without bands.
+  excess = figures.sum(((value, hours)) => (value - first) * hours)
+  first + excess / figures.sum(((_, hours)) => hours)
+}
+
+// This is over just the hours when the compressor runs.
+pub fn Band.running_average(self, figure_of: fn(Cycle) -> F64) -> F64? {
+  @average(duty => if duty.operation is :running(cycle) { figure_of(cycle) } else { none })
+}
+
+// A compressor that's off counts as 0. It's none if the compressor is unsolved for any of the
+// hours.
+pub fn Band.pump_average(self, figure_of: fn(Cycle) -> F64) -> F64? {
+  if @lines.any(line => line.duty.operation is :unsolved(_)) { return none }
+  @average(duty => if duty.operation is :running(cycle) { figure_of(cycle) } else { 0.0 })
+}

@@ -52,3 +52,29 @@ test "a regime that comes back within a band joins its earlier hours" {
   expect outline(fold_into_bands([unsolved, mild, unsolved], 50))
     == [(0, 50, :unsolved(:beyond_compressor_map), 4), (0, 50, :pump_alone, 1)]
 }
+
+test "an average is weighted by hours" {
+  [band] = bands_of("0,3\n4,1\n", 5) else panic("there's one band")
+  expect band.average(duty => duty.demand_w) == 4500.0
+  expect band.average(_ => none) is none
+}
+
+test "a figure that's the same all through a band is its average exactly" (hours: (u16, u16, u8)) {
+  rows = "0,{hours.0}.1\n1,{hours.1}.7\n2,{hours.2}\n"
+  figure = each(0.1, 8005.0, -17.45)
+  expect bands_of(rows, 5)[0].average(_ => figure) == figure
+}
+
+const locked_out = Backup { lockout_c: 30.0 }
+
+test "a compressor that's off adds nothing to the output, and has no cycle to average" {
+  [band] = bands_of("-30,3\n-20,1\n", 50, locked_out) else panic("there's one band")
+  expect band.pump_average(_ => 1000.0) == 250.0
+  expect band.running_average(cycle => cycle.evaporating_c) is some(evaporating_c)
+    and evaporating_c.is_near(-20.0, 0.001)
+}
+
+test "one unsolved moment leaves the pump's average unknown" {
+  [band] = bands_of("5,1000\n15.5,0.000001\n", 50, locked_out) else panic("there's one band")
+  expect band.pump_average(_ => 1000.0) is none
+}
