@@ -39,11 +39,12 @@ pub fn Band.hours(self) -> Hours { @lines.sum(line => line.hours) }
 // Weights a figure by hours, over the lines that have it. It's none if no line does.
 pub fn Band.average(self, figure_of: fn(Duty) -> F64?) -> F64? {
   figures = @lines.filter_map(line => figure_of(line.duty).map(value => (value, F64(line.hours))))
-  (first, _) = try figures.first()
+  (usual, _) = try figures.max_by(((_, hours)) => hours)
 
-  // Measuring from the first keeps a steady figure exact, so it's rounded as it is without bands.
-  excess = figures.sum(((value, hours)) => (value - first) * hours)
-  first + excess / figures.sum(((_, hours)) => hours)
+  // Measuring from the figure with the most hours keeps a steady one exact, so that it's rounded as
+  // it is without bands. Nor can a brief one cancel itself out.
+  excess = figures.sum(((value, hours)) => (value - usual) * hours)
+  usual + excess / figures.sum(((_, hours)) => hours)
 }
 
 // This is over just the hours when the compressor runs.

@@ -78,3 +78,11 @@ test "one unsolved moment leaves the pump's average unknown" {
   [band] = bands_of("5,1000\n15.5,0.000001\n", 50, locked_out) else panic("there's one band")
   expect band.pump_average(_ => 1000.0) is none
 }
+
+test "a brief run among many hours off still has an average above 0" {
+  [band] = bands_of("-30,9000000000000\n-20,0.000001\n", 50, locked_out) else panic("one band")
+  for lines in [band.lines, band.lines.reversed()] {
+    expect Band { ..band, lines }.pump_average(_ => 9.0) is some(mean)
+      and mean.is_near(1e-18, 1e-27)
+  }
+}

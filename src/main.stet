@@ -1,10 +1,11 @@
-// heat-pump SYSTEM --refrigerant FILE --compressor FILE --hours FILE [--json]
+// heat-pump SYSTEM --refrigerant FILE --compressor FILE --hours FILE [--band N] [--json]
 //
 // Reads the four input files and prints the report. This is the only module that uses ports.
 import cli
 import io
 import system
 import ./balance { Survey }
+import ./band { Width }
 import ./changeover { Changeover }
 import ./compressor { CompressorMap }
 import ./installation { Installation }
@@ -23,10 +24,11 @@ data Options {
   refrigerant: cli.File,  // the refrigerant's saturation table, as CSV
   compressor: cli.File,   // the compressor's performance map, as CSV
   hours: cli.File,        // the hours at each outdoor temperature, as CSV
+  band: Width?,           // fold the table of temperatures into bands of N degrees, from 1 to 50
   json: Bool,             // print the report as JSON
 }
 
-Options is cli.Cli { system as "SYSTEM" }
+Options is cli.Cli { system as "SYSTEM", band as "--band N" }
 
 const exit_unsolved: u8 = 1
 const exit_bad_input: u8 = 2
@@ -63,7 +65,7 @@ fn main() -> u8 {
   report = if options.json {
     json_report.render(installation, season, survey, cost, changeover)
   } else {
-    text_report.render(installation, season, survey, cost, changeover)
+    text_report.render(installation, season, survey, cost, changeover, options.band)
   }
 
   io.with_stdout(add => add(report)) catch e {

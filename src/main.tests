@@ -34,6 +34,15 @@ fn shorten_refrigerant_table() {
   change_file("r.csv", "-40,175,142,406,0.86\n-30,270,156,411,0.92\n-20,400,170,415,0.98\n", "")
 }
 
+// The map then starts at condensing at 40 °C, well inside the envelope.
+fn shorten_compressor_map() {
+  rows = example_compressor.utf8_lossy().lines().filter(row => {
+    not row.starts_with("-25,") and not row.contains(",20,") and not row.contains(",30,")
+  })
+
+  write_file("c.csv", rows.join("\n"))
+}
+
 fn refused(message: Str) -> CommandResult {
   CommandResult { exit_code: 2, stderr: "heat-pump: {message}\n" }
 }
@@ -477,11 +486,7 @@ test "unsolved hours aren't priced or unmet, and leave the answers open" with sc
       `{"kind": "furnace", "efficiency": 0.8, "capacity_w": 7000, "lockout_c": -10}`,
     )
     add_to_system("prices", `{"electricity_per_kwh": 0.2, "fuel_per_kwh": 0.09}`)
-    rows = example_compressor.utf8_lossy().lines().filter(row => {
-      not row.starts_with("-25,") and not row.contains(",20,") and not row.contains(",30,")
-    })
-
-    write_file("c.csv", rows.join("\n"))
+    shorten_compressor_map()
     write_file("h.csv", "outdoor_c,hours\n-25,12\n-15,160\n-10,390\n0,1350\n10,1380\n20,1900\n")
     expect run_command(arguments)
       == CommandResult { exit_code: 1, stdout: unsolved_furnace_report.utf8_lossy() }
@@ -511,6 +516,79 @@ test "a furnace needs an efficiency that's a fraction, and a price for its fuel"
     change_file("s.json", `, "fuel_per_kwh": 0.077`, "")
     expect run_command(arguments)
       == refused(`s.json: "prices.fuel_per_kwh": is needed for a furnace`)
+  })
+}
+
+const bands_report: [u8] = embed "../golden/bands.txt"
+const band_edges_report: [u8] = embed "../golden/bands_at_their_edges.txt"
+const furnace_bands_report: [u8] = embed "../golden/bands_with_a_furnace.txt"
+const narrow_bands_report: [u8] = embed "../golden/bands_of_one_degree.txt"
+const unsolved_bands_report: [u8] = embed "../golden/bands_with_unsolved_hours.txt"
+
+fn run_in_bands(width: Int, rows: Str) -> CommandResult {
+  write_file("h.csv", "outdoor_c,hours\n" + rows)
+  run_command("{arguments} --band {width}")
+}
+
+test "bands fold the table of temperatures" with scenarios {
+  with_example(() => {
+    rows = "-23.4,4\n-21.2,9\n-19.2,22\n-16.4,48\n-14.2,83\n-11.6,149\n-4.4,412\n-1.2,633\n"
+      + "0.8,701\n3.6,764\n6.2,731\n8.8,689\n11.2,672\n13.6,655\n20.4,512\n22.4,431\n"
+    expect run_in_bands(5, rows) == CommandResult { stdout: bands_report.utf8_lossy() }
+  })
+}
+
+test "a band holds its start and not its end, and needs some hours" with scenarios {
+  with_example(() => {
+    rows = "4.96,1.25\n0,10\n-0.04,30\n-5,2.5\n-5,4.5\n5,7\n12,0\n-17,0\n2,0\n"
+    expect run_in_bands(5, rows) == CommandResult { stdout: band_edges_report.utf8_lossy() }
+  })
+}
+
+test "bands average the backup's heat and the unmet heat" with scenarios {
+  with_example(() => {
+    add_to_system(
+      "backup",
+      `{"kind": "furnace", "efficiency": 0.92, "capacity_w": 8000, "lockout_c": -5}`,
+    )
+    add_to_system("prices", `{"electricity_per_kwh": 0.3, "fuel_per_kwh": 0.09}`)
+    rows = "-24.2,3\n-22.6,5\n-19.4,14\n-16.2,33\n-13.4,91\n"
+      + "-11.8,127\n-4.6,402\n-0.6,655\n1.4,713\n4.2,771\n"
+    expect run_in_bands(5, rows) == CommandResult { stdout: furnace_bands_report.utf8_lossy() }
+  })
+}
+
+test "a band can be one degree wide" with scenarios {
+  with_example(() => {
+    rows = "-11.8,5\n-11.2,10\n-0.8,11\n-0.4,6\n0.2,13\n0.6,4\n7.2,19\n"
+    expect run_in_bands(1, rows) == CommandResult { stdout: narrow_bands_report.utf8_lossy() }
+  })
+}
+
+test "an unsolved band has no figures, and the exit code says so" with scenarios {
+  with_example(() => {
+    shorten_compressor_map()
+    expect run_in_bands(5, "-9.2,120\n-6.4,342\n10.8,506\n13.2,466\n")
+      == CommandResult { exit_code: 1, stdout: unsolved_bands_report.utf8_lossy() }
+  })
+}
+
+test "a band's width is a whole number from 1 to 50, even with --json" with scenarios {
+  with_example(() => {
+    for width in ["0", "2.5", "51", "-5", "five", "1e1", "99999999999999999999", ""] {
+      for format in ["", "--json "] {
+        result = run_command("{arguments} {format}--band {width}".trim())
+        expect result.exit_code == 2 and result.stdout == ""
+        expect result.stderr.lines()[0].contains("--band")
+      }
+    }
+  })
+}
+
+test "bands change nothing in the JSON, and are in the help" with scenarios {
+  with_example(() => {
+    expect run_command("{arguments} --json --band 50") == run_command("{arguments} --json")
+    expect run_command("--help").stdout.contains("--band N")
   })
 }
 

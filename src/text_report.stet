@@ -2,6 +2,7 @@
 import unicode { Align }
 import ./backup { Kind }
 import ./balance { BalancePoint, Range, Regime, Survey }
+import ./band { Band, Width, fold_into_bands }
 import ./changeover { Changeover }
 import ./duty { Group }
 import ./heat_pump { HeatPump }
@@ -17,6 +18,7 @@ pub fn render(
   survey: Survey,
   cost: Cost?,
   changeover: Changeover?,
+  band_width: Width?,
 ) -> Text {
   kind = installation.backup_in_use().kind
   shows_unmet = installation.backup is not none
@@ -26,7 +28,7 @@ pub fn render(
   var sections: List<Text> = [
     summary,
     range_table(survey.ranges),
-    temperature_table(installation.pump, season.lines, shows_unmet),
+    temperature_table(installation.pump, season.lines, band_width, shows_unmet),
     hours_table(season.hours),
     energy_table(season.energy, kind, shows_unmet, has_unsolved),
   ]
@@ -106,7 +108,7 @@ table describe_regime(regime: Regime) -> Str {
 // Whatever the reason, it follows the name of the group that the hours are counted in.
 claim every regime: Regime { describe_regime(regime).starts_with(regime.group().label) }
 
-fn temperature_table(pump: HeatPump, lines: [Line], shows_unmet: Bool) -> Text {
+fn temperature_table(pump: HeatPump, lines: [Line], band_width: Width?, shows_unmet: Bool) -> Text {
   var names: List<Text> = [
     "Outdoor", "Hours", "Demand", "Evap", "Cond", "Output", "Power", "COP", "Backup",
   ]
@@ -117,7 +119,12 @@ fn temperature_table(pump: HeatPump, lines: [Line], shows_unmet: Bool) -> Text {
   }
 
   var rows: List<List<Text>> = [names + ["Group"], units]
-  for line in lines { rows.push(temperature_row(pump, line, shows_unmet)) }
+  if band_width is some(width) {
+    for band in fold_into_bands(lines, width) { rows.push(band_row(pump, band, shows_unmet)) }
+  } else {
+    for line in lines { rows.push(temperature_row(pump, line, shows_unmet)) }
+  }
+
   unicode.format_table(rows, List.filled(units.size, Align.right))
 }
 
@@ -154,6 +161,44 @@ fn temperature_row(pump: HeatPump, line: Line, shows_unmet: Bool) -> List<Text> 
 
   row.push(describe_regime(balance.regime_of(duty)))
   row
+}
+
+fn band_row(pump: HeatPump, band: Band, shows_unmet: Bool) -> List<Text> {
+  var row: List<Text> = [
+    "{band.from_c} to {band.to_c}",
+    hours_text(band.hours()),
+    kilowatts_if_known(band.average(duty => duty.demand_w)),
+  ]
+
+  row.append(band_pump_cells(pump, band))
+  row.push(kilowatts_if_known(band.average(duty => duty.supply?.backup_w)))
+  if shows_unmet {
+    row.push(kilowatts_if_known(band.average(duty => duty.supply?.unmet_w)))
+  }
+
+  row.push(describe_regime(band.regime))
+  row
+}
+
+// These are the columns Evap to COP.
+fn band_pump_cells(pump: HeatPump, band: Band) -> List<Text> {
+  (some(output_w), some(electricity_w)) = (
+    band.pump_average(cycle => pump.output_w(cycle)),
+    band.pump_average(cycle => pump.electricity_w(cycle)),
+  ) else return ["?", "?", "?", "?", "?"]
+
+  (some(evaporating_c), some(condensing_c)) = (
+    band.running_average(cycle => cycle.evaporating_c),
+    band.running_average(cycle => cycle.condensing_c),
+  ) else return ["-", "-", kilowatts(0.0), kilowatts(0.0), "-"]
+
+  [
+    fixed(evaporating_c, 1),
+    fixed(condensing_c, 1),
+    kilowatts(output_w),
+    kilowatts(electricity_w),
+    fixed(output_w / electricity_w, 2),
+  ]
 }
 
 fn hours_table(hours: GroupHours) -> Text {
@@ -223,6 +268,10 @@ fn cost_table(cost: Cost, kind: Kind, has_unsolved: Bool) -> Text {
 fn hours_text(hours: Hours) -> Text { hours.text().without_trailing_zeros() }
 
 fn kilowatts(watts: F64) -> Text { fixed(watts / watts_per_kilowatt, 2) }
+
+fn kilowatts_if_known(watts: F64?) -> Text {
+  if watts is some(known) { kilowatts(known) } else { "?" }
+}
 
 // Rounding first keeps a tiny negative number from printing as -0.0.
 fn fixed(value: F64, places: Int) -> Text { value.round_to(places).to_fixed(places) }
