@@ -573,6 +573,27 @@ test "an unsolved band has no figures, and the exit code says so" with scenarios
   })
 }
 
+test "a band that spans groups has a line for each, so unsolved hours stay apart" with scenarios {
+  with_example(() => {
+    shorten_compressor_map()
+    result = run_in_bands(25, "0,1350\n10,1380\n20,1900\n")
+    lines = result.stdout.lines().map(line => line.words().list().join(" "))
+    expect result.exit_code == 1
+    expect lines.filter(line => line.starts_with("0 to 25 ")) == [
+      "0 to 25 1350 4.25 ? ? ? ? ? ? unsolved: beyond the compressor map",
+      "0 to 25 1380 1.75 1.7 42.0 9.29 2.37 3.91 0.00 pump alone",
+      "0 to 25 1900 0.00 9.7 46.5 11.20 2.59 4.33 0.00 no demand",
+    ]
+  })
+}
+
+test "with no hours, the table of bands has just its heading" with scenarios {
+  with_example(() => {
+    result = run_in_bands(5, each("", "5,0\n"))
+    expect result.exit_code == 0 and split_off_table(result.stdout).0.is_empty()
+  })
+}
+
 test "a band's width is a whole number from 1 to 50, even with --json" with scenarios {
   with_example(() => {
     for width in ["0", "2.5", "51", "-5", "five", "1e1", "99999999999999999999", ""] {
@@ -887,5 +908,98 @@ test "a backup and prices change the report as a plain model says" (
 
     has_unsolved = report.temperatures.any(row => row.group == "unsolved" and row.hours > 0.0)
     expect result.exit_code == if has_unsolved { 1 } else { 0 }
+  })
+}
+
+// Returns the cells of each line in the table of temperatures, and the report's other sections.
+fn split_off_table(report: Str) -> (List<List<Text>>, List<Text>) {
+  var sections: List<Text> = report.split_text("\n\n").map(section => "{section}")
+  table_text = sections.remove(2)
+  rows = table_text.lines()[2..].map(line => {
+    line.split_text("  ").filter(cell => not cell.is_blank()).map(cell => "{cell.trim()}")
+  })
+
+  (rows, sections)
+}
+
+fn model_average(rows: [PrintedRow], figure_of: fn(PrintedRow) -> F64?) -> F64? {
+  var total = 0.0
+  for row in rows { total += (try figure_of(row)) * row.hours }
+  total / rows.sum(row => row.hours)
+}
+
+// A figure that's a hair from a tie may be rounded either way.
+fn expect_cell(cell: Str, figure: F64?, places: Int, unit: F64 = 1.0) {
+  if figure is some(value) {
+    expect [-1e-9, 1e-9].any(
+      hair => cell == (value / unit + hair).round_to(places).to_fixed(places)
+    )
+  } else {
+    expect cell == "?"
+  }
+}
+
+fn expect_figures_of_band(cells: [Text], rows: [PrintedRow], shows_unmet: Bool) {
+  expect cells.size == if shows_unmet { 11 } else { 10 }
+  expect cells[1] == "{rows.sum(row => row.hours)}"
+  expect_cell(cells[2], model_average(rows, row => row.demand_w), 2, 1000.0)
+
+  output_w = model_average(rows, row => row.output_w)
+  electricity_w = model_average(rows, row => row.electricity_w)
+  expect_cell(cells[5], output_w, 2, 1000.0)
+  expect_cell(cells[6], electricity_w, 2, 1000.0)
+
+  running = rows.filter(row => row.compressor == "running")
+  if (output_w, electricity_w) is (some(output), some(electricity)) and not running.is_empty() {
+    expect_cell(cells[3], model_average(running, row => row.cycle?.get("evaporating_c")), 1)
+    expect_cell(cells[4], model_average(running, row => row.cycle?.get("condensing_c")), 1)
+    expect_cell(cells[7], output / electricity, 2)
+  } else {
+    mark = if rows.all(row => row.compressor == "off") { "-" } else { "?" }
+    expect cells[3] == mark and cells[4] == mark and cells[7] == mark
+  }
+
+  expect_cell(cells[8], model_average(rows, row => row.supply?.get("backup_w")), 2, 1000.0)
+  if shows_unmet {
+    expect_cell(cells[9], model_average(rows, row => row.supply?.get("unmet_w")), 2, 1000.0)
+  }
+}
+
+test "bands change just that table, as a plain model says" (
+  variation: Variation,
+  offer: Offer?,
+  width: Width,
+) with scenarios {
+  set_time_limit(120s)
+  with_example(() => {
+    variation.write_files()
+    if offer is some(chosen) { chosen.write_files() }
+    var hours = "outdoor_c,hours\n"
+    for halves in -60..=70 {
+      hours += "{F64(halves) / 2.0},{F64(halves.floor_mod(7)) / 4.0}\n"
+    }
+
+    write_file("h.csv", hours)
+
+    (plain, banded) = (run_command(arguments), run_command("{arguments} --band {width}"))
+    (plain_table, plain_rest) = split_off_table(plain.stdout)
+    (band_table, band_rest) = split_off_table(banded.stdout)
+    expect band_rest == plain_rest and banded.exit_code == plain.exit_code and banded.stderr == ""
+
+    // The figures come from the JSON, and each temperature's wording from the table with no bands.
+    report = json.decode<Printed>(run_command("{arguments} --json").stdout)
+    var model = Map<(Text, Text), List<PrintedRow>>()
+    for at, row in report.temperatures {
+      if row.hours == 0.0 { continue }
+      var start = -100 * width
+      while F64(start + width) <= row.outdoor_c { start += width }
+      wording = plain_table[at].last() else panic("a line has cells")
+      model.get_or_insert(("{start} to {start + width}", wording), []).push(row)
+    }
+
+    expect band_table.map(cells => (cells[0], cells[cells.size - 1])) == model.keys()
+    for at, rows in model.values() {
+      expect_figures_of_band(band_table[at], rows, offer is not none)
+    }
   })
 }

@@ -24,6 +24,13 @@ grep -Eq "^no demand +$((no_demand))\$" out
 grep -Eq '^unsolved +0$' out
 grep -Eq '^total +262800$' out
 
+# In twelve bands, two of which span two groups, they're all still there, and the rest is the same.
+heat_pump --hours long.csv --band 5 > banded
+band_line='^ *-?[0-9]+ to -?[0-9]+ '
+[ "$(grep -E "$band_line" banded | awk '{ hours += $4 } END { print NR, hours }')" = "14 262800" ]
+without_table() { awk -v RS= 'NR != 3' "$1"; }
+[ "$(without_table banded)" = "$(without_table out)" ]
+
 # The same hours with a furnace that's just enough at -19 °C.
 sed 's/"house"/"backup": {"kind": "furnace", "efficiency": 0.9, "capacity_w": 9000, "lockout_c": -2},\
   "prices": {"electricity_per_kwh": 0.3, "fuel_per_kwh": 0.08}, &/' "$system" > furnace.json
