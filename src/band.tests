@@ -1,6 +1,4 @@
-import ./backup { Backup }
 import ./samples { Limits, house }
-import ./season { Season }
 
 test start_of_band {
   -5.0, 5     => -5

@@ -20,6 +20,17 @@ pub fn render(
   changeover: Changeover?,
   band_width: Width?,
 ) -> Text {
+  sections_of(installation, season, survey, cost, changeover, band_width).join("\n")
+}
+
+fn sections_of(
+  installation: Installation,
+  season: Season,
+  survey: Survey,
+  cost: Cost?,
+  changeover: Changeover?,
+  band_width: Width?,
+) -> List<Text> {
   kind = installation.backup_in_use().kind
   shows_unmet = installation.backup is not none
   has_unsolved = season.hours.unsolved > 0
@@ -35,7 +46,23 @@ pub fn render(
 
   if shows_unmet { sections.push(peak_line(season) + unmet_hours_line(season)) }
   if cost is some(known) { sections.push(cost_table(known, kind, has_unsolved)) }
-  sections.join("\n")
+  sections
+}
+
+// Bands change the third section, which is the table of temperatures, and no other.
+pub proof fn bands_change_one_table(
+  installation: Installation,
+  season: Season,
+  survey: Survey,
+  cost: Cost?,
+  changeover: Changeover?,
+  width: Width,
+) {
+  claim if sections_of(installation, season, survey, cost, changeover, none) returns plain {
+    if sections_of(installation, season, survey, cost, changeover, width) returns banded {
+      banded.size == plain.size and every at in 0..plain.size { at == 2 or banded[at] == plain[at] }
+    }
+  }
 }
 
 fn headline(point: BalancePoint) -> Text {
@@ -164,6 +191,20 @@ fn temperature_row(pump: HeatPump, line: Line, shows_unmet: Bool) -> List<Text> 
 }
 
 fn band_row(pump: HeatPump, band: Band, shows_unmet: Bool) -> List<Text> {
+  // These are the columns Hours and Group.
+  claim result.size == if shows_unmet { 11 } else { 10 }
+  claim result[1] == hours_text(band.hours())
+  claim result[result.size - 1] == describe_regime(band.regime)
+
+  // What couldn't be solved is never averaged into Output, Power, Backup or Unmet.
+  claim if band.lines.any(line => line.duty.operation is :unsolved(_)) {
+    result[5] == "?" and result[6] == "?"
+  }
+
+  claim if band.lines.all(line => line.duty.supply is none) {
+    result[8] == "?" and (not shows_unmet or result[9] == "?")
+  }
+
   var row: List<Text> = [
     "{band.from_c} to {band.to_c}",
     hours_text(band.hours()),
