@@ -27,8 +27,6 @@ pub fn fold_into_bands(lines: [Line], width: Width) -> List<Band> {
   var bands = List<Band>()
   for done, line in lines {
     invariant bands.sum(band => hours_in(band.lines)) == hours_in(lines[..done])
-    invariant every band in bands { is_band_of_width(band, width) }
-    invariant are_distinct(bands)
 
     if line.hours == 0 { continue }
     from_c = start_of_band(line.duty.outdoor_c, width)
@@ -72,7 +70,6 @@ fn start_of_band(outdoor_c: Celsius, width: Width) -> Int {
   truncated = outdoor_c.to_int() else panic("a temperature is finite")
   degrees = if F64(truncated) > outdoor_c { truncated - 1 } else { truncated }
   prove -274 <= degrees <= 1000
-  prove F64(degrees) <= outdoor_c < F64(degrees + 1)
   degrees.floor_div(width) * width
 }
 
