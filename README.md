@@ -22,6 +22,7 @@ That prints [example/report.txt](example/report.txt), which begins:
 Then come a line for each outdoor temperature, the hours in each group and the season's energy.
 Output, Power and COP are for the pump running nonstop with its fans, and the energy counts only the
 time that it has to run. Add `--json` for unrounded numbers, with the pressures and the mass flow.
+For hourly weather, add [`--band 5`](#bands) to fold the temperatures into bands of 5 degrees.
 
 The exit code is 0 if every input hour was solved, 1 for a report with unsolved hours, 2 for a bad
 option or input, and 3 if the output couldn't be written. With 0, the balance point may still be
@@ -139,6 +140,25 @@ and is null without a furnace and prices.
 | unknown | `unknown` | There's no such tenth, and some tenth with demand is unsolved. |
 | none | `none` | There's no such tenth, and all of those are solved. |
 
+## Bands
+`--band N` folds the table of temperatures into bands that are N degrees wide, where N is a whole
+number from 1 to 50. It changes nothing else, and nothing at all with `--json`. For the example,
+`--band 10` gives these lines, among others:
+
+       Outdoor  Hours  Demand   Evap  Cond  Output  Power   COP  Backup  Group
+            °C             kW     °C    °C      kW     kW            kW
+    -20 to -10    208    8.29  -21.2  31.9    4.94   1.79  2.76    3.34  backup needed
+      -10 to 0    390    6.75  -15.0  34.3    5.98   1.94  3.08    0.77  backup needed
+      -10 to 0    760    5.50  -10.6  36.1    6.73   2.06  3.26    0.00  pump alone
+       0 to 10   2770    3.61   -4.4  39.0    7.99   2.22  3.60    0.00  pump alone
+
+- Bands start at multiples of N, and hold their start but not their end. One with no hours is left
+  out.
+- Hours is the total. The other figures are averages, weighted by hours, except that COP is the
+  average Output over the average Power.
+- A band whose hours differ in Group has a line for each wording, as "-10 to 0" does here at the
+  balance point. So no hour is shown in a group that isn't its own.
+
 ## What's proved, and what's only tested
 The proofs are about runs that get as far as a report. They don't rule out a crash.
 
@@ -187,6 +207,11 @@ The proofs are about runs that get as far as a report. They don't rule out a cra
   answer. A row's output and power are zero when it's off and "?" when it's unsolved, and each reason
   follows the name of its own group. With unsolved hours, the lines for the peak load and the unmet
   hours end in "or more".
+- *Bands.* Their hours add up to exactly the hours that were read. Each starts at a multiple of N,
+  is N wide, and holds only temperatures that are inside it, have hours, and have its group and
+  reason. None is empty, and no two have the same degrees, group and reason. A band's line shows its
+  hours and its group, with "?" for Output and Power if the compressor is unsolved for any of them.
+  For the same season, the text report's other sections are the same with bands as without.
 
 **Checked on every solve,** with a proof that the checks can't be skipped: a running compressor is
 inside its envelope, and its cycle passes the physical check. Neither coil takes the refrigerant more
@@ -209,6 +234,9 @@ held at its air's limit and could pass more.
   is named when one is too short.
 - That the allowances for rounding are enough: an exactly sufficient backup leaves nothing unmet,
   and equal costs go to the pump. Also which `backup` and `prices` are refused.
+- The bands' averages, names and order, and that the table lists each band. One test compares the
+  printed table with a plain model, for drawn widths, systems and backups. Also which widths are
+  refused, and that `--band` leaves the JSON and the exit code alone.
 - The rest of the text report, the reasons in the JSON, the exit code, and how main joins the parts.
   One test checks the rules on both printed reports, over variations of the example. Another
   compares the JSON report for drawn backups and prices with a plain model.
