@@ -53,7 +53,8 @@ A table that looks mistyped is refused:
   temperature, differ by a factor of more than 5 in `mass_flow_kg_h` or `power_w`
 - a refrigerant row whose `vapor_kj_kg` is more than 3000 above its `liquid_kj_kg`, as in J/kg
 
-Smaller slips still pass, and can give a wrong answer with no warning.
+Other slips still pass, even a whole column in the wrong unit, and can give a wrong answer with no
+warning.
 
 ## The model
 The refrigerant takes up `mass flow × (suction enthalpy − liquid enthalpy)` outdoors, and gives that
@@ -160,58 +161,67 @@ number from 1 to 50. It changes nothing else, and nothing at all with `--json`. 
   balance point. So no hour is shown in a group that isn't its own.
 
 ## What's proved, and what's only tested
-The proofs are about runs that get as far as a report. They don't rule out a crash.
+The proofs are about runs that get as far as a report, and don't rule out a crash. They start from
+the inputs once they've been read, and take the model's formulas as given. They cover most of the
+JSON report, but only pieces of the text report: that it shows the figures below is only tested.
 
 **Proved**
 - *Hours.* The four groups' hours add up to exactly the hours that were read. Each temperature's
   hours go to the group found for that temperature.
-- *Heat and electricity.* With no demand, nothing gives heat or uses electricity or fuel. When the
-  compressor is off, the pump is locked out, or it falls short beside a furnace, it gives nothing and
-  uses nothing, and the whole demand falls to the backup. Otherwise a running pump leaves a load to
-  the backup just when its output falls short, and uses the compressor's and both fans' power for
-  the share of the time that it runs. So it never gives heat alongside a furnace or below its lockout.
-- *The backup.* It gives its whole load or else its capacity, and the rest is unmet unless it's only
-  rounding. It never exceeds its capacity, and nothing is unmet while it has some to spare. The
-  pump's heat, the backup's and the unmet heat add up to the demand, apart from rounding. A furnace
-  burns its heat divided by its efficiency, and an electric backup uses as much as it gives.
+- *The pump's heat and electricity.*
+  - With no demand, nothing gives heat or uses electricity or fuel.
+  - A pump that's off, locked out, or falling short beside a furnace gives nothing and uses nothing.
+    The whole demand falls to the backup. So the pump never gives heat alongside a furnace.
+  - Any other running pump calls on the backup only when its output falls short, and always then. It
+    uses the compressor's and both fans' power for the share of the time that it runs.
+- *The backup.* It gives what's asked of it, up to its capacity, and only the rest is unmet. The
+  pump's heat, the backup's and the unmet heat add up to the demand at each solved temperature, apart
+  from rounding. A furnace burns its heat divided by its efficiency, and an electric backup uses as
+  much as it gives.
 - *Energy.* Each total is the sum of those figures over the hours. Unsolved hours count as demand,
-  and not as anyone's heat, electricity or fuel, or as unmet. The peak backup load is the largest at
-  any temperature that has hours, and the unmet hours are those with any unmet heat.
+  and never as heat, electricity, fuel or unmet heat. The peak backup load is the largest at any
+  temperature that has hours, and the unmet hours are those with any unmet heat.
 - *Costs.* They're those totals of electricity and fuel times their prices, and "backup alone" is for
   the delivered heat only. So unsolved hours and unmet heat are never priced.
-- *Tables.* No cycle comes from beyond the refrigerant table or the map's outline. The envelope is
-  the area inside its straight edges, to within a billionth of a kelvin. No table is accepted that's
-  past either limit on slips by more than a millionth of it.
-- *Running, off or unsolved.* The compressor is off if outdoor minus `superheat_k` is below the
-  envelope's coldest evaporating temperature by more than rounding, or the air is no warmer than
-  that temperature. Otherwise the answer follows from where the search ended:
-  - If it ended by itself and each coil agrees or is held, it's off just when that's outside the
-    envelope. Inside, it runs unless the physical check fails. If a coil does neither, it's unsolved.
-  - The search is stopped short only at a table's edge, by a coil or an air's limit that calls for
-    going further. It's then off if the cautious rule allows that on every side that stopped it, and
-    unsolved if not. The rule is proved for the ends of its span and each corner between them.
-  - The search is abandoned, as unsolved, only if the tables lack a cycle inside the map's outline.
 - *Ranges.* They hold each tenth of a degree from -273.1 to 1000 °C once, in the group that a row of
   hours at that temperature gets. A lockout changes only the tenths below it that have demand.
-- *The balance point.* It's the coldest tenth of a degree at which the pump would keep up with no
-  lockout, and a range starts there unless that's locked out. Its limit is what would happen a tenth
-  below: falling short, off or unsolved. With no such tenth, it's unknown if any tenth with demand
-  would be unsolved, and otherwise the pump never keeps up.
-- *The economic changeover.* It's the coldest tenth at which the pump would keep up with no lockout,
-  and the price of electricity over its COP is no more than that of fuel over the efficiency, to
-  within a trillionth. It's a bound, unknown or none just as the table under Prices says.
-- *The JSON report.* Its text has that balance point and changeover, those ranges, totals and costs,
-  the peak load, the unmet hours, and each row's group, output, electricity and supply. A compressor
+- *The balance point.* It's the coldest tenth of a degree at which the pump is found to keep up,
+  ignoring any lockout. A range starts there, unless that's locked out. It comes with what happens a
+  tenth below: falling short, off or unsolved. If there's no such tenth, it's "unknown" when any
+  tenth with demand is unsolved, and otherwise "none".
+- *The economic changeover.* It's the coldest tenth at which the pump is found to keep up, ignoring
+  any lockout, and its heat costs no more than the furnace's, to within a trillionth. It's "or
+  colder", "unknown" or "none" just as the table under [Prices](#prices) says. The COP that prices
+  the pump's heat is only tested.
+- *Tables.* No figure comes from beyond the refrigerant table, or from outside the map's outline,
+  which is the area that its rows cover. Drawing that outline from the rows is only tested. The
+  envelope is the area inside its straight edges. No table is accepted that breaks either limit on
+  slips under [Inputs](#inputs) by more than a millionth.
+- *Running, off or unsolved,* apart from rounding:
+  - The compressor is off if outdoor minus `superheat_k` is below the envelope's coldest evaporating
+    temperature, or if the air itself is no warmer than that.
+  - Otherwise, a balance that's found is off outside the envelope. Inside, it runs, unless it fails
+    the physical check. If the search ends with a coil that neither agrees nor is held, it's unsolved.
+  - The search stops short only at a table's edge, when a coil or an air's limit calls for going
+    further. The compressor is then off if the [cautious rule](#the-model) says so for every edge
+    that stopped it, and unsolved if not. The rule is proved at the ends of the span that it looks
+    at, and at each corner between them.
+  - The search gives up, as unsolved, only if the tables lack a figure inside the map's outline.
+- *The JSON report.* It has that balance point and changeover, those ranges, totals and costs, the
+  peak load, the unmet hours, and each row's group, output, electricity and supply. A compressor
   that's off has zeros, and an unsolved one has nulls.
-- *The text report's wording.* The first line says "unknown", "none" or "or colder" when that's the
-  answer. A row's output and power are zero when it's off and "?" when it's unsolved, and each reason
-  follows the name of its own group. With unsolved hours, the lines for the peak load and the unmet
+- *Pieces of the text report.* The balance point is worded as "unknown", "none" or "or colder" when
+  that's the answer. A row's Output and Power are zero when it's off, and "?" when it's unsolved. The
+  wording of each reason starts with its own group. With unsolved hours, the peak load and the unmet
   hours end in "or more".
-- *Bands.* Their hours add up to exactly the hours that were read. Each starts at a multiple of N,
-  is N wide, and holds only temperatures that are inside it, have hours, and have its group and
-  reason. None is empty, and no two have the same degrees, group and reason. A band's line shows its
-  hours and its group, with "?" for Output and Power if the compressor is unsolved for any of them.
-  For the same season, the text report's other sections are the same with bands as without.
+- *Bands.* Their hours add up to exactly the hours that were read. Each starts at a multiple of N, is
+  N wide, and holds only temperatures inside it. None is empty or repeated. A band's line shows its
+  hours, with "?" for Output and Power if the compressor is unsolved for any of them. The text
+  report's other sections are the same with bands as without. That the table of temperatures shows
+  each hour under its own Group is only tested, with or without bands.
+
+Neither the balance point nor the changeover is a promise about other temperatures. The pump can stop
+again in milder weather, and may keep up in a colder range that's unsolved. So read the ranges too.
 
 **Checked on every solve,** with a proof that the checks can't be skipped: a running compressor is
 inside its envelope, and its cycle passes the physical check. Neither coil takes the refrigerant more
