@@ -312,6 +312,24 @@ test "a bad input is refused with its file's name, and nothing is printed" with 
   })
 }
 
+test "an option that's given twice is refused, even with the same value" with scenarios {
+  (extra, name) = each(
+    ("--hours h2.csv", "--hours"),
+    ("--hours=h.csv", "--hours"),
+    ("--refrigerant r.csv", "--refrigerant"),
+    ("--compressor c.csv", "--compressor"),
+    ("--band 5 --band 5", "--band"),
+    ("--json --json", "--json"),
+  )
+
+  with_example(() => {
+    write_file("h2.csv", "outdoor_c,hours\n0,5\n")
+    result = run_command("{arguments} {extra}")
+    expect result.exit_code == 2 and result.stdout == ""
+    expect result.stderr.lines()[0] == "heat-pump: {name} was given twice"
+  })
+}
+
 test "a slipped decimal point in the map is refused" with scenarios {
   (right, slipped, message) = each(
     (
