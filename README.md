@@ -23,6 +23,7 @@ Then come a line for each outdoor temperature, the hours in each group and the s
 Output, Power and COP are for the pump running nonstop with its fans, and the energy counts only the
 time that it has to run. Add `--json` for unrounded numbers, with the pressures and the mass flow.
 For hourly weather, add [`--band 5`](#bands) to fold the temperatures into bands of 5 degrees.
+An option that's given twice is refused, so put several winters in one hours file.
 
 The exit code is 0 if every input hour was solved, 1 for a report with unsolved hours, 2 for a bad
 option or input, and 3 if the output couldn't be written. With 0, the balance point may still be

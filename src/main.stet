@@ -34,6 +34,19 @@ const exit_unsolved: u8 = 1
 const exit_bad_input: u8 = 2
 const exit_output_lost: u8 = 3
 
+fn read_options() -> Options {
+  options = cli.read<Options>("heat-pump", reject_repeats: true)
+
+  // The library lets a repeated flag through. Anything after "--" is a file's name.
+  args = Env.args()
+  options_end = args.find_where(arg => arg == "--") else args.size
+  if args[..options_end].count(arg => arg == "--json") > 1 {
+    fail cli.invalid("heat-pump", "--json was given twice")
+  }
+
+  options
+}
+
 fn load<T: Owned>(file: cli.File, parse: fn(Str) -> T fails Invalid) -> T {
   text = io.read_text(file.path()) catch e { fail Invalid { message: e.unquoted() } }
   parse(text) catch e { fail Invalid { message: "{file.text()}: {e.message}" } }
@@ -47,7 +60,7 @@ fn load_inputs(options: Options) -> (Installation, List<Bin>) {
 }
 
 fn main() -> u8 {
-  options = cli.read<Options>("heat-pump") catch e { return cli.report(e) }
+  options = read_options() catch e { return cli.report(e) }
   (installation, bins) = load_inputs(options) catch e {
     return io.report(exit_bad_input, "heat-pump: {system.unquoted_line(e.message)}")
   }

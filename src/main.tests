@@ -324,9 +324,7 @@ test "an option that's given twice is refused, even with the same value" with sc
 
   with_example(() => {
     write_file("h2.csv", "outdoor_c,hours\n0,5\n")
-    result = run_command("{arguments} {extra}")
-    expect result.exit_code == 2 and result.stdout == ""
-    expect result.stderr.lines()[0] == "heat-pump: {name} was given twice"
+    expect run_command("{arguments} {extra}") == refused("{name} was given twice (see --help)")
   })
 }
 
