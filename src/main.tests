@@ -299,6 +299,23 @@ test "a spreadsheet's byte-order mark and line endings make no difference" with 
   })
 }
 
+const exponents_report: [u8] = embed "../golden/hours_with_exponents.txt"
+
+test "hours may have exponents, beside quoted cells and Windows line endings" with scenarios {
+  rows = [
+    "outdoor_c,hours,source",
+    `-5,1e3,"airport, east"`,
+    `0,1.35E+03,"the ""old"" mast"`,
+    "5,1.25e1,",
+    "10,1.2e-1,airport",
+  ]
+
+  with_example(() => {
+    write_file("h.csv", rows.join("\r\n") + "\r\n")
+    expect run_command(arguments) == CommandResult { stdout: exponents_report.utf8_lossy() }
+  })
+}
+
 test "a bad input is refused with its file's name, and nothing is printed" with scenarios {
   with_example(() => {
     expect run_command(arguments.replace("h.csv", "x.csv"))
