@@ -15,3 +15,34 @@ test "hours that can't be counted are refused" {
   expect refusal("-9999,1\n") == "outdoor_c: must be from -273.15 to 1000, on line 2"
   expect refusal("5,9000000000000\n6,9000000000000\n") == "the total of the hours is too large"
 }
+
+type Millionths = Int where it >= 0
+type Exponent = Int where -20 <= it <= 20
+
+// Writes `digits` divided by ten to the power of `places`, with no exponent.
+fn with_places(digits: Str, places: Int) -> Text {
+  if places <= 0 { return digits + "0".repeat(-places) }
+  padded = digits.pad_start(places + 1, '0')
+  "{padded[..padded.size - places]}.{padded[padded.size - places..]}"
+}
+
+test "hours are read exactly or refused by their value, however they're written" (
+  millionths: Millionths,
+  exponent: Exponent,
+) {
+  sign = if exponent < 0 { "-" } else { "+" }
+  for ending in ["e{exponent}", "E{sign}{exponent.abs().zero_pad(2)}"] {
+    written = with_places("{millionths}", 6 + exponent) + ending
+    expect parse_bins("outdoor_c,hours\n5,{written}\n").map(bin => bin.hours.units) == [millionths]
+    if millionths > 0 {
+      expect refusal("5,-{written}\n") == "hours: can't be negative, on line 2"
+    }
+
+    too_fine = with_places("{millionths}1", 7 + exponent) + ending
+    too_large = with_places("1" + millionths.zero_pad(19), 6 + exponent) + ending
+    for unfit in [too_fine, too_large] {
+      expect refusal("5,{unfit}\n")
+        == "hours: must be a number with at most 6 decimal places, on line 2"
+    }
+  }
+}
