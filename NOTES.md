@@ -61,6 +61,8 @@
 - The exit code is 1 only for unsolved input hours. An unknown balance point or changeover alone
   doesn't set it.
 - Hours are counted exactly, so a value with more than six decimal places is refused, not rounded.
+  That goes by the value, so `1.35E+03` and `1.0000000` are accepted. An exponent has up to three
+  digits.
 - An hours file with a header and no rows is accepted, and still gives the balance point.
 - The balance point and the ranges come from trying every tenth of a degree, so the balance point is
   rounded to the warm side, and a range narrower than that can be missed. Each row of hours is still

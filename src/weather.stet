@@ -5,15 +5,33 @@ import ./tables
 
 // Hours are decimals and not floats, so that their totals are exact.
 pub type Hours = Decimal(6)
-pub type BinHours = Hours where it >= 0, "can't be negative"
+pub type BinHours = Hours where it >= 0
 
 pub data Bin { outdoor_c: Celsius, hours: BinHours }
 
-Bin is csv.Csv
+type RowHours = WrittenHours where it.value >= 0, "can't be negative"
+
+data Row { outdoor_c: Celsius, hours: RowHours }
+
+Row is csv.Csv
+
+// The CSV library refuses a decimal such as 1e3, so this reads the cell in its place.
+data WrittenHours { value: Hours }
+
+WrittenHours is Shown {
+  fn text(self) -> Text { @value.text() }
+}
+
+WrittenHours is FromText {
+  misfit = "must be a number with at most 6 decimal places"
+
+  fn read(text: Str) -> WrittenHours? { WrittenHours { value: try Hours.read(text) } }
+}
 
 // Returns the rows as they're written. Their total fits in `Hours`.
 pub fn parse_bins(text: Str) -> List<Bin> {
-  bins = tables.read_rows<Bin>(text)
+  bins =
+    tables.read_rows<Row>(text).map(row => Bin { outdoor_c: row.outdoor_c, hours: row.hours.value })
   var total: Hours = 0
   for bin in bins {
     total = total.checked_add(bin.hours)
