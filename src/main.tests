@@ -316,6 +316,22 @@ test "hours may have exponents, beside quoted cells and Windows line endings" wi
   })
 }
 
+test "ditto marks are refused in any table, since each pair would hide a row" with scenarios {
+  name = each("h.csv", "r.csv", "c.csv")
+  with_example(() => {
+    text = read_file(name) else panic("the example has that file")
+    var marked = ""
+    for at, line in text.lines() {
+      source = if at == 0 { "source" } else if at <= 2 { "airport" } else { `"` }
+      marked += "{line},{source}\n"
+    }
+
+    write_file(name, marked)
+    expect run_command(arguments)
+      == refused("{name}: a quote isn't closed, on line 4 (a cell can't hold a line break)")
+  })
+}
+
 test "a bad input is refused with its file's name, and nothing is printed" with scenarios {
   with_example(() => {
     expect run_command(arguments.replace("h.csv", "x.csv"))
