@@ -32,6 +32,7 @@
 10. `--band` changes only the text report's table of temperatures. The rest of the report, the JSON
     and the exit code are the same without it.
 11. That table's hours add up to exactly the hours that were read, with or without `--band`.
+12. Every row of hours that's given is counted, or the run is refused.
 
 ## Other rules
 - A pump whose output exactly equals the demand needs no backup.

@@ -49,6 +49,9 @@ are made up to resemble an R-410A scroll compressor, so use the makers' data for
   temperatures. Straight lines join them, and a point on the edge is allowed.
 - [`backup`](#the-backup) and [`prices`](#prices) are optional, and either can be given alone.
 
+Other columns are ignored. A cell may be in quotes, but one with a line break is refused in any
+column, since two ditto marks (`"`) would otherwise hide the row between them.
+
 A table that looks mistyped is refused:
 - a map in which two neighboring rows at one evaporating temperature, in order of condensing
   temperature, differ by a factor of more than 5 in `mass_flow_kg_h` or `power_w`

@@ -40,3 +40,9 @@ test "every row is read, or the first with a line break in a cell is named" (
     expect read_rows<Entry>(text) == List.filled_by(rows.size, at => Entry { number: at + 1 })
   }
 }
+
+test "a line of any length is read, and is still checked for line breaks" {
+  long = "number,note\n1,\"" + "a".repeat(2_000_000)
+  expect read_rows<Entry>(long + "\"\n") == [Entry { number: 1 }]
+  expect read_rows<Entry>(long + "\n2,\"\n") fails Invalid { .. }
+}
