@@ -556,6 +556,56 @@ test "with cheap enough fuel there's no changeover" with scenarios {
   })
 }
 
+const off_then_unsolved_report: [u8] = embed "../golden/off_then_unsolved.txt"
+const furnace_bound_report: [u8] = embed "../golden/off_then_unsolved_with_a_furnace.txt"
+const short_then_unsolved_report: [u8] = embed "../golden/short_then_unsolved.txt"
+
+// The map then starts at evaporating at -20 °C, and the envelope still at -25 °C.
+fn remove_coldest_column() {
+  change_file("c.csv", "-25,20,59.3,1170\n-25,30,57.4,1315\n-25,40,55.1,1435\n", "")
+}
+
+fn set_small_outdoor_and_large_indoor_coil() {
+  change_file("s.json", `"ua_w_k": 1300`, `"ua_w_k": 300`)
+  change_file("s.json", `800, "airflow_m3_h": 1700`, `1600, "airflow_m3_h": 3000`)
+}
+
+test "an answer with only off between it and a colder unsolved range is a bound" with scenarios {
+  with_example(() => {
+    change_file("s.json", `"heat_loss_w_k": 250`, `"heat_loss_w_k": 100`)
+    write_envelope([
+      (-25.0, 20.0, 40.0),
+      (-20.0, 33.0, 50.0),
+      (-10.0, 33.0, 60.0),
+      (15.0, 33.0, 60.0),
+    ])
+    write_file("h.csv", "outdoor_c,hours\n0,1000\n")
+    expect run_command(arguments).stdout.starts_with("Balance point: -20.0 °C. Below it")
+
+    remove_coldest_column()
+    expect run_command(arguments) == CommandResult { stdout: off_then_unsolved_report.utf8_lossy() }
+    expect balance_point_in_both().1 == `{"status":"at_or_below","outdoor_c":-13.3,"limit":null}`
+
+    add_to_system("backup", `{"kind": "furnace", "efficiency": 0.92, "lockout_c": -10}`)
+    add_to_system("prices", `{"electricity_per_kwh": 0.11, "fuel_per_kwh": 0.08}`)
+    write_file("h.csv", "outdoor_c,hours\n-18,40\n0,1000\n")
+    expect run_command(arguments) == CommandResult { stdout: furnace_bound_report.utf8_lossy() }
+    expect changeover_in_json() == `{"outdoor_c":-13.3,"status":"at_or_below"}`
+  })
+}
+
+test "an answer with the pump running below it is known, whatever is colder still" with scenarios {
+  with_example(() => {
+    set_small_outdoor_and_large_indoor_coil()
+    remove_coldest_column()
+    add_to_system("backup", `{"kind": "furnace", "efficiency": 0.92}`)
+    add_to_system("prices", `{"electricity_per_kwh": 0.11, "fuel_per_kwh": 0.08}`)
+    write_file("h.csv", "outdoor_c,hours\n-5,761\n0,1350\n")
+    expect run_command(arguments)
+      == CommandResult { stdout: short_then_unsolved_report.utf8_lossy() }
+  })
+}
+
 test "a furnace needs an efficiency that's a fraction, and a price for its fuel" with scenarios {
   with_example(() => {
     add_to_system("backup", `{"kind": "furnace", "efficiency": 92}`)
