@@ -63,6 +63,11 @@ pub fn Survey.of(pump: HeatPump, house: House, backup: Backup) -> Survey {
     }
   }
 
+  // It's only a bound just when nothing but "off" lies between it and an unsolved temperature.
+  claim if result.point is :at(point, limit) {
+    (limit is not :output | :envelope) == is_above_unsolved(pump, house, point)
+  }
+
   // It's said never to keep up only if every tenth of a degree with demand needs backup.
   claim if result.point is :never_keeps_up {
     every tenths in coldest..=warmest {
@@ -91,6 +96,14 @@ pub fn Survey.of(pump: HeatPump, house: House, backup: Backup) -> Survey {
   }
 
   Survey { point, ranges }
+}
+
+// Whether a colder tenth of a degree is unsolved, with the compressor off at every one between.
+pub spec fn is_above_unsolved(pump: HeatPump, house: House, point: Tenths) -> Bool {
+  any colder in coldest..point {
+    regime_at(pump, house, colder) is :unsolved(_)
+      and every between in colder + 1..point { regime_at(pump, house, between) is :off(_) }
+  }
 }
 
 proof fn celsius_rises(colder: Tenths, warmer: Tenths) {

@@ -33,10 +33,9 @@ pub fn Changeover.of(
     }
   }
 
-  // It's only a bound just when the tenth of a degree below is unsolved.
+  // It's only a bound just when nothing but "off" lies between it and an unsolved temperature.
   claim if result is :at(point) | :at_or_below(point) {
-    (result is :at_or_below(_))
-      == (point > coldest and choice_at(pump, house, efficiency, prices, point - 1) == :unsolved)
+    (result is :at_or_below(_)) == balance.is_above_unsolved(pump, house, point)
   }
 
   // There's none only if the furnace is the choice at every tenth of a degree with demand.

@@ -728,7 +728,7 @@ data Printed is json.Json {
 }
 
 data PrintedPoint { status: Text, outdoor_c: F64? }
-data PrintedRange { from_c: F64?, to_c: F64?, group: Text }
+data PrintedRange { from_c: F64?, to_c: F64?, group: Text, reason: Text? }
 
 data PrintedRow {
   outdoor_c: F64,
@@ -745,16 +745,27 @@ data PrintedRow {
 type Choice = Int where 0 <= it <= 3
 
 // Changes to the example that between them reach every group and every kind of balance point.
-data Variation { heat_loss: Choice, superheat: Choice, top: Choice, has_short_table: Bool }
+data Variation {
+  heat_loss: Choice,
+  superheat: Choice,
+  top: Choice,
+  has_high_bottom: Bool,
+  has_short_table: Bool,
+}
 
 fn Variation.heat_loss_w_k(self) -> F64 { [250.0, 80.0, 600.0, 1e6][@heat_loss] }
 fn Variation.superheat_k(self) -> F64 { [3.0, 0.0, 5.0, 30.0][@superheat] }
 fn Variation.top_c(self) -> F64 { [60.0, 42.0, 36.0, 30.0][@top] }
 
+fn Variation.bottom_c(self) -> F64 {
+  if @has_high_bottom { min(38.0, @top_c()) } else { 20.0 }
+}
+
 fn Variation.write_files(self) {
   change_file("s.json", `"heat_loss_w_k": 250`, `"heat_loss_w_k": ` + "{@heat_loss_w_k()}")
   set_superheat(@superheat_k())
   change_file("s.json", ": 60 ", ": {@top_c()} ")
+  change_file("s.json", ": 20,", ": {@bottom_c()},")
   if @has_short_table { shorten_refrigerant_table() }
 }
 
@@ -795,7 +806,11 @@ fn expect_rules_of_row(row: PrintedRow, variation: Variation) {
 fn expect_rules_of_balance_point(report: Printed) {
   point = report.balance_point
   if report.ranges.find_where(range => range.group == "pump_alone") is some(first) {
-    is_known = report.ranges[first - 1].group == "backup_needed"
+    below = report.ranges[..first].last_where(range => {
+      range.group != "backup_needed" or range.reason is none
+    })
+
+    is_known = below?.group != "unsolved"
     expect point.status == if is_known { "found" } else { "at_or_below" }
     expect point.outdoor_c == report.ranges[first].from_c
   } else {
@@ -925,7 +940,8 @@ fn Offer.model_changeover(self, plain: [PrintedRow]) -> PrintedPoint? {
     if row.group != "pump_alone" { continue }
     (some(output_w), some(electricity_w)) = (row.output_w, row.electricity_w) else panic("it runs")
     if electricity_w * offer_electricity_price <= output_w / offer_efficiency * @fuel_per_kwh() {
-      status = if plain[at - 1].group == "unsolved" { "at_or_below" } else { "found" }
+      below = plain[..at].last_where(colder => colder.compressor != "off")
+      status = if below?.compressor == "unsolved" { "at_or_below" } else { "found" }
       return PrintedPoint { status, outdoor_c: row.outdoor_c }
     }
   }
