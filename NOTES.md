@@ -33,6 +33,8 @@
     and the exit code are the same without it.
 11. That table's hours add up to exactly the hours that were read, with or without `--band`.
 12. Every row of hours that's given is counted, or the run is refused.
+13. Neither the balance point nor the changeover is called known when only "off" lies between it and
+    a colder unsolved range, with or without a lockout.
 
 ## Other rules
 - A pump whose output exactly equals the demand needs no backup.
@@ -46,8 +48,7 @@
   at two places. The compressor is then off only if the cautious rule says so for each.
 - If a bumpy map has several balances, the one that's found with neither temperature held is
   reported, unless it's past a limit.
-- The balance point counts as known if the tenth of a degree below it was solved, even if a colder
-  range is unsolved. That range is still listed.
+- A balance point of -273.1 °C is known, and the compressor is said to be off below it.
 - If the pump keeps up in several separate ranges, the balance point is the cold end of the coldest.
 - A backup is exactly sufficient if it's short by no more than the house loses for 1e-10 K. It then
   gives its capacity, and nothing is unmet.

@@ -100,6 +100,13 @@ tables don't reach, the envelope counts as both above and below them.
 A balance inside the envelope gets one physical check. The cycle has to draw heat from outdoors, with
 a COP no better than Carnot's.
 
+### A known answer, or a bound
+To tell whether the balance point is known, go colder from it, ignoring any lockout, past any tenths
+of a degree at which the compressor is off. If the next tenth is unsolved, the answer is only a
+bound. The report then says "or colder", and the JSON has the `status` `at_or_below` and a null
+`limit`. If the pump runs at that tenth, or there's none, the answer is known, even if a range that's
+colder still is unsolved.
+
 ## The backup
 Without `backup`, it's resistance heat of any size that's needed.
 
@@ -140,8 +147,8 @@ and is null without a furnace and prices.
 
 | The line says | `status` | When |
 |-|-|-|
-| 2.1 °C | `found` | The tenth below is solved. |
-| 2.1 °C or colder | `at_or_below` | The tenth below is unsolved. |
+| 2.1 °C | `found` | It's known, by [the balance point's rule](#a-known-answer-or-a-bound). |
+| 2.1 °C or colder | `at_or_below` | It's only a bound, by that rule. |
 | unknown | `unknown` | There's no such tenth, and some tenth with demand is unsolved. |
 | none | `none` | There's no such tenth, and all of those are solved. |
 
@@ -191,8 +198,9 @@ JSON report, but only pieces of the text report: that it shows the figures below
   hours at that temperature gets. A lockout changes only the tenths below it that have demand.
 - *The balance point.* It's the coldest tenth of a degree at which the pump is found to keep up,
   ignoring any lockout. A range starts there, unless that's locked out. It comes with what happens a
-  tenth below: falling short, off or unsolved. If there's no such tenth, it's "unknown" when any
-  tenth with demand is unsolved, and otherwise "none".
+  tenth below: falling short, off or unsolved. It's only a bound just when nothing but "off" lies
+  between it and a colder tenth that's unsolved. If the pump keeps up at no tenth, it's "unknown"
+  when any tenth with demand is unsolved, and otherwise "none".
 - *The economic changeover.* It's the coldest tenth at which the pump is found to keep up, ignoring
   any lockout, and its heat costs no more than the furnace's, to within a trillionth. It's "or
   colder", "unknown" or "none" just as the table under [Prices](#prices) says. The COP that prices

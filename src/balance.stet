@@ -20,11 +20,12 @@ pub type BalancePoint =
   | never_keeps_up
   | unknown  // The pump wasn't found to keep up, but some temperatures are unsolved.
 
-// What happens just below the balance point.
+// What happens just below the balance point. With the last two, the true one may be colder.
 pub type Limit =
-  | output    // The house loses more heat than the pump gives.
-  | envelope  // The compressor is off.
-  | unsolved  // It isn't known, so the true balance point may be colder.
+  | output                  // The house loses more heat than the pump gives.
+  | envelope                // The compressor is off.
+  | unsolved                // It isn't known.
+  | envelope_then_unsolved  // The compressor is off, all the way down to a range that isn't known.
 
 // A group, with the reason for it.
 pub type Regime = no_demand | pump_alone | falls_short | locked_out | off(Side) | unsolved(Obstacle)
@@ -58,14 +59,14 @@ pub fn Survey.of(pump: HeatPump, house: House, backup: Backup) -> Survey {
     below = regime_at(pump, house, point - 1)
     match limit {
       :output => below == :falls_short
-      :envelope => below is :off(_)
+      :envelope | :envelope_then_unsolved => below is :off(_)
       :unsolved => below is :unsolved(_)
     }
   }
 
   // It's only a bound just when nothing but "off" lies between it and an unsolved temperature.
   claim if result.point is :at(point, limit) {
-    (limit is not :output | :envelope) == is_above_unsolved(pump, house, point)
+    (limit is :unsolved | :envelope_then_unsolved) == is_above_unsolved(pump, house, point)
   }
 
   // It's said never to keep up only if every tenth of a degree with demand needs backup.
@@ -87,7 +88,7 @@ pub fn Survey.of(pump: HeatPump, house: House, backup: Backup) -> Survey {
   unlocked = find_ranges(pump, house, no_lockout)
   prove every range in unlocked { regime_at(pump, house, range.from) == range.regime }
 
-  point = balance_point_of(unlocked)
+  point = balance_point_of(pump, house, unlocked)
   if backup == no_lockout { return Survey { point, ranges: unlocked } }
   ranges = find_ranges(pump, house, backup)
   prove if point is :at(tenths, _) and not backup.locks_out_pump(celsius(tenths)) {
@@ -212,7 +213,7 @@ spec fn is_regime_of(regime: Regime, duty: Duty) -> Bool {
   }
 }
 
-fn balance_point_of(ranges: [Range]) -> BalancePoint {
+fn balance_point_of(pump: HeatPump, house: House, ranges: [Range]) -> BalancePoint {
   first = ranges.find_where(range => range.regime == :pump_alone) else {
     return if ranges.any(range => range.regime is :unsolved(_)) {
       :unknown
@@ -221,13 +222,29 @@ fn balance_point_of(ranges: [Range]) -> BalancePoint {
     }
   }
 
+  // Below the coldest tenth, the air is too cold for any envelope.
+  point = ranges[first].from
   limit: Limit = match ranges.get(first - 1)?.regime {
     some(:falls_short) => :output
-    some(:off(_)) => :envelope
-    else => :unsolved
+    some(:unsolved(_)) => :unsolved
+    else => if is_only_bound(pump, house, point) { :envelope_then_unsolved } else { :envelope }
   }
 
-  :at(ranges[first].from, limit)
+  :at(point, limit)
+}
+
+// Whether the true balance point or changeover may be colder than the one that was found here.
+pub fn is_only_bound(pump: HeatPump, house: House, point: Tenths) -> Bool {
+  claim result == is_above_unsolved(pump, house, point)
+
+  for tenths in reverse coldest..point {
+    invariant every between in tenths..point { regime_at(pump, house, between) is :off(_) }
+
+    regime = regime_at(pump, house, tenths)
+    if regime is not :off(_) { return regime is :unsolved(_) }
+  }
+
+  false
 }
 
 pub fn regime_of(duty: Duty) -> Regime {

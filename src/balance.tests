@@ -1,3 +1,4 @@
+import ./compressor { CompressorMap }
 import ./samples { Limits, house, ideal_pump }
 
 fn balance_point(pump: HeatPump, heated: House) -> BalancePoint {
@@ -17,6 +18,17 @@ test "a pump with output to spare keeps up until the envelope stops it" {
 test "a balance point beyond the map is only bounded" {
   pump = ideal_pump(mapped: Limits { left: -8.05 })
   expect balance_point(pump, house) == :at(-80, :unsolved)
+}
+
+test "a pump that keeps up at the coldest tenth has a known balance point" {
+  rows = ["-273.15,20", "-273.15,60", "15,20", "15,60"].map(place => "{place},1,1000000\n")
+  pump = HeatPump {
+    ..ideal_pump(allowed: Limits { left: -273.15 }),
+    refrigerant: samples.refrigerant(-273.15),
+    map: CompressorMap.parse("evaporating_c,condensing_c,mass_flow_kg_h,power_w\n" + rows.join("")),
+  }
+
+  expect balance_point(pump, house) == :at(coldest, :envelope)
 }
 
 test "a pump that's always off never keeps up, but one that's always unsolved may" {

@@ -3,14 +3,14 @@
 // Like the balance point, this comes from trying every tenth of a degree, since the pump's COP
 // needn't rise all the way. It takes no account of the furnace's lockout or capacity.
 import ./backup { Efficiency }
-import ./balance { Tenths, celsius, coldest, no_lockout, warmest }
+import ./balance { Tenths, celsius, coldest, is_only_bound, no_lockout, warmest }
 import ./duty { House, duty_at }
 import ./heat_pump { HeatPump }
 import ./quote { Prices }
 
 pub type Changeover =
   | at(Tenths)
-  | at_or_below(Tenths)  // The tenth of a degree below is unsolved.
+  | at_or_below(Tenths)  // Going colder, the first tenth of a degree that isn't off is unsolved.
   | never_pays
   | unknown  // The pump wasn't found to pay, but some temperatures are unsolved.
 
@@ -55,29 +55,28 @@ pub fn Changeover.of(
       }
   }
 
-  var last_unsolved: Tenths? = none
+  var has_unsolved = false
   for tenths in coldest..warmest + 1 {
     invariant every colder in coldest..tenths {
-      choice = choice_at(pump, house, efficiency, prices, colder)
-      choice != :pump and (choice != :unsolved or (last_unsolved is some(last) and colder <= last))
+      choice_at(pump, house, efficiency, prices, colder) != :pump
     }
 
-    invariant if last_unsolved is some(last) {
-      last < tenths and choice_at(pump, house, efficiency, prices, last) == :unsolved
+    invariant has_unsolved == any colder in coldest..tenths {
+      choice_at(pump, house, efficiency, prices, colder) == :unsolved
     }
 
     match choice_at(pump, house, efficiency, prices, tenths) {
-      :pump => return if last_unsolved is some(below) and below == tenths - 1 {
+      :pump => return if is_only_bound(pump, house, tenths) {
         :at_or_below(tenths)
       } else {
         :at(tenths)
       }
-      :unsolved => last_unsolved = tenths
+      :unsolved => has_unsolved = true
       :furnace | :no_demand => {}
     }
   }
 
-  if last_unsolved is none { :never_pays } else { :unknown }
+  if has_unsolved { :unknown } else { :never_pays }
 }
 
 fn choice_at(

@@ -14,7 +14,7 @@ test "a pump with cheap electricity still has to keep up" {
   expect changeover(ideal_pump(), each(0.0, 1.0)) == :at(-98)
 }
 
-test "it's only a bound if the tenth below is unsolved, and not if a colder one is" {
+test "it's only a bound if the tenth below is unsolved, and not if the pump runs there" {
   pump = ideal_pump(mapped: Limits { left: -8.05 })
   expect changeover(pump, 1.0) == :at_or_below(-80)
   expect changeover(pump, 7.075) == :at(1)

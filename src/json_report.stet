@@ -116,15 +116,15 @@ fn report_of(
   }
 }
 
-// Only a balance point with a solved temperature below it is "found", and only a pump that was
-// solved everywhere "never keeps up".
+// A balance point that's only a bound is never "found", and only a pump that was solved everywhere
+// "never keeps up".
 spec fn shows_point(entry: Balance, point: BalancePoint) -> Bool {
   (entry.status == :found) == (point is :at(_, :output | :envelope))
     and (entry.status == :never_keeps_up) == (point is :never_keeps_up)
     and (entry.status == :unknown) == (point is :unknown)
     and if point is :at(tenths, limit) {
       identical(entry.outdoor_c, some(balance.celsius(tenths)))
-        and (if limit == :unsolved { entry.limit is none } else { entry.limit == limit })
+        and (if limit is :output | :envelope { entry.limit == limit } else { entry.limit is none })
     } else {
       entry.outdoor_c is none and entry.limit is none
     }
@@ -174,7 +174,10 @@ spec fn shows_line(entry: TemperatureEntry, pump: HeatPump, line: Line) -> Bool 
 
 fn balance_entry(point: BalancePoint) -> Balance {
   match point {
-    :at(tenths, :unsolved) => Balance { status: :at_or_below, outdoor_c: balance.celsius(tenths) }
+    :at(tenths, :unsolved | :envelope_then_unsolved) => Balance {
+      status: :at_or_below,
+      outdoor_c: balance.celsius(tenths),
+    }
     :at(tenths, limit) => Balance { status: :found, outdoor_c: balance.celsius(tenths), limit }
     :never_keeps_up => Balance { status: :never_keeps_up }
     :unknown => Balance { status: :unknown }

@@ -70,7 +70,7 @@ fn headline(point: BalancePoint) -> Text {
   claim if point is :unknown { result.starts_with("Balance point: unknown.") }
   claim if point is :never_keeps_up { result.starts_with("Balance point: none.") }
   claim if point is :at(tenths, limit) {
-    hedge = if limit == :unsolved { " or colder." } else { "." }
+    hedge = if limit is :output | :envelope { "." } else { " or colder." }
     result.starts_with("Balance point: {fixed(balance.celsius(tenths), 1)} °C{hedge}")
   }
 
@@ -82,6 +82,8 @@ fn headline(point: BalancePoint) -> Text {
         :envelope =>
           "Balance point: {degrees}. Below it the compressor is off, and backup is needed."
         :unsolved => "Balance point: {degrees} or colder. Just below that is unsolved."
+        :envelope_then_unsolved => "Balance point: {degrees} or colder. Just below that the "
+          + "compressor is off, and a colder range is unsolved."
       }
     }
     :never_keeps_up => "Balance point: none. Backup is needed whenever the house needs heat."
