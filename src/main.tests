@@ -606,6 +606,24 @@ test "an answer with the pump running below it is known, whatever is colder stil
   })
 }
 
+const odd_row_report: [u8] = embed "../golden/odd_row_at_the_cold_end.txt"
+
+test "an odd row at the map's cold end hides no balance elsewhere" with scenarios {
+  with_example(() => {
+    set_small_outdoor_and_large_indoor_coil()
+    change_file("c.csv", "-25,30,57.4", "-25,30,157.4")
+    expect run_command(arguments) == CommandResult { stdout: odd_row_report.utf8_lossy() }
+  })
+}
+
+test "nor does an odd row in the refrigerant table" with scenarios {
+  with_example(() => {
+    set_small_outdoor_and_large_indoor_coil()
+    change_file("r.csv", "-30,270,156,411", "-30,270,156,1411")
+    expect printed_lines().has("0 1350 4.25 -15.9 28.2 5.98 1.80 3.33 0.00 pump alone")
+  })
+}
+
 test "a furnace needs an efficiency that's a fraction, and a price for its fuel" with scenarios {
   with_example(() => {
     add_to_system("backup", `{"kind": "furnace", "efficiency": 92}`)
