@@ -325,6 +325,52 @@ test "a balance inside the tables is found, whatever their shape elsewhere" (dra
   }
 }
 
+// A row of the map whose flow and power are mistyped, though not by enough to be refused.
+data OddRow { column: Notch, row: Notch, flow: Notch, power: Notch }
+
+// The sample's map in this outline, with four rows in each column.
+fn OddRow.map(self, outline: Region) -> CompressorMap {
+  factors = [1.0, 3.5, 0.3, 2.0]
+  var text = "evaporating_c,condensing_c,mass_flow_kg_h,power_w\n"
+  for column, section in outline.sections {
+    Section { evaporating_c: x, min_condensing_c: low, max_condensing_c: high } = section
+    for row in 0..4 {
+      y = low + (high - low) * F64(row) / 3.0
+      (flow, power) = if (column, row) == (@column, @row) { (@flow, @power) } else { (0, 0) }
+      text += "{x},{y},{samples.mass_flow_kg_h(x, y) * factors[flow]},"
+      text += "{samples.power_w(x, y) * factors[power]}\n"
+    }
+  }
+
+  CompressorMap.parse(text)
+}
+
+test "an odd row elsewhere in the map never stops a pump that the tables show running" (
+  drawn: DrawnPump,
+  odd: OddRow,
+  envelope_trim: Trim?,
+) {
+  set_time_limit(120s)
+  smooth = drawn.pump() else return
+  pump = HeatPump {
+    ..smooth,
+    map: odd.map(smooth.map.outline),
+    envelope: envelope_trim.map(trim => samples.envelope(trim.limits())) else smooth.envelope,
+  }
+
+  for planted in cycles_to_plant(smooth) {
+    Cycle { evaporating_c, condensing_c, .. } = planted
+    read = pump.cycle_at(evaporating_c, condensing_c)
+    is_elsewhere = read.absorbed_w.is_near(planted.absorbed_w, 1e-6)
+      and read.compressor_w.is_near(planted.compressor_w, 1e-6)
+
+    // Exactly on the envelope's edge, rounding decides.
+    is_inside =
+      [-1e-6, 1e-6].all(hair => pump.envelope.has(evaporating_c + hair, condensing_c + hair))
+    if is_elsewhere and is_inside { expect solve(pump, air_for(pump, planted)) is :running(_) }
+  }
+}
+
 test "a pump that would run if its tables were whole is never called off" (
   drawn: DrawnPump,
   changes: [DrawnColumn?; 4],
