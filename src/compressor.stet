@@ -1,5 +1,6 @@
 // A compressor's performance map: the refrigerant that it moves and the power that it draws.
 import csv
+import ./cell { Cell, Edge, Point }
 import ./interpolation { Span, blend, locate, repeated_key }
 import ./quantities { Celsius, Invalid, Positive, rounding_share }
 import ./region { Region, Section }
@@ -32,8 +33,11 @@ spec fn are_alike(first: F64, second: F64) -> Bool {
 
 // The columns are in order of rising evaporating temperature. They may differ in height, since
 // makers leave out the corners where the compressor mustn't run.
-pub type CompressorMap { columns: List<Column>, pub readonly outline: Region }
-  where columns.size >= 2
+pub type CompressorMap {
+  columns: List<Column>,
+  pub readonly outline: Region,
+  pub readonly cells: List<Cell>,
+} where columns.size >= 2
 
 pub data Performance { mass_flow_kg_h: F64, power_w: F64 }
 
@@ -53,7 +57,19 @@ pub fn CompressorMap.parse(text: Str) -> CompressorMap {
   }
 
   outline = Region("the map", columns.map(column => column.section()))
-  CompressorMap { columns, outline }
+  var cells = List<Cell>()
+  for at in 1..columns.size { cells.append(cells_between(columns[at - 1], columns[at])) }
+  CompressorMap { columns, outline, cells }
+}
+
+// Each row of either column has an edge. It's level if the other column reaches that far, and
+// otherwise goes to that column's nearer end, which is how `stretch` reads a cut corner.
+fn cells_between(colder: Column, warmer: Column) -> List<Cell> {
+  var levels = (colder.rows + warmer.rows).map(row => row.condensing_c).sorted_by(level => level)
+  levels.dedup()
+  edges =
+    levels.map(level => Edge { colder: colder.point_near(level), warmer: warmer.point_near(level) })
+  List.filled_by(edges.size - 1, at => Cell { bottom: edges[at], top: edges[at + 1] })
 }
 
 // Interpolates between the two neighboring columns. Returns none outside the map's outline.
@@ -137,6 +153,12 @@ fn Column.section(self) -> Section {
 fn Column.at(self, condensing_c: F64) -> Performance? {
   at = try locate(@rows, condensing_c, row => row.condensing_c)
   @rows[at.index].performance().blend(@rows[at.index + 1].performance(), at.fraction)
+}
+
+fn Column.point_near(self, level_c: F64) -> Point {
+  condensing_c = level_c.clamp(@span().low, @span().high)
+  performance = @at(condensing_c) else panic("a column covers its own span")
+  Point { evaporating_c: @evaporating_c(), condensing_c, power_w: performance.power_w }
 }
 
 fn Row.performance(self) -> Performance {

@@ -71,6 +71,32 @@ test "a ragged map has a value all along its outline" (heights: Steps, across: S
     == Performance { mass_flow_kg_h: 100.0, power_w: 2000.0 }
 }
 
+test "the cells fill a ragged map, and its power is linear in each" (heights: Steps, across: Step) {
+  var text: Text = header
+  for column, (below, above) in heights {
+    for condensing_c in [39.0 - F64(below) / 3.0, 40.0, 41.0 + F64(above) / 7.0] {
+      power_w = 2000.0 + 900.0 * (condensing_c + F64(column)).sin()
+      text += "{F64(column) * 7.3 - 20.0},{condensing_c},100,{power_w}\n"
+    }
+  }
+
+  map = CompressorMap.parse(text)
+  evaporating = map.outline.evaporating()
+  evaporating_c = blend(evaporating.low, evaporating.high, (F64(across) + 0.3) / 61.0)
+  span = map.outline.condensing_at(evaporating_c) else panic("that's inside the outline")
+  var reached_c = span.low
+  for cell in map.cells {
+    if not cell.bottom.span_where(_ => 1.0).has(evaporating_c) { continue }
+    (bottom, top) = (cell.bottom.at(evaporating_c), cell.top.at(evaporating_c))
+    expect bottom.condensing_c == reached_c and top.condensing_c > reached_c
+    expect map.at(evaporating_c, blend(bottom.condensing_c, top.condensing_c, 0.3)) is some(found)
+      and found.power_w.is_near(blend(bottom.power_w, top.power_w, 0.3), 1e-6)
+    reached_c = top.condensing_c
+  }
+
+  expect reached_c == span.high
+}
+
 test "a map that covers no area, or contradicts itself, is refused" {
   column = "0,30,180,1600\n0,50,160,2600\n"
   expect refusal(each("", column)) == "the map needs at least two evaporating temperatures"
