@@ -1,4 +1,4 @@
-// Finds where a rising function crosses zero, without ever looking outside a span.
+// Finds where a function crosses zero, without ever looking outside a span.
 import ./interpolation { Span, blend }
 
 pub type End = low | high
@@ -6,6 +6,8 @@ pub type End = low | high
 // If the crossing is outside the span, `past` names the end that it's beyond, and `at` is that end.
 pub data Crossing { at: F64, past: End? = none }
 
+// This is for a function that rises, and goes by its sign at the two ends.
+//
 // The search stops when `f` is within `tolerance` of zero, or when floats can't narrow it further.
 // So if `f` may jump, the caller has to check the answer.
 pub fn find_crossing<E>(span: Span, tolerance: F64, f: fn(F64) -> F64 fails E) -> Crossing {
@@ -87,6 +89,36 @@ pub fn find_held_crossing<E>(
   if is_held { Crossing { at: crossing.at } } else { crossing }
 }
 
+pub data Zero { at: F64, is_rising: Bool }
+
+// Finds the zeros of a function of any shape, by going along the span in steps of at most `step`.
+// Two that are within one step can both be missed, and one that ends a step is listed twice.
+pub fn find_zeros<E>(
+  span: Span,
+  step: F64,
+  tolerance: F64,
+  f: fn(F64) -> F64 fails E,
+) -> List<Zero> {
+  var zeros = List<Zero>()
+  if span.is_empty() { return zeros }
+  steps = 1 + (((span.high - span.low) / step).floor().to_int() else panic("a span is finite"))
+  var low = span.low, f_low = f(span.low)
+  for done in 1..=steps {
+    high = blend(span.low, span.high, F64(done) / F64(steps))
+    f_high = f(high)
+    if min(f_low, f_high) <= tolerance and max(f_low, f_high) >= -tolerance {
+      is_rising = f_low <= f_high
+      crossing =
+        find_crossing(Span { low, high }, tolerance, x => if is_rising { f(x) } else { -f(x) })
+      zeros.push(Zero { at: crossing.at, is_rising })
+    }
+
+    (low, f_low) = (high, f_high)
+  }
+
+  zeros
+}
+
 const zero_to_ten = Span { low: 0.0, high: 10.0 }
 
 test "a crossing inside the span or on its end is found" {
@@ -121,4 +153,17 @@ test "a crossing is held where it's allowed, even if that's outside the span" {
   )
 
   expect find_held_crossing(zero_to_ten, Span { low, high }, 1e-9, x => x - root) == wanted
+}
+
+test "zeros that are more than a step apart are all found, whichever way they cross" {
+  first = each(0.0, 0.1, 3.33, 8.99)
+  roots = [first, first + 0.26, 10.0]
+  zeros = find_zeros(zero_to_ten, 0.25, 1e-9, x => (x - roots[0]) * (x - roots[1]) * (x - roots[2]))
+  expect zeros.map(zero => zero.is_rising) == [true, false, true]
+  for at, zero in zeros { expect zero.at.is_near(roots[at], 1e-6) }
+}
+
+test "a span of one point can hold a zero, and an empty one can't" {
+  expect find_zeros(Span { low: 2.0, high: 2.0 }, 0.25, 1e-9, x => x - 2.0).size == 1
+  expect find_zeros(Span { low: 2.0, high: 1.0 }, 0.25, 1e-9, _ => 0.0).is_empty()
 }
