@@ -1,14 +1,11 @@
 # Notes
 
 ## Open questions
-- **What should `--band` show for a band whose hours aren't all in one group?** The ticket asks for
-  one line a band, with Group worded as it is today, and none of its cases has such a band. But
-  nearly every real year does: with a balance point of -8.0 °C, "-10 to -5" is part "backup needed"
-  and part "pump alone". Either wording would put some hours in the wrong group, and could pass
-  unsolved ones off as solved, against rules 1 and 6. So for now that band has a line for each
-  wording of Group, with just those hours and their averages. The other way is one line that lists
-  all of its groups, which is shorter, but needs new wording and has no figures if any hour is
-  unsolved.
+- **What if the warmest of several balances can't run, but a colder one can?** The owner asks for the
+  warmest, and also that an odd row never turn off a pump that the tables show running (rule 14).
+  These clash when the odd row's own balance is the warmest, and is outside the envelope or
+  impossible. So for now the pump runs at the colder one, provided that it's stable, as a smooth
+  map's always is. The risk is a pump that's rightly off, and runs on an odd row's stable balance.
 
 ## Rules that must always hold
 1. Every input hour lands in exactly one group: no demand, pump alone, backup needed or unsolved.
@@ -26,7 +23,9 @@
 6. What couldn't be solved is never passed off as pump heat, backup heat or a known balance point.
    That includes hours that the tables can't settle as running or off. Below the lockout the pump
    plays no part, so those hours are the backup's whether it was solved or not.
-7. A balance that both tables cover is found, whatever shape they have elsewhere.
+7. A balance that both tables cover is found, whatever shape they have elsewhere. The one limit is
+   within a single cell of the map: where a coil agrees twice within 0.25 K, or only just touches
+   agreement, those balances can be missed.
 8. The pump never gives heat alongside a furnace, or below its lockout.
 9. Unsolved hours are never priced or called unmet.
 10. `--band` changes only the text report's table of temperatures. The rest of the report, the JSON
@@ -35,6 +34,8 @@
 12. Every row of hours that's given is counted, or the run is refused.
 13. Neither the balance point nor the changeover is called known when only "off" lies between it and
     a colder unsolved range, with or without a lockout.
+14. An odd row elsewhere in the map never turns off a pump that the tables show running, within the
+    limit in rule 7.
 
 ## Other rules
 - A pump whose output exactly equals the demand needs no backup.
@@ -46,8 +47,10 @@
   since the refrigerant would have to be colder still.
 - Beside a steep edge of the map, a balance can look both above and below the tables, or above them
   at two places. The compressor is then off only if the cautious rule says so for each.
-- If a bumpy map has several balances, the one that's found with neither temperature held is
-  reported, unless it's past a limit.
+- If a bumpy map has several balances, the quick search gives the one that it finds with neither
+  temperature held, unless that's past a limit. A pump that runs there keeps those figures, even if
+  another balance is warmer. One that can't keeps that reason, unless it runs at another.
+- Of two balances that evaporate at the same temperature, the one that condenses colder comes first.
 - A balance point of -273.1 °C is known, and the compressor is said to be off below it.
 - If the pump keeps up in several separate ranges, the balance point is the cold end of the coldest.
 - A backup is exactly sufficient if it's short by no more than the house loses for 1e-10 K. It then

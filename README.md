@@ -78,8 +78,6 @@ Both are true at once, and all figures come from the tables at those temperature
 `superheat_k` is below the envelope's coldest evaporating temperature, the compressor is off,
 whatever the tables cover.
 
-The search assumes that there's one balance at each outdoor temperature, as on a smooth map.
-
 | Group | When |
 |-|-|
 | no demand | It's at least `base_c` outdoors. |
@@ -99,6 +97,20 @@ tables don't reach, the envelope counts as both above and below them.
 
 A balance inside the envelope gets one physical check. The cycle has to draw heat from outdoors, with
 a COP no better than Carnot's.
+
+### Several balances
+Smooth tables have one balance at each outdoor temperature, but an odd row can add more. A quick
+search comes first, and if it finds the pump running, those are the figures. Otherwise every *cell*
+of the map, the area between neighboring rows, is searched by itself.
+- The balance that evaporates warmest is taken.
+- If the pump can't run at that one, it runs at the warmest stable one where it can. A balance is
+  unstable if a small change in temperature would grow, which only an odd row brings about.
+
+So an odd row elsewhere can't stop a pump that the tables show running. **There's one limit.** Each
+cell is searched in steps of up to 0.25 K of evaporating temperature, or of condensing temperature
+where the first is held. If a coil comes to agree twice within one step of one cell, or only just
+touches agreement, those balances can be missed. That takes an odd row in that cell, or in the part
+of the refrigerant table that it reads.
 
 ### A known answer, or a bound
 To tell whether the balance point is known, go colder from it, ignoring any lockout, past any tenths

@@ -31,6 +31,11 @@ pub fn Edge.span_where(self, linear: fn(Point) -> F64) -> Span {
   if at_low < 0.0 { Span { low: zero_c, high } } else { Span { low, high: zero_c } }
 }
 
+// A linear function is at its least and at its greatest at corners.
+pub fn Cell.any_corner(self, is_wanted: fn(Point) -> Bool) -> Bool {
+  [@bottom.colder, @bottom.warmer, @top.colder, @top.warmer].any(is_wanted)
+}
+
 // The evaporating temperatures at which a linear function rises through zero on the way up the
 // cell.
 pub fn Cell.span_of_zero(self, linear: fn(Point) -> F64) -> Span {

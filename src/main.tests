@@ -624,6 +624,37 @@ test "nor does an odd row in the refrigerant table" with scenarios {
   })
 }
 
+test "an odd row's own balance doesn't start a pump whose warmest one is off" with scenarios {
+  with_example(() => {
+    // The odd row's balance is inside this envelope, near its cold end.
+    set_small_outdoor_and_large_indoor_coil()
+    write_envelope([
+      (-25.0, 20.0, 40.0),
+      (-20.0, 20.0, 50.0),
+      (-19.0, 33.0, 50.0),
+      (15.0, 33.0, 60.0),
+    ])
+    change_file("c.csv", "-25,30,57.4", "-25,30,157.4")
+    expect printed_lines()
+      .has("0 1350 4.25 - - 0.00 0.00 - 4.25 backup needed: off, condensing too low")
+  })
+}
+
+test "an odd row's balance outside the envelope doesn't stop a pump, though it's warmer"
+    with scenarios {
+  with_example(() => {
+    change_file("s.json", `"ua_w_k": 1300`, `"ua_w_k": 200`)
+    change_file("s.json", `"ua_w_k": 800`, `"ua_w_k": 400`)
+    write_envelope([(-25.0, 20.0, 45.0), (15.0, 20.0, 45.0)])
+    write_file("h.csv", "outdoor_c,hours\n1,1\n1.5,1\n")
+    smooth = split_off_table(run_command(arguments).stdout).0
+    expect smooth.map(cells => cells[9]) == ["pump alone", "pump alone"]
+
+    change_file("c.csv", "65.9,1710", "65.9,6000")
+    expect split_off_table(run_command(arguments).stdout).0 == smooth
+  })
+}
+
 test "a furnace needs an efficiency that's a fraction, and a price for its fuel" with scenarios {
   with_example(() => {
     add_to_system("backup", `{"kind": "furnace", "efficiency": 92}`)

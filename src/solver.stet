@@ -5,15 +5,19 @@
 // outer one moves the evaporating temperature until the outdoor coil agrees too. Both stay within
 // the tables, so a balance that's beyond them leaves the search stopped at their edge.
 //
+// That's quick, but goes by what it finds at those edges, where an odd row can mislead it. So
+// unless it finds the pump running, each cell of the map is then searched by itself.
+//
 // Neither coil can take the refrigerant past its air. Where one would, the valve throttles or
 // liquid backs up indoors, which holds that temperature at its bound while the coil has capacity to
 // spare.
-part solver_pieces, solver_stops, solver_terms
+part solver_cells, solver_pieces, solver_stops, solver_terms
 
+import ./cell { Cell, Point }
 import ./heat_pump { Cycle, HeatPump, Uncovered }
 import ./interpolation { Span, snap_k }
 import ./region { Side }
-import ./roots { Crossing, End, find_crossing, find_held_crossing }
+import ./roots { Crossing, End, find_crossing, find_held_crossing, find_zeros }
 
 pub type Operation = running(Cycle) | off(Side) | unsolved(Obstacle)
 
@@ -129,6 +133,26 @@ fn Bounds.of(pump: HeatPump, air: Air) -> Bounds {
 // Returns the cycle at which the search ended, and the sides of the tables that stopped it short.
 fn search(pump: HeatPump, air: Air) -> (Cycle, List<Side>) {
   // It fails only if the tables lack a cycle somewhere inside the map's outline.
+  claim if has_every_cycle(pump) { succeeds }
+  claim if succeeds {
+    identical(result.0, pump.cycle_at(result.0.evaporating_c, result.0.condensing_c))
+  }
+
+  claim if succeeds {
+    every side in result.1 { is_stopped(pump, air, Bounds.of(pump, air), result.0, side) }
+  }
+
+  (cycle, stops) = search_from_edges(pump, air) catch uncovered {
+    return (choose_balance(pump, air, find_balances(pump, air)) else fail uncovered, [])
+  }
+
+  has_balance = stops.is_empty() and is_balanced(pump, air, cycle)
+  if has_balance and can_run(pump, air, cycle) { return (cycle, stops) }
+  other = choose_balance(pump, air, find_balances(pump, air)) else return (cycle, stops)
+  if has_balance and not can_run(pump, air, other) { (cycle, stops) } else { (other, []) }
+}
+
+fn search_from_edges(pump: HeatPump, air: Air) -> (Cycle, List<Side>) {
   claim if has_every_cycle(pump) { succeeds }
   claim if succeeds {
     identical(result.0, pump.cycle_at(result.0.evaporating_c, result.0.condensing_c))
@@ -319,14 +343,17 @@ fn judge_balance(pump: HeatPump, air: Air, cycle: Cycle) -> Operation {
   claim is_due_at_balance(result, pump, air, cycle)
 
   Cycle { evaporating_c, condensing_c, .. } = cycle
-  vapor_past_air_k = evaporating_c - (air.outdoor_c - pump.superheat_k)
-  liquid_past_air_k = (air.indoor_c + pump.subcooling_k) - condensing_c
-  is_balanced = is_settled(-outdoor_mismatch_w(pump, air, cycle), vapor_past_air_k)
-    and is_settled(indoor_mismatch_w(pump, air, cycle), liquid_past_air_k)
-  if not is_balanced { return :unsolved(:no_agreement) }
+  if not is_balanced(pump, air, cycle) { return :unsolved(:no_agreement) }
   if pump.envelope.side_past(evaporating_c, condensing_c) is some(side) { return :off(side) }
   if not cycle.is_possible() { return :unsolved(:impossible_cycle) }
   :running(cycle)
+}
+
+fn is_balanced(pump: HeatPump, air: Air, cycle: Cycle) -> Bool {
+  vapor_past_air_k = cycle.evaporating_c - (air.outdoor_c - pump.superheat_k)
+  liquid_past_air_k = (air.indoor_c + pump.subcooling_k) - cycle.condensing_c
+  is_settled(-outdoor_mismatch_w(pump, air, cycle), vapor_past_air_k)
+    and is_settled(indoor_mismatch_w(pump, air, cycle), liquid_past_air_k)
 }
 
 // Whether a coil agrees with the cycle, or is held at its bound and could pass more heat.
