@@ -231,6 +231,10 @@ JSON report, but only pieces of the text report: that it shows the figures below
     that stopped it, and unsolved if not. The rule is proved at the ends of the span that it looks
     at, and at each corner between them.
   - The search gives up, as unsolved, only if the tables lack a figure inside the map's outline.
+- *Several balances.* A pump that the quick search finds running keeps those figures. Any other that
+  runs is at the balance that [the rule](#several-balances) picks from those found in the cells. It
+  does run if it can at the warmest of those, or at any stable one, and it's never left beyond the
+  tables if there are any. Finding them, and telling which are stable, is only tested.
 - *The JSON report.* It has that balance point and changeover, those ranges, totals and costs, the
   peak load, the unmet hours, and each row's group, output, electricity and supply. A compressor
   that's off has zeros, and an unsolved one has nulls.
@@ -257,6 +261,9 @@ held at its air's limit and could pass more.
   is on the side where the search stopped. The solver is compared with a separate model that has no
   tables, and has to find balances that are planted in ragged maps and short tables, or
   held exactly on an edge.
+- That the search of the cells finds every balance, within its limit, so that an odd row elsewhere
+  never stops the pump. Balances are planted in ragged maps with a mistyped row, both away from that
+  row and beside it.
 - That the cautious rule never calls a pump off where it would run with whole tables. Balances are
   planted in the parts of drawn envelopes that the tables miss. A pump that's off may be called
   unsolved where the tables don't cover the envelope.
@@ -264,6 +271,8 @@ held at its air's limit and could pass more.
   a refusal says.
 - Reading the files, the values interpolated in the map and the refrigerant table, that the map has
   one everywhere in its outline, and the formulas for a coil and for the heat that's taken up.
+- That every row of a table is read or the run refused, that hours are read exactly however they're
+  written, and that a repeated option is refused.
 - That the season's four kinds of heat add up to its demand, the COPs, and which of the two tables
   is named when one is too short.
 - That the allowances for rounding are enough: an exactly sufficient backup leaves nothing unmet,

@@ -142,6 +142,29 @@ fn search(pump: HeatPump, air: Air) -> (Cycle, List<Side>) {
     every side in result.1 { is_stopped(pump, air, Bounds.of(pump, air), result.0, side) }
   }
 
+  // A pump that the quick search finds running keeps those figures.
+  claim if search_from_edges(pump, air) returns (first, stops)
+      and stops.is_empty()
+      and can_run(pump, air, first) {
+    succeeds and identical(result.0, first) and result.1.is_empty()
+  }
+
+  // Any other that runs does so at the balance that's chosen from the cells.
+  claim if succeeds and result.1.is_empty() and can_run(pump, air, result.0) {
+    (search_from_edges(pump, air) returns (first, stops)
+        and stops.is_empty()
+        and identical(result.0, first))
+      or identical(choose_balance(pump, air, find_balances(pump, air)), some(result.0))
+  }
+
+  // The search never ends beyond the tables if a cell has a balance, and the pump runs if it can at
+  // the one that's chosen.
+  claim if choose_balance(pump, air, find_balances(pump, air)) is some(chosen) {
+    succeeds
+      and result.1.is_empty()
+      and (can_run(pump, air, result.0) or not can_run(pump, air, chosen))
+  }
+
   (cycle, stops) = search_from_edges(pump, air) catch uncovered {
     return (choose_balance(pump, air, find_balances(pump, air)) else fail uncovered, [])
   }

@@ -10,6 +10,7 @@ const step_k = 0.25
 
 // At an unstable balance, a small change in temperature would grow. Only a bumpy table has one.
 data Balance { cycle: Cycle, is_stable: Bool }
+  where not cycle.evaporating_c.is_nan() and not cycle.condensing_c.is_nan()
 
 // The air, and the heat that each coil passes for each kelvin from it.
 data Coils { air: Air, outdoor_w_k: F64, indoor_w_k: F64 }
@@ -17,6 +18,28 @@ data Coils { air: Air, outdoor_w_k: F64, indoor_w_k: F64 }
 // Returns the balance that evaporates warmest. But an odd row can make a warmer one at which the
 // pump can't run, and that mustn't stop a pump that has a stable balance to run at.
 fn choose_balance(pump: HeatPump, air: Air, balances: [Balance]) -> Cycle? {
+  claim (result is none) == balances.is_empty()
+  claim if result is some(chosen) {
+    any balance in balances { identical(balance.cycle, chosen) }
+  }
+
+  // No other balance stops a pump that has a stable one to run at.
+  claim every balance in balances {
+    if balance.is_stable and can_run(pump, air, balance.cycle) {
+      result is some(chosen)
+        and can_run(pump, air, chosen)
+        and balance.cycle.evaporating_c <= chosen.evaporating_c
+    }
+  }
+
+  // The warmest is passed over only if the pump can't run there, and for a stable one where it can.
+  claim if warmest_of(balances) is some(warmest) and result is some(chosen) {
+    identical(chosen, warmest)
+      or (can_run(pump, air, chosen)
+        and not can_run(pump, air, warmest)
+        and any balance in balances { balance.is_stable and identical(balance.cycle, chosen) })
+  }
+
   warmest = try warmest_of(balances)
   if can_run(pump, air, warmest) { return warmest }
   stable = balances.filter(balance => balance.is_stable and can_run(pump, air, balance.cycle))
@@ -24,6 +47,10 @@ fn choose_balance(pump: HeatPump, air: Air, balances: [Balance]) -> Cycle? {
 }
 
 fn warmest_of(balances: [Balance]) -> Cycle? {
+  claim if result is some(warmest) {
+    every balance in balances { balance.cycle.evaporating_c <= warmest.evaporating_c }
+  }
+
   balances.min_by(balance => (-balance.cycle.evaporating_c, balance.cycle.condensing_c))?.cycle
 }
 
@@ -32,6 +59,8 @@ fn can_run(pump: HeatPump, air: Air, cycle: Cycle) -> Bool {
 }
 
 fn find_balances(pump: HeatPump, air: Air) -> List<Balance> {
+  claim every balance in result { is_from_tables(pump, balance.cycle) }
+
   bounds = Bounds.of(pump, air)
   allowed = evaporating_span(pump)
     .overlap(Span { low: -F64.infinity(), high: bounds.warmest_evaporating_c })
@@ -43,6 +72,8 @@ fn find_balances(pump: HeatPump, air: Air) -> List<Balance> {
 
   var found = List<Balance>()
   for cell in pump.map.cells {
+    invariant every balance in found { is_from_tables(pump, balance.cycle) }
+
     across = allowed.overlap(span_in_refrigerant_table(pump, cell))
     if across.is_empty() { continue }
 
@@ -97,12 +128,10 @@ fn with_neither_held(
 ) -> List<Balance> {
   span = across.overlap(cell.span_of_zero(point => sign * coils.surplus_w(point)))
   follow_line(
+    pump,
     span,
     cycle => sign * outdoor_mismatch_w(pump, coils.air, cycle),
-    evaporating_c => {
-      condensing_c = cell.zero_at(evaporating_c, point => sign * coils.surplus_w(point))
-      nearest_cycle(pump, evaporating_c, condensing_c)
-    },
+    trial_c => (trial_c, cell.zero_at(trial_c, point => sign * coils.surplus_w(point))),
   )
 }
 
@@ -118,18 +147,20 @@ fn with_condensing_held(
     .overlap(cell.bottom.span_where(point => held_c + snap_k - point.condensing_c))
     .overlap(cell.top.span_where(point => point.condensing_c + snap_k - held_c))
   follow_line(
+    pump,
     span,
     cycle => outdoor_mismatch_w(pump, air, cycle),
-    trial_c => nearest_cycle(pump, trial_c, held_condensing_c(pump, bounds, trial_c)),
+    trial_c => (trial_c, held_condensing_c(pump, bounds, trial_c)),
   )
 }
 
 fn with_evaporating_held(pump: HeatPump, air: Air, cell: Cell, held_c: F64) -> List<Balance> {
   span = Span { low: cell.bottom.at(held_c).condensing_c, high: cell.top.at(held_c).condensing_c }
   follow_line(
+    pump,
     span,
     cycle => indoor_mismatch_w(pump, air, cycle),
-    trial_c => nearest_cycle(pump, held_c, trial_c),
+    trial_c => (held_c, trial_c),
   )
 }
 
@@ -139,20 +170,37 @@ fn with_both_held(pump: HeatPump, bounds: Bounds) -> Balance? {
   Balance { cycle, is_stable: true }
 }
 
-// Finds where a coil agrees, along a line of cycles. A line that the tables don't have gives none.
+// Finds where a coil agrees along a line, for which `place_at` gives the evaporating and condensing
+// temperatures. A line that the tables don't have gives no balance.
 fn follow_line(
+  pump: HeatPump,
   span: Span,
   mismatch_w: fn(Cycle) -> F64,
-  cycle_on_line: fn(F64) -> Cycle fails Uncovered,
+  place_at: fn(F64) -> (F64, F64) fails Uncovered,
 ) -> List<Balance> {
-  (find_zeros(span, step_k, search_tolerance_w, at => mismatch_w(cycle_on_line(at)))
-      .map(zero => Balance { cycle: cycle_on_line(zero.at), is_stable: zero.is_rising })) catch _ {
-    []
+  claim every balance in result { is_from_tables(pump, balance.cycle) }
+
+  zeros = find_zeros(
+    span,
+    step_k,
+    search_tolerance_w,
+    at => mismatch_w(nearest_cycle(pump, place_at(at))),
+  ) catch _ {
+    return []
   }
+
+  var balances = List<Balance>()
+  for zero in zeros {
+    cycle = nearest_cycle(pump, place_at(zero.at)) catch _ { continue }
+    balances.push(Balance { cycle, is_stable: zero.is_rising })
+  }
+
+  balances
 }
 
 // Where a line leaves the tables, this follows their edge.
-fn nearest_cycle(pump: HeatPump, evaporating_c: F64, condensing_c: F64) -> Cycle {
+fn nearest_cycle(pump: HeatPump, place: (F64, F64)) -> Cycle {
+  (evaporating_c, condensing_c) = place
   covered = condensing_span(pump, evaporating_c)
   if covered.is_empty() { fail Uncovered.refrigerant_table }
   pump.cycle_at(evaporating_c, condensing_c.clamp(covered.low, covered.high))

@@ -145,3 +145,7 @@ spec fn has_every_cycle(pump: HeatPump) -> Bool {
 spec fn is_part_of(piece: Span, whole: Span) -> Bool {
   whole.low <= piece.low <= piece.high <= whole.high
 }
+
+spec fn is_from_tables(pump: HeatPump, cycle: Cycle) -> Bool {
+  pump.cycle_at(cycle.evaporating_c, cycle.condensing_c) returns tabled and identical(cycle, tabled)
+}
