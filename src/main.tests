@@ -735,6 +735,15 @@ test "a band that spans groups has a line for each, so unsolved hours stay apart
   })
 }
 
+const bands_across_groups_report: [u8] = embed "../golden/bands_across_groups.txt"
+
+test "the band with the balance point has a line for each side of it" with scenarios {
+  with_example(() => {
+    expect run_command("{arguments} --band 10")
+      == CommandResult { stdout: bands_across_groups_report.utf8_lossy() }
+  })
+}
+
 test "with no hours, the table of bands has just its heading" with scenarios {
   with_example(() => {
     result = run_in_bands(5, each("", "5,0\n"))
