@@ -42,6 +42,24 @@ grep -Eq "^backup needed +$((locked_out))\$" out
 grep -q "^Hours with unmet heat: $((unmet))\$" out
 grep -q '^Peak backup load: 11.75 kW$' out
 
+# The same hours on a map with a row at every degree. An odd column at its cold end misleads the
+# quick search, so the cells have to be searched, and the pump still runs alone for the same hours.
+fine_map() {
+  awk -v odd="$1" 'BEGIN {
+    print "evaporating_c,condensing_c,mass_flow_kg_h,power_w"
+    for (e = -25; e <= 15; e++) for (c = 20; c <= 60; c++)
+      printf "%d,%d,%.1f,%d\n", e, c, (152 * exp(0.035 * e) - 0.22 * c) * (e == -25 ? odd : 1), 400 + 38 * c
+  }' > fine.csv
+}
+sed 's/"ua_w_k": 1300/"ua_w_k": 300/; s/"ua_w_k": 800/"ua_w_k": 1600/' "$example/system.json" > coils.json
+hours_alone() {
+  fine_map "$1"
+  "$PROGRAM" coils.json --refrigerant "$example/refrigerant.csv" --compressor fine.csv \
+    --hours long.csv | grep '^pump alone '
+}
+smooth=$(hours_alone 1)
+[ "$(hours_alone 2.5)" = "$smooth" ]
+
 # A report that can't be written isn't passed off as a full one.
 if [ -w /dev/full ]; then
   status=0
