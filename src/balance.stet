@@ -238,8 +238,6 @@ pub fn is_only_bound(pump: HeatPump, house: House, point: Tenths) -> Bool {
   claim result == is_above_unsolved(pump, house, point)
 
   for tenths in reverse coldest..point {
-    invariant every between in tenths..point { regime_at(pump, house, between) is :off(_) }
-
     regime = regime_at(pump, house, tenths)
     if regime is not :off(_) { return regime is :unsolved(_) }
   }

@@ -57,10 +57,6 @@ pub fn Changeover.of(
 
   var has_unsolved = false
   for tenths in coldest..warmest + 1 {
-    invariant every colder in coldest..tenths {
-      choice_at(pump, house, efficiency, prices, colder) != :pump
-    }
-
     invariant has_unsolved == any colder in coldest..tenths {
       choice_at(pump, house, efficiency, prices, colder) == :unsolved
     }
