@@ -172,9 +172,12 @@ fn search(pump: HeatPump, air: Air) -> (Cycle, List<Side>) {
   has_balance = stops.is_empty() and is_balanced(pump, air, cycle)
   if has_balance and can_run(pump, air, cycle) { return (cycle, stops) }
   other = choose_balance(pump, air, find_balances(pump, air)) else return (cycle, stops)
+
+  // A balance that's been found only gives way to one at which the pump runs.
   if has_balance and not can_run(pump, air, other) { (cycle, stops) } else { (other, []) }
 }
 
+// This is the quick search. It returns the same, and goes by the mismatch at the tables' edges.
 fn search_from_edges(pump: HeatPump, air: Air) -> (Cycle, List<Side>) {
   claim if has_every_cycle(pump) { succeeds }
   claim if succeeds {
