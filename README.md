@@ -106,6 +106,9 @@ of the map, the area between neighboring rows, is searched by itself.
 - If the pump can't run at that one, it runs at the warmest stable one where it can. A balance is
   unstable if a small change in temperature would grow, which only an odd row brings about.
 
+The risk in that second rule is that a pump that's rightly off can be shown running, at a stable
+balance that only an odd row gives it.
+
 So an odd row elsewhere can't stop a pump that the tables show running. **There's one limit.** Each
 cell is searched in steps of up to 0.25 K of evaporating temperature, or of condensing temperature
 where the first is held. If a coil comes to agree twice within one step of one cell, or only just
