@@ -1,29 +1,17 @@
 // These tests run the real main on a simulated machine, with the files in example/.
 import json
-import server/scenarios { CommandResult, read_file, run_command, start_command, write_file }
+import server/scenarios { CommandResult, run_command, start_command, write_file }
+import ./end_to_end/example {
+  arguments, golden, refused, run, run_with_json, text_of, with_example,
+}
+import ./end_to_end/printed {
+  Printed, PrintedPoint, PrintedRow, json_field, printed_json, printed_lines, printed_ranges,
+  single_spaced, split_off_table,
+}
 
-const example_system: [u8] = embed "../example/system.json"
-const example_refrigerant: [u8] = embed "../example/refrigerant.csv"
-const example_compressor: [u8] = embed "../example/compressor.csv"
-const example_hours: [u8] = embed "../example/hours.csv"
 const example_report: [u8] = embed "../example/report.txt"
 
-const arguments = "s.json --refrigerant r.csv --compressor c.csv --hours h.csv"
-
-fn with_example(scene: fn()) {
-  scenarios.run(main, autostart: false, () => {
-    write_file("s.json", example_system)
-    write_file("r.csv", example_refrigerant)
-    write_file("c.csv", example_compressor)
-    write_file("h.csv", example_hours)
-    scene()
-  })
-}
-
-fn change_file(name: Str, from: Str, to: Str) {
-  text = read_file(name) else panic("the example has that file")
-  write_file(name, text.replace(from, to))
-}
+fn change_file(name: Str, from: Str, to: Str) { write_file(name, text_of(name).replace(from, to)) }
 
 fn set_superheat(superheat_k: F64) {
   change_file("s.json", `"superheat_k": 5`, `"superheat_k": ` + "{superheat_k}")
@@ -36,20 +24,16 @@ fn shorten_refrigerant_table() {
 
 // The map then starts at condensing at 40 °C, well inside the envelope.
 fn shorten_compressor_map() {
-  rows = example_compressor.utf8_lossy().lines().filter(row => {
+  rows = text_of("c.csv").lines().filter(row => {
     not row.starts_with("-25,") and not row.contains(",20,") and not row.contains(",30,")
   })
 
   write_file("c.csv", rows.join("\n"))
 }
 
-fn refused(message: Str) -> CommandResult {
-  CommandResult { exit_code: 2, stderr: "heat-pump: {message}\n" }
-}
-
 test "the example's report" with scenarios {
   with_example(() => {
-    expect run_command(arguments) == CommandResult { stdout: example_report.utf8_lossy() }
+    expect run() == CommandResult { stdout: example_report.utf8_lossy() }
   })
 }
 
@@ -57,8 +41,7 @@ test "in a well insulated house the envelope sets the balance point" with scenar
   with_example(() => {
     set_superheat(3.0)
     change_file("s.json", `"heat_loss_w_k": 250`, `"heat_loss_w_k": 80`)
-    expect run_command(arguments).stdout
-      .starts_with("Balance point: -21.7 °C. Below it the compressor is off")
+    expect run().stdout.starts_with("Balance point: -21.7 °C. Below it the compressor is off")
   })
 }
 
@@ -66,20 +49,14 @@ test "unsolved hours are reported, and the exit code says so" with scenarios {
   with_example(() => {
     set_superheat(3.0)
     shorten_refrigerant_table()
-    result = run_command(arguments)
+    result = run()
     expect result.exit_code == 1 and result.stderr == ""
     expect result.stdout.starts_with("Balance point: -4.3 °C or colder.")
-    lines = result.stdout.lines().map(line => line.words().list().join(" "))
+    lines = single_spaced(result.stdout)
     expect lines.has("-10 390 6.75 ? ? ? ? ? ? unsolved: beyond the refrigerant table")
     expect lines.has("unsolved 1358") and lines.has("total 8760")
     expect lines.has("The electricity and the COP leave out the unsolved hours.")
   })
-}
-
-// Returns the text report's table of ranges, with single spaces.
-fn printed_ranges() -> List<Text> {
-  sections = run_command(arguments).stdout.split_text("\n\n").list()
-  sections[1].lines()[1..].map(line => line.words().list().join(" "))
 }
 
 test "a corner of the map that's above the refrigerant table spoils nothing else" with scenarios {
@@ -129,15 +106,9 @@ test "a pump that runs just past a step in its envelope isn't called off" with s
   })
 }
 
-const low_superheat_report: [u8] = embed "../golden/superheat_3.txt"
-const rated_superheat_report: [u8] = embed "../golden/superheat_11.1.txt"
-const large_indoor_coil_report: [u8] = embed "../golden/large_indoor_coil.txt"
-const step_report: [u8] = embed "../golden/step_above_the_map.txt"
-const cold_edge_report: [u8] = embed "../golden/on_the_cold_edge.txt"
-
 // Replaces the example's envelope with one that has these (evaporating, lowest, highest) sections.
 fn write_envelope(sections: [(F64, F64, F64)]) {
-  text = read_file("s.json") else panic("the example has that file")
+  text = text_of("s.json")
   entries = sections.map(((evaporating_c, low, high)) => {
     `{"evaporating_c":`
       + "{evaporating_c}"
@@ -153,10 +124,10 @@ fn write_envelope(sections: [(F64, F64, F64)]) {
 
 test "with little superheat the coils agree, and at a maker's rating the valve throttles"
     with scenarios {
-  (superheat_k, report) = each((3.0, low_superheat_report[..]), (11.1, rated_superheat_report[..]))
+  superheat_k = each(3.0, 11.1)
   with_example(() => {
     set_superheat(superheat_k)
-    expect run_command(arguments) == CommandResult { stdout: report.utf8_lossy() }
+    expect run() == golden("superheat_{superheat_k}.txt")
   })
 }
 
@@ -165,7 +136,7 @@ test "liquid backs up in a large indoor coil, with or without throttling" with s
     change_file("s.json", `"subcooling_k": 4`, `"subcooling_k": 8.3`)
     change_file("s.json", `800, "airflow_m3_h": 1700`, `2000, "airflow_m3_h": 3000`)
     write_file("h.csv", "outdoor_c,hours\n-18,50\n-12,200\n-6,700\n4,1500\n12,1000\n")
-    expect run_command(arguments) == CommandResult { stdout: large_indoor_coil_report.utf8_lossy() }
+    expect run() == golden("large_indoor_coil.txt")
   })
 }
 
@@ -181,7 +152,7 @@ test "a pump that's held exactly on the envelope's cold edge runs" with scenario
         + "-23.2,20,64,1200\n-23.2,60,55,1700\n15,20,238,580\n15,60,228,2900\n",
     )
     write_file("h.csv", "outdoor_c,hours\n-17.7,10\n-17.6,20\n0,100\n")
-    expect run_command(arguments) == CommandResult { stdout: cold_edge_report.utf8_lossy() }
+    expect run() == golden("on_the_cold_edge.txt")
   })
 }
 
@@ -191,7 +162,7 @@ test "where a bumpy map has two balances, a limit that isn't reached doesn't cho
     // The other balance at 4 °C gives 12,893 W.
     change_file("c.csv", "142.0,2280", "142.0,9120")
     write_file("h.csv", "outdoor_c,hours\n4,1\n")
-    report = json.parse(run_command("{arguments} --json").stdout)
+    report = printed_json()
     expect report.at("temperatures").item(0).at("output_w").float().is_near(8232.605811, 1e-6)
   })
 }
@@ -207,22 +178,21 @@ test "a pump that may run above the map, past a step in its envelope, is unsolve
       `"envelope": [{ "evaporating_c": -10.05, "min_condensing_c": 20, "max_condensing_c": 40 },`,
     )
     write_file("h.csv", "outdoor_c,hours\n-10,400\n-5,700\n")
-    expect run_command(arguments).stdout.contains("pump alone       700")
+    expect run().stdout.contains("pump alone       700")
 
-    rows = example_compressor.utf8_lossy().lines()
+    rows = text_of("c.csv").lines()
     write_file(
       "c.csv",
       rows.filter(row => not row.contains(",50,") and not row.contains(",60,")).join("\n"),
     )
-    expect run_command(arguments)
-      == CommandResult { exit_code: 1, stdout: step_report.utf8_lossy() }
+    expect run() == golden("step_above_the_map.txt", exit_code: 1)
   })
 }
 
 test "the JSON report has the same answers" with scenarios {
   with_example(() => {
     set_superheat(3.0)
-    report = json.parse(run_command("{arguments} --json").stdout)
+    report = printed_json()
     point = report.at("balance_point")
     expect point.at("status").text() == "found" and point.at("limit").text() == "output"
     expect point.at("outdoor_c").float() == -7.9
@@ -249,7 +219,7 @@ test "the JSON report has the same answers" with scenarios {
 test "the JSON report gives no figure for what's unsolved" with scenarios {
   with_example(() => {
     shorten_refrigerant_table()
-    report = json.parse(run_command("{arguments} --json").stdout)
+    report = printed_json()
     expect report.at("balance_point").at("status").text() == "at_or_below"
     expect report.at("ranges").item(1).at("group").text() == "unsolved"
     unsolved = report.at("temperatures").item(3)
@@ -260,34 +230,22 @@ test "the JSON report gives no figure for what's unsolved" with scenarios {
   })
 }
 
-// Returns the report's first line, and the JSON report's balance point.
-fn balance_point_in_both() -> (Text, Text) {
-  report = json.parse(run_command("{arguments} --json").stdout)
-  (
-    run_command(arguments).stdout.lines()[0],
-    report.at("balance_point").json().words().list().join(""),
-  )
-}
-
 test "an unknown balance point isn't passed off as a pump that never keeps up" with scenarios {
   with_example(() => {
     change_file("r.csv", "40,2419,266,425,1.88\n50,3063,286,422,2.44\n60,3834,309,413,3.90\n", "")
-    expect balance_point_in_both()
-      == (
-        "Balance point: unknown. The pump doesn't keep up at any temperature that was solved.",
-        `{"status":"unknown","outdoor_c":null,"limit":null}`,
-      )
+    expect printed_lines()[0]
+      == "Balance point: unknown. The pump doesn't keep up at any temperature that was solved."
+    expect json_field("balance_point") == `{"status":"unknown","outdoor_c":null,"limit":null}`
   })
 }
 
 test "a pump that's too small never keeps up" with scenarios {
   with_example(() => {
     change_file("s.json", `"heat_loss_w_k": 250`, `"heat_loss_w_k": 1000000`)
-    expect balance_point_in_both()
-      == (
-        "Balance point: none. Backup is needed whenever the house needs heat.",
-        `{"status":"never_keeps_up","outdoor_c":null,"limit":null}`,
-      )
+    expect printed_lines()[0]
+      == "Balance point: none. Backup is needed whenever the house needs heat."
+    expect json_field("balance_point")
+      == `{"status":"never_keeps_up","outdoor_c":null,"limit":null}`
   })
 }
 
@@ -295,11 +253,9 @@ test "a spreadsheet's byte-order mark and line endings make no difference" with 
   with_example(() => {
     change_file("h.csv", "\n", "\r\n")
     change_file("h.csv", "outdoor_c", "\u{feff}outdoor_c")
-    expect run_command(arguments).stdout == example_report.utf8_lossy()
+    expect run().stdout == example_report.utf8_lossy()
   })
 }
-
-const exponents_report: [u8] = embed "../golden/hours_with_exponents.txt"
 
 test "hours may have exponents, beside quoted cells and Windows line endings" with scenarios {
   rows = [
@@ -312,14 +268,14 @@ test "hours may have exponents, beside quoted cells and Windows line endings" wi
 
   with_example(() => {
     write_file("h.csv", rows.join("\r\n") + "\r\n")
-    expect run_command(arguments) == CommandResult { stdout: exponents_report.utf8_lossy() }
+    expect run() == golden("hours_with_exponents.txt")
   })
 }
 
 test "ditto marks are refused in any table, since each pair would hide a row" with scenarios {
   name = each("h.csv", "r.csv", "c.csv")
   with_example(() => {
-    text = read_file(name) else panic("the example has that file")
+    text = text_of(name)
     var marked = ""
     for at, line in text.lines() {
       source = if at == 0 { "source" } else if at <= 2 { "airport" } else { `"` }
@@ -327,7 +283,7 @@ test "ditto marks are refused in any table, since each pair would hide a row" wi
     }
 
     write_file(name, marked)
-    expect run_command(arguments)
+    expect run()
       == refused("{name}: a quote isn't closed, on line 4 (a cell can't hold a line break)")
   })
 }
@@ -337,10 +293,9 @@ test "a bad input is refused with its file's name, and nothing is printed" with 
     expect run_command(arguments.replace("h.csv", "x.csv"))
       == refused("x.csv: no such file or folder")
     change_file("h.csv", "760", "-760")
-    expect run_command(arguments) == refused("h.csv: hours: can't be negative, on line 6")
+    expect run() == refused("h.csv: hours: can't be negative, on line 6")
     change_file("s.json", "1300", "0")
-    expect run_command(arguments)
-      == refused(`s.json: "outdoor_coil.ua_w_k": must be from 0.000001 to 1000000000`)
+    expect run() == refused(`s.json: "outdoor_coil.ua_w_k": must be from 0.000001 to 1000000000`)
     expect run_command("s.json").exit_code == 2
   })
 }
@@ -357,7 +312,7 @@ test "an option that's given twice is refused, even with the same value" with sc
 
   with_example(() => {
     write_file("h2.csv", "outdoor_c,hours\n0,5\n")
-    expect run_command("{arguments} {extra}") == refused("{name} was given twice (see --help)")
+    expect run(extra) == refused("{name} was given twice (see --help)")
   })
 }
 
@@ -377,21 +332,20 @@ test "a slipped decimal point in the map is refused" with scenarios {
 
   with_example(() => {
     change_file("c.csv", right, slipped)
-    expect run_command(arguments) == refused("c.csv: {message}")
+    expect run() == refused("c.csv: {message}")
   })
 }
 
 test "enthalpies in joules are refused" with scenarios {
   with_example(() => {
-    lines = example_refrigerant.utf8_lossy().lines()
+    lines = text_of("r.csv").lines()
     rows = lines[1..].map(line => {
       cells = line.split(',').list()
       "{cells[0]},{cells[1]},{cells[2]}000,{cells[3]}000,{cells[4]}\n"
     })
 
     write_file("r.csv", "{lines[0]}\n" + rows.join(""))
-    expect run_command(arguments)
-      == refused("r.csv: at -40 °C, vapor_kj_kg is more than 3000 above liquid_kj_kg")
+    expect run() == refused("r.csv: at -40 °C, vapor_kj_kg is more than 3000 above liquid_kj_kg")
   })
 }
 
@@ -407,14 +361,10 @@ fn add_to_system(name: Str, value: Str) {
   change_file("s.json", `"house"`, "\"{name}\": {value}, \"house\"")
 }
 
-fn printed_lines() -> List<Text> {
-  run_command(arguments).stdout.lines().map(line => line.words().list().join(" "))
-}
-
 test "a small backup leaves heat unmet, which isn't a failure" with scenarios {
   with_example(() => {
     add_to_system("backup", `{"kind": "electric", "capacity_w": 4000}`)
-    expect run_command(arguments).exit_code == 0
+    expect run().exit_code == 0
     lines = printed_lines()
     expect lines.has("-20 48 9.25 -25.0 30.6 4.36 1.69 2.58 4.00 0.89 backup needed")
     expect lines.has("met by the backup 1001.0") and lines.has("unmet 120.7")
@@ -447,7 +397,7 @@ test "hours that are locked out aren't unsolved, though the pump's figures may b
     expect printed_ranges()[0] == "0.9 and below backup needed: locked out"
     expect printed_lines().has("-10 390 6.75 ? ? ? ? ? 6.75 0.00 backup needed: locked out")
 
-    result = run_command("{arguments} --json")
+    result = run_with_json()
     expect result.exit_code == 0
     report = json.parse(result.stdout)
     expect report.at("balance_point").at("status").text() == "at_or_below"
@@ -462,7 +412,7 @@ test "hours that are locked out aren't unsolved, though the pump's figures may b
 
 test "the JSON report has the backup's fields even with no backup" with scenarios {
   with_example(() => {
-    report = json.parse(run_command("{arguments} --json").stdout)
+    report = printed_json()
     expect report.at("peak_backup_w").float() == 10_500.0
     expect report.at("unmet_hours").float() == 0.0
     expect report.at("energy").at("unmet_kwh").float() == 0.0
@@ -474,14 +424,11 @@ test "the JSON report has the backup's fields even with no backup" with scenario
   })
 }
 
-const small_electric_report: [u8] = embed "../golden/small_electric_backup.txt"
-const prices_alone_report: [u8] = embed "../golden/prices_alone.txt"
-
 test "unmet heat costs nothing" with scenarios {
   with_example(() => {
     add_to_system("backup", `{"kind": "electric", "capacity_w": 4000}`)
     add_to_system("prices", `{"electricity_per_kwh": 0.3}`)
-    expect run_command(arguments) == CommandResult { stdout: small_electric_report.utf8_lossy() }
+    expect run() == golden("small_electric_backup.txt")
   })
 }
 
@@ -489,26 +436,16 @@ test "prices alone add only the costs" with scenarios {
   with_example(() => {
     add_to_system("prices", `{"electricity_per_kwh": 0.28}`)
     write_file("h.csv", "outdoor_c,hours\n-15,160\n0,1350\n20,1900\n")
-    expect run_command(arguments) == CommandResult { stdout: prices_alone_report.utf8_lossy() }
+    expect run() == golden("prices_alone.txt")
   })
-}
-
-const furnace_report: [u8] = embed "../golden/furnace.txt"
-const exact_furnace_report: [u8] = embed "../golden/exact_furnace_with_lockout.txt"
-const unsolved_furnace_report: [u8] = embed "../golden/furnace_with_unsolved_hours.txt"
-const cheap_fuel_report: [u8] = embed "../golden/small_furnace_with_cheap_fuel.txt"
-
-fn changeover_in_json() -> Text {
-  report = json.parse(run_command("{arguments} --json").stdout)
-  report.at("economic_changeover").json().words().list().join("")
 }
 
 test "a furnace with prices has an economic changeover" with scenarios {
   with_example(() => {
     add_to_system("backup", `{"kind": "furnace", "efficiency": 0.92}`)
     add_to_system("prices", `{"electricity_per_kwh": 0.3, "fuel_per_kwh": 0.077}`)
-    expect run_command(arguments) == CommandResult { stdout: furnace_report.utf8_lossy() }
-    expect changeover_in_json() == `{"outdoor_c":2.1,"status":"found"}`
+    expect run() == golden("furnace.txt")
+    expect json_field("economic_changeover") == `{"outdoor_c":2.1,"status":"found"}`
   })
 }
 
@@ -524,7 +461,7 @@ test "the changeover ignores the lockout, and a furnace of just the right size i
       "h.csv",
       "outdoor_c,hours\n-30,0\n-15.2,40\n-5,760\n-0.04,100\n0,1350\n10,1380\n17,500\n",
     )
-    expect run_command(arguments) == CommandResult { stdout: exact_furnace_report.utf8_lossy() }
+    expect run() == golden("exact_furnace_with_lockout.txt")
   })
 }
 
@@ -537,12 +474,11 @@ test "unsolved hours aren't priced or unmet, and leave the answers open" with sc
     add_to_system("prices", `{"electricity_per_kwh": 0.2, "fuel_per_kwh": 0.09}`)
     shorten_compressor_map()
     write_file("h.csv", "outdoor_c,hours\n-25,12\n-15,160\n-10,390\n0,1350\n10,1380\n20,1900\n")
-    expect run_command(arguments)
-      == CommandResult { exit_code: 1, stdout: unsolved_furnace_report.utf8_lossy() }
-    expect changeover_in_json() == `{"outdoor_c":5.1,"status":"at_or_below"}`
+    expect run() == golden("furnace_with_unsolved_hours.txt", exit_code: 1)
+    expect json_field("economic_changeover") == `{"outdoor_c":5.1,"status":"at_or_below"}`
 
     change_file("s.json", "0.09", "0.01")
-    expect changeover_in_json() == `{"outdoor_c":null,"status":"unknown"}`
+    expect json_field("economic_changeover") == `{"outdoor_c":null,"status":"unknown"}`
   })
 }
 
@@ -551,14 +487,10 @@ test "with cheap enough fuel there's no changeover" with scenarios {
     add_to_system("backup", `{"kind": "furnace", "efficiency": 1, "capacity_w": 5000}`)
     add_to_system("prices", `{"electricity_per_kwh": 0.4, "fuel_per_kwh": 0.04}`)
     write_file("h.csv", "outdoor_c,hours\n-25,12\n-10,390\n-8,200\n5,1420\n")
-    expect run_command(arguments) == CommandResult { stdout: cheap_fuel_report.utf8_lossy() }
-    expect changeover_in_json() == `{"outdoor_c":null,"status":"none"}`
+    expect run() == golden("small_furnace_with_cheap_fuel.txt")
+    expect json_field("economic_changeover") == `{"outdoor_c":null,"status":"none"}`
   })
 }
-
-const off_then_unsolved_report: [u8] = embed "../golden/off_then_unsolved.txt"
-const furnace_bound_report: [u8] = embed "../golden/off_then_unsolved_with_a_furnace.txt"
-const short_then_unsolved_report: [u8] = embed "../golden/short_then_unsolved.txt"
 
 // The map then starts at evaporating at -20 °C, and the envelope still at -25 °C.
 fn remove_coldest_column() {
@@ -580,17 +512,17 @@ test "an answer with only off between it and a colder unsolved range is a bound"
       (15.0, 33.0, 60.0),
     ])
     write_file("h.csv", "outdoor_c,hours\n0,1000\n")
-    expect run_command(arguments).stdout.starts_with("Balance point: -20.0 °C. Below it")
+    expect run().stdout.starts_with("Balance point: -20.0 °C. Below it")
 
     remove_coldest_column()
-    expect run_command(arguments) == CommandResult { stdout: off_then_unsolved_report.utf8_lossy() }
-    expect balance_point_in_both().1 == `{"status":"at_or_below","outdoor_c":-13.3,"limit":null}`
+    expect run() == golden("off_then_unsolved.txt")
+    expect json_field("balance_point") == `{"status":"at_or_below","outdoor_c":-13.3,"limit":null}`
 
     add_to_system("backup", `{"kind": "furnace", "efficiency": 0.92, "lockout_c": -10}`)
     add_to_system("prices", `{"electricity_per_kwh": 0.11, "fuel_per_kwh": 0.08}`)
     write_file("h.csv", "outdoor_c,hours\n-18,40\n0,1000\n")
-    expect run_command(arguments) == CommandResult { stdout: furnace_bound_report.utf8_lossy() }
-    expect changeover_in_json() == `{"outdoor_c":-13.3,"status":"at_or_below"}`
+    expect run() == golden("off_then_unsolved_with_a_furnace.txt")
+    expect json_field("economic_changeover") == `{"outdoor_c":-13.3,"status":"at_or_below"}`
   })
 }
 
@@ -601,18 +533,15 @@ test "an answer with the pump running below it is known, whatever is colder stil
     add_to_system("backup", `{"kind": "furnace", "efficiency": 0.92}`)
     add_to_system("prices", `{"electricity_per_kwh": 0.11, "fuel_per_kwh": 0.08}`)
     write_file("h.csv", "outdoor_c,hours\n-5,761\n0,1350\n")
-    expect run_command(arguments)
-      == CommandResult { stdout: short_then_unsolved_report.utf8_lossy() }
+    expect run() == golden("short_then_unsolved.txt")
   })
 }
-
-const odd_row_report: [u8] = embed "../golden/odd_row_at_the_cold_end.txt"
 
 test "an odd row at the map's cold end hides no balance elsewhere" with scenarios {
   with_example(() => {
     set_small_outdoor_and_large_indoor_coil()
     change_file("c.csv", "-25,30,57.4", "-25,30,157.4")
-    expect run_command(arguments) == CommandResult { stdout: odd_row_report.utf8_lossy() }
+    expect run() == golden("odd_row_at_the_cold_end.txt")
   })
 }
 
@@ -647,11 +576,11 @@ test "an odd row's balance outside the envelope doesn't stop a pump, though it's
     change_file("s.json", `"ua_w_k": 800`, `"ua_w_k": 400`)
     write_envelope([(-25.0, 20.0, 45.0), (15.0, 20.0, 45.0)])
     write_file("h.csv", "outdoor_c,hours\n1,1\n1.5,1\n")
-    smooth = split_off_table(run_command(arguments).stdout).0
+    smooth = split_off_table(run().stdout).0
     expect smooth.map(cells => cells[9]) == ["pump alone", "pump alone"]
 
     change_file("c.csv", "65.9,1710", "65.9,6000")
-    expect split_off_table(run_command(arguments).stdout).0 == smooth
+    expect split_off_table(run().stdout).0 == smooth
   })
 }
 
@@ -659,37 +588,30 @@ test "a furnace needs an efficiency that's a fraction, and a price for its fuel"
   with_example(() => {
     add_to_system("backup", `{"kind": "furnace", "efficiency": 92}`)
     add_to_system("prices", `{"electricity_per_kwh": 0.3, "fuel_per_kwh": 0.077}`)
-    expect run_command(arguments) == refused(`s.json: "backup.efficiency": must be from 0.1 to 1`)
+    expect run() == refused(`s.json: "backup.efficiency": must be from 0.1 to 1`)
     change_file("s.json", ": 92", ": 0.92")
     change_file("s.json", `, "fuel_per_kwh": 0.077`, "")
-    expect run_command(arguments)
-      == refused(`s.json: "prices.fuel_per_kwh": is needed for a furnace`)
+    expect run() == refused(`s.json: "prices.fuel_per_kwh": is needed for a furnace`)
   })
 }
 
-const bands_report: [u8] = embed "../golden/bands.txt"
-const band_edges_report: [u8] = embed "../golden/bands_at_their_edges.txt"
-const furnace_bands_report: [u8] = embed "../golden/bands_with_a_furnace.txt"
-const narrow_bands_report: [u8] = embed "../golden/bands_of_one_degree.txt"
-const unsolved_bands_report: [u8] = embed "../golden/bands_with_unsolved_hours.txt"
-
 fn run_in_bands(width: Int, rows: Str) -> CommandResult {
   write_file("h.csv", "outdoor_c,hours\n" + rows)
-  run_command("{arguments} --band {width}")
+  run("--band {width}")
 }
 
 test "bands fold the table of temperatures" with scenarios {
   with_example(() => {
     rows = "-23.4,4\n-21.2,9\n-19.2,22\n-16.4,48\n-14.2,83\n-11.6,149\n-4.4,412\n-1.2,633\n"
       + "0.8,701\n3.6,764\n6.2,731\n8.8,689\n11.2,672\n13.6,655\n20.4,512\n22.4,431\n"
-    expect run_in_bands(5, rows) == CommandResult { stdout: bands_report.utf8_lossy() }
+    expect run_in_bands(5, rows) == golden("bands.txt")
   })
 }
 
 test "a band holds its start and not its end, and needs some hours" with scenarios {
   with_example(() => {
     rows = "4.96,1.25\n0,10\n-0.04,30\n-5,2.5\n-5,4.5\n5,7\n12,0\n-17,0\n2,0\n"
-    expect run_in_bands(5, rows) == CommandResult { stdout: band_edges_report.utf8_lossy() }
+    expect run_in_bands(5, rows) == golden("bands_at_their_edges.txt")
   })
 }
 
@@ -702,14 +624,14 @@ test "bands average the backup's heat and the unmet heat" with scenarios {
     add_to_system("prices", `{"electricity_per_kwh": 0.3, "fuel_per_kwh": 0.09}`)
     rows = "-24.2,3\n-22.6,5\n-19.4,14\n-16.2,33\n-13.4,91\n"
       + "-11.8,127\n-4.6,402\n-0.6,655\n1.4,713\n4.2,771\n"
-    expect run_in_bands(5, rows) == CommandResult { stdout: furnace_bands_report.utf8_lossy() }
+    expect run_in_bands(5, rows) == golden("bands_with_a_furnace.txt")
   })
 }
 
 test "a band can be one degree wide" with scenarios {
   with_example(() => {
     rows = "-11.8,5\n-11.2,10\n-0.8,11\n-0.4,6\n0.2,13\n0.6,4\n7.2,19\n"
-    expect run_in_bands(1, rows) == CommandResult { stdout: narrow_bands_report.utf8_lossy() }
+    expect run_in_bands(1, rows) == golden("bands_of_one_degree.txt")
   })
 }
 
@@ -717,7 +639,7 @@ test "an unsolved band has no figures, and the exit code says so" with scenarios
   with_example(() => {
     shorten_compressor_map()
     expect run_in_bands(5, "-9.2,120\n-6.4,342\n10.8,506\n13.2,466\n")
-      == CommandResult { exit_code: 1, stdout: unsolved_bands_report.utf8_lossy() }
+      == golden("bands_with_unsolved_hours.txt", exit_code: 1)
   })
 }
 
@@ -725,7 +647,7 @@ test "a band that spans groups has a line for each, so unsolved hours stay apart
   with_example(() => {
     shorten_compressor_map()
     result = run_in_bands(25, "0,1350\n10,1380\n20,1900\n")
-    lines = result.stdout.lines().map(line => line.words().list().join(" "))
+    lines = single_spaced(result.stdout)
     expect result.exit_code == 1
     expect lines.filter(line => line.starts_with("0 to 25 ")) == [
       "0 to 25 1350 4.25 ? ? ? ? ? ? unsolved: beyond the compressor map",
@@ -735,13 +657,8 @@ test "a band that spans groups has a line for each, so unsolved hours stay apart
   })
 }
 
-const bands_across_groups_report: [u8] = embed "../golden/bands_across_groups.txt"
-
 test "the band with the balance point has a line for each side of it" with scenarios {
-  with_example(() => {
-    expect run_command("{arguments} --band 10")
-      == CommandResult { stdout: bands_across_groups_report.utf8_lossy() }
-  })
+  with_example(() => { expect run("--band 10") == golden("bands_across_groups.txt") })
 }
 
 test "with no hours, the table of bands has just its heading" with scenarios {
@@ -755,7 +672,7 @@ test "a band's width is a whole number from 1 to 50, even with --json" with scen
   with_example(() => {
     for width in ["0", "2.5", "51", "-5", "five", "1e1", "99999999999999999999", ""] {
       for format in ["", "--json "] {
-        result = run_command("{arguments} {format}--band {width}".trim())
+        result = run("{format}--band {width}")
         expect result.exit_code == 2 and result.stdout == ""
         expect result.stderr.lines()[0].contains("--band")
       }
@@ -765,39 +682,9 @@ test "a band's width is a whole number from 1 to 50, even with --json" with scen
 
 test "bands change nothing in the JSON, and are in the help" with scenarios {
   with_example(() => {
-    expect run_command("{arguments} --json --band 50") == run_command("{arguments} --json")
+    expect run("--json --band 50") == run_with_json()
     expect run_command("--help").stdout.contains("--band N")
   })
-}
-
-// The parts of the JSON report that the rules are about, as another program would read them.
-data Printed is json.Json {
-  balance_point: PrintedPoint,
-  ranges: List<PrintedRange>,
-  temperatures: List<PrintedRow>,
-  hours: Map<Text, F64>,
-  energy: Map<Text, F64>,
-  electricity_kwh: F64,
-  seasonal_cop: F64?,
-  peak_backup_w: F64,
-  unmet_hours: F64,
-  cost: Map<Text, F64>?,
-  economic_changeover: PrintedPoint?,
-}
-
-data PrintedPoint { status: Text, outdoor_c: F64? }
-data PrintedRange { from_c: F64?, to_c: F64?, group: Text, reason: Text? }
-
-data PrintedRow {
-  outdoor_c: F64,
-  hours: F64,
-  group: Text,
-  demand_w: F64,
-  compressor: Text,
-  output_w: F64?,
-  electricity_w: F64?,
-  cycle: Map<Text, F64>?,
-  supply: Map<Text, F64>?,
 }
 
 type Choice = Int where 0 <= it <= 3
@@ -901,7 +788,7 @@ fn expect_rules_of_totals(report: Printed) {
 }
 
 fn expect_same_in_text(text: Str, report: Printed) {
-  lines = text.lines().map(line => line.words().list().join(" "))
+  lines = single_spaced(text)
   for at, range in report.ranges { expect lines[3 + at].contains(range.group.replace("_", " ")) }
   for group, hours in report.hours { expect lines.has("{group.replace("_", " ")} {hours}") }
 
@@ -934,8 +821,8 @@ test "the rules hold in both printed reports" (variation: Variation) with scenar
   set_time_limit(120s)
   with_example(() => {
     variation.write_files()
-    (as_text, as_json) = (run_command(arguments), run_command("{arguments} --json"))
-    report = json.decode<Printed>(as_json.stdout)
+    (as_text, as_json) = (run(), run_with_json())
+    report = Printed.of(as_json)
     for row in report.temperatures { expect_rules_of_row(row, variation) }
     expect_rules_of_balance_point(report)
     expect_rules_of_totals(report)
@@ -1064,11 +951,11 @@ test "a backup and prices change the report as a plain model says" (
     var hours = "outdoor_c,hours\n"
     for tenths in -255..=175 { hours += "{F64(tenths) / 10.0},{tenths.floor_mod(3)}\n" }
     write_file("h.csv", hours)
-    plain = json.decode<Printed>(run_command("{arguments} --json").stdout)
+    plain = Printed.of(run_with_json())
 
     offer.write_files()
-    result = run_command("{arguments} --json")
-    report = json.decode<Printed>(result.stdout)
+    result = run_with_json()
+    report = Printed.of(result)
     expect report.temperatures.size == plain.temperatures.size
     for at, row in report.temperatures {
       expect row == offer.model_row(plain.temperatures[at])
@@ -1082,17 +969,6 @@ test "a backup and prices change the report as a plain model says" (
     has_unsolved = report.temperatures.any(row => row.group == "unsolved" and row.hours > 0.0)
     expect result.exit_code == if has_unsolved { 1 } else { 0 }
   })
-}
-
-// Returns the cells of each line in the table of temperatures, and the report's other sections.
-fn split_off_table(report: Str) -> (List<List<Text>>, List<Text>) {
-  var sections: List<Text> = report.split_text("\n\n").map(section => "{section}")
-  table_text = sections.remove(2)
-  rows = table_text.lines()[2..].map(line => {
-    line.split_text("  ").filter(cell => not cell.is_blank()).map(cell => "{cell.trim()}")
-  })
-
-  (rows, sections)
 }
 
 fn model_average(rows: [PrintedRow], figure_of: fn(PrintedRow) -> F64?) -> F64? {
@@ -1154,13 +1030,13 @@ test "bands change just that table, as a plain model says" (
 
     write_file("h.csv", hours)
 
-    (plain, banded) = (run_command(arguments), run_command("{arguments} --band {width}"))
+    (plain, banded) = (run(), run("--band {width}"))
     (plain_table, plain_rest) = split_off_table(plain.stdout)
     (band_table, band_rest) = split_off_table(banded.stdout)
     expect band_rest == plain_rest and banded.exit_code == plain.exit_code and banded.stderr == ""
 
     // The figures come from the JSON, and each temperature's wording from the table with no bands.
-    report = json.decode<Printed>(run_command("{arguments} --json").stdout)
+    report = Printed.of(run_with_json())
     var model = Map<(Text, Text), List<PrintedRow>>()
     for at, row in report.temperatures {
       if row.hours == 0.0 { continue }
