@@ -1,6 +1,10 @@
 // These tests run the real main on a simulated machine, with the files in example/.
-import json
 import server/scenarios { CommandResult, run_command, start_command, write_file }
+import ./end_to_end/edits {
+  add_to_envelope, change_file, keep_map_where, keep_refrigerant_between, remove_coldest_column,
+  set_envelope, set_field, set_hours, set_number, set_small_outdoor_and_large_indoor_coil,
+  shorten_compressor_map, shorten_refrigerant_table,
+}
 import ./end_to_end/example {
   arguments, golden, refused, run, run_with_json, text_of, with_example,
 }
@@ -11,26 +15,6 @@ import ./end_to_end/printed {
 
 const example_report: [u8] = embed "../example/report.txt"
 
-fn change_file(name: Str, from: Str, to: Str) { write_file(name, text_of(name).replace(from, to)) }
-
-fn set_superheat(superheat_k: F64) {
-  change_file("s.json", `"superheat_k": 5`, `"superheat_k": ` + "{superheat_k}")
-}
-
-// The table then starts at -10 °C, well inside the envelope.
-fn shorten_refrigerant_table() {
-  change_file("r.csv", "-40,175,142,406,0.86\n-30,270,156,411,0.92\n-20,400,170,415,0.98\n", "")
-}
-
-// The map then starts at condensing at 40 °C, well inside the envelope.
-fn shorten_compressor_map() {
-  rows = text_of("c.csv").lines().filter(row => {
-    not row.starts_with("-25,") and not row.contains(",20,") and not row.contains(",30,")
-  })
-
-  write_file("c.csv", rows.join("\n"))
-}
-
 test "the example's report" with scenarios {
   with_example(() => {
     expect run() == CommandResult { stdout: example_report.utf8_lossy() }
@@ -39,15 +23,15 @@ test "the example's report" with scenarios {
 
 test "in a well insulated house the envelope sets the balance point" with scenarios {
   with_example(() => {
-    set_superheat(3.0)
-    change_file("s.json", `"heat_loss_w_k": 250`, `"heat_loss_w_k": 80`)
+    set_number("superheat_k", 3.0)
+    set_number("house.heat_loss_w_k", 80.0)
     expect run().stdout.starts_with("Balance point: -21.7 °C. Below it the compressor is off")
   })
 }
 
 test "unsolved hours are reported, and the exit code says so" with scenarios {
   with_example(() => {
-    set_superheat(3.0)
+    set_number("superheat_k", 3.0)
     shorten_refrigerant_table()
     result = run()
     expect result.exit_code == 1 and result.stderr == ""
@@ -61,8 +45,8 @@ test "unsolved hours are reported, and the exit code says so" with scenarios {
 
 test "a corner of the map that's above the refrigerant table spoils nothing else" with scenarios {
   with_example(() => {
-    set_superheat(3.0)
-    change_file("r.csv", "50,3063,286,422,2.44\n60,3834,309,413,3.90\n", "")
+    set_number("superheat_k", 3.0)
+    keep_refrigerant_between(-40.0, 40.0)
     change_file("c.csv", "power_w\n", "power_w\n25,45,310,1900\n25,60,305,2900\n")
     expect printed_ranges() == [
       "-21.8 and below backup needed: off, evaporating too low",
@@ -85,14 +69,10 @@ test "nor does a corner whose subcooled liquid is below the table" with scenario
 
 test "a pump that runs just past a step in its envelope isn't called off" with scenarios {
   with_example(() => {
-    set_superheat(3.0)
-    change_file("s.json", `"heat_loss_w_k": 250`, `"heat_loss_w_k": 150`)
-    change_file("s.json", `"ua_w_k": 800`, `"ua_w_k": 200`)
-    change_file(
-      "s.json",
-      `"envelope": [`,
-      `"envelope": [{ "evaporating_c": -10.1, "min_condensing_c": 20, "max_condensing_c": 40 },`,
-    )
+    set_number("superheat_k", 3.0)
+    set_number("house.heat_loss_w_k", 150.0)
+    set_number("indoor_coil.ua_w_k", 200.0)
+    add_to_envelope(-10.1, 20.0, 40.0)
     ranges = printed_ranges()
     expect ranges.has("-5.7 to 0.7 pump alone")
 
@@ -106,36 +86,21 @@ test "a pump that runs just past a step in its envelope isn't called off" with s
   })
 }
 
-// Replaces the example's envelope with one that has these (evaporating, lowest, highest) sections.
-fn write_envelope(sections: [(F64, F64, F64)]) {
-  text = text_of("s.json")
-  entries = sections.map(((evaporating_c, low, high)) => {
-    `{"evaporating_c":`
-      + "{evaporating_c}"
-      + `,"min_condensing_c":`
-      + "{low}"
-      + `,"max_condensing_c":`
-      + "{high}"
-      + "}"
-  })
-
-  write_file("s.json", text.cut('[').0 + "[" + entries.join(",") + "]}")
-}
-
 test "with little superheat the coils agree, and at a maker's rating the valve throttles"
     with scenarios {
   superheat_k = each(3.0, 11.1)
   with_example(() => {
-    set_superheat(superheat_k)
+    set_number("superheat_k", superheat_k)
     expect run() == golden("superheat_{superheat_k}.txt")
   })
 }
 
 test "liquid backs up in a large indoor coil, with or without throttling" with scenarios {
   with_example(() => {
-    change_file("s.json", `"subcooling_k": 4`, `"subcooling_k": 8.3`)
-    change_file("s.json", `800, "airflow_m3_h": 1700`, `2000, "airflow_m3_h": 3000`)
-    write_file("h.csv", "outdoor_c,hours\n-18,50\n-12,200\n-6,700\n4,1500\n12,1000\n")
+    set_number("subcooling_k", 8.3)
+    set_number("indoor_coil.ua_w_k", 2000.0)
+    set_number("indoor_coil.airflow_m3_h", 3000.0)
+    set_hours("-18,50\n-12,200\n-6,700\n4,1500\n12,1000\n")
     expect run() == golden("large_indoor_coil.txt")
   })
 }
@@ -143,15 +108,15 @@ test "liquid backs up in a large indoor coil, with or without throttling" with s
 test "a pump that's held exactly on the envelope's cold edge runs" with scenarios {
   with_example(() => {
     // As floats, -17.6 minus 5.6 is a hair below -23.2.
-    set_superheat(5.6)
-    change_file("s.json", `"heat_loss_w_k": 250`, `"heat_loss_w_k": 100`)
-    write_envelope([(-23.2, 20.0, 60.0), (15.0, 20.0, 60.0)])
+    set_number("superheat_k", 5.6)
+    set_number("house.heat_loss_w_k", 100.0)
+    set_envelope([(-23.2, 20.0, 60.0), (15.0, 20.0, 60.0)])
     write_file(
       "c.csv",
       "evaporating_c,condensing_c,mass_flow_kg_h,power_w\n"
         + "-23.2,20,64,1200\n-23.2,60,55,1700\n15,20,238,580\n15,60,228,2900\n",
     )
-    write_file("h.csv", "outdoor_c,hours\n-17.7,10\n-17.6,20\n0,100\n")
+    set_hours("-17.7,10\n-17.6,20\n0,100\n")
     expect run() == golden("on_the_cold_edge.txt")
   })
 }
@@ -161,7 +126,7 @@ test "where a bumpy map has two balances, a limit that isn't reached doesn't cho
   with_example(() => {
     // The other balance at 4 °C gives 12,893 W.
     change_file("c.csv", "142.0,2280", "142.0,9120")
-    write_file("h.csv", "outdoor_c,hours\n4,1\n")
+    set_hours("4,1\n")
     report = printed_json()
     expect report.at("temperatures").item(0).at("output_w").float().is_near(8232.605811, 1e-6)
   })
@@ -169,29 +134,21 @@ test "where a bumpy map has two balances, a limit that isn't reached doesn't cho
 
 test "a pump that may run above the map, past a step in its envelope, is unsolved" with scenarios {
   with_example(() => {
-    set_superheat(3.0)
-    change_file("s.json", `"heat_loss_w_k": 250`, `"heat_loss_w_k": 150`)
-    change_file("s.json", `"ua_w_k": 800`, `"ua_w_k": 200`)
-    change_file(
-      "s.json",
-      `"envelope": [`,
-      `"envelope": [{ "evaporating_c": -10.05, "min_condensing_c": 20, "max_condensing_c": 40 },`,
-    )
-    write_file("h.csv", "outdoor_c,hours\n-10,400\n-5,700\n")
+    set_number("superheat_k", 3.0)
+    set_number("house.heat_loss_w_k", 150.0)
+    set_number("indoor_coil.ua_w_k", 200.0)
+    add_to_envelope(-10.05, 20.0, 40.0)
+    set_hours("-10,400\n-5,700\n")
     expect run().stdout.contains("pump alone       700")
 
-    rows = text_of("c.csv").lines()
-    write_file(
-      "c.csv",
-      rows.filter(row => not row.contains(",50,") and not row.contains(",60,")).join("\n"),
-    )
+    keep_map_where((_, condensing_c) => condensing_c <= 40.0)
     expect run() == golden("step_above_the_map.txt", exit_code: 1)
   })
 }
 
 test "the JSON report has the same answers" with scenarios {
   with_example(() => {
-    set_superheat(3.0)
+    set_number("superheat_k", 3.0)
     report = printed_json()
     point = report.at("balance_point")
     expect point.at("status").text() == "found" and point.at("limit").text() == "output"
@@ -232,7 +189,7 @@ test "the JSON report gives no figure for what's unsolved" with scenarios {
 
 test "an unknown balance point isn't passed off as a pump that never keeps up" with scenarios {
   with_example(() => {
-    change_file("r.csv", "40,2419,266,425,1.88\n50,3063,286,422,2.44\n60,3834,309,413,3.90\n", "")
+    keep_refrigerant_between(-40.0, 30.0)
     expect printed_lines()[0]
       == "Balance point: unknown. The pump doesn't keep up at any temperature that was solved."
     expect json_field("balance_point") == `{"status":"unknown","outdoor_c":null,"limit":null}`
@@ -241,7 +198,7 @@ test "an unknown balance point isn't passed off as a pump that never keeps up" w
 
 test "a pump that's too small never keeps up" with scenarios {
   with_example(() => {
-    change_file("s.json", `"heat_loss_w_k": 250`, `"heat_loss_w_k": 1000000`)
+    set_number("house.heat_loss_w_k", 1e6)
     expect printed_lines()[0]
       == "Balance point: none. Backup is needed whenever the house needs heat."
     expect json_field("balance_point")
@@ -294,7 +251,7 @@ test "a bad input is refused with its file's name, and nothing is printed" with 
       == refused("x.csv: no such file or folder")
     change_file("h.csv", "760", "-760")
     expect run() == refused("h.csv: hours: can't be negative, on line 6")
-    change_file("s.json", "1300", "0")
+    set_number("outdoor_coil.ua_w_k", 0.0)
     expect run() == refused(`s.json: "outdoor_coil.ua_w_k": must be from 0.000001 to 1000000000`)
     expect run_command("s.json").exit_code == 2
   })
@@ -357,13 +314,9 @@ test "a reader that goes away ends the tool with 141" with scenarios {
   })
 }
 
-fn add_to_system(name: Str, value: Str) {
-  change_file("s.json", `"house"`, "\"{name}\": {value}, \"house\"")
-}
-
 test "a small backup leaves heat unmet, which isn't a failure" with scenarios {
   with_example(() => {
-    add_to_system("backup", `{"kind": "electric", "capacity_w": 4000}`)
+    set_field("backup", `{"kind": "electric", "capacity_w": 4000}`)
     expect run().exit_code == 0
     lines = printed_lines()
     expect lines.has("-20 48 9.25 -25.0 30.6 4.36 1.69 2.58 4.00 0.89 backup needed")
@@ -378,7 +331,7 @@ test "a small backup leaves heat unmet, which isn't a failure" with scenarios {
 
 test "a furnace carries the whole house below the balance point" with scenarios {
   with_example(() => {
-    add_to_system("backup", `{"kind": "furnace", "efficiency": 0.92}`)
+    set_field("backup", `{"kind": "furnace", "efficiency": 0.92}`)
     lines = printed_lines()
     expect lines.has("met by the backup 4482.5") and lines.has("fuel 4872.3")
     expect lines.has("electricity 4853.7") and lines.has("used by the backup 0.0")
@@ -393,13 +346,12 @@ test "a furnace carries the whole house below the balance point" with scenarios 
 test "hours that are locked out aren't unsolved, though the pump's figures may be" with scenarios {
   with_example(() => {
     shorten_refrigerant_table()
-    add_to_system("backup", `{"kind": "electric", "lockout_c": 1}`)
+    set_field("backup", `{"kind": "electric", "lockout_c": 1}`)
     expect printed_ranges()[0] == "0.9 and below backup needed: locked out"
     expect printed_lines().has("-10 390 6.75 ? ? ? ? ? 6.75 0.00 backup needed: locked out")
 
-    result = run_with_json()
-    expect result.exit_code == 0
-    report = json.parse(result.stdout)
+    expect run_with_json().exit_code == 0
+    report = printed_json()
     expect report.at("balance_point").at("status").text() == "at_or_below"
     expect report.at("ranges").item(0).at("reason").text() == "locked_out"
     for (at, compressor) in [(0, "off"), (3, "unsolved"), (5, "running")] {
@@ -426,24 +378,24 @@ test "the JSON report has the backup's fields even with no backup" with scenario
 
 test "unmet heat costs nothing" with scenarios {
   with_example(() => {
-    add_to_system("backup", `{"kind": "electric", "capacity_w": 4000}`)
-    add_to_system("prices", `{"electricity_per_kwh": 0.3}`)
+    set_field("backup", `{"kind": "electric", "capacity_w": 4000}`)
+    set_field("prices", `{"electricity_per_kwh": 0.3}`)
     expect run() == golden("small_electric_backup.txt")
   })
 }
 
 test "prices alone add only the costs" with scenarios {
   with_example(() => {
-    add_to_system("prices", `{"electricity_per_kwh": 0.28}`)
-    write_file("h.csv", "outdoor_c,hours\n-15,160\n0,1350\n20,1900\n")
+    set_field("prices", `{"electricity_per_kwh": 0.28}`)
+    set_hours("-15,160\n0,1350\n20,1900\n")
     expect run() == golden("prices_alone.txt")
   })
 }
 
 test "a furnace with prices has an economic changeover" with scenarios {
   with_example(() => {
-    add_to_system("backup", `{"kind": "furnace", "efficiency": 0.92}`)
-    add_to_system("prices", `{"electricity_per_kwh": 0.3, "fuel_per_kwh": 0.077}`)
+    set_field("backup", `{"kind": "furnace", "efficiency": 0.92}`)
+    set_field("prices", `{"electricity_per_kwh": 0.3, "fuel_per_kwh": 0.077}`)
     expect run() == golden("furnace.txt")
     expect json_field("economic_changeover") == `{"outdoor_c":2.1,"status":"found"}`
   })
@@ -452,75 +404,62 @@ test "a furnace with prices has an economic changeover" with scenarios {
 test "the changeover ignores the lockout, and a furnace of just the right size is enough"
     with scenarios {
   with_example(() => {
-    add_to_system(
+    set_field(
       "backup",
       `{"kind": "furnace", "efficiency": 0.95, "capacity_w": 8050, "lockout_c": 0}`,
     )
-    add_to_system("prices", `{"electricity_per_kwh": 0.15, "fuel_per_kwh": 0.11}`)
-    write_file(
-      "h.csv",
-      "outdoor_c,hours\n-30,0\n-15.2,40\n-5,760\n-0.04,100\n0,1350\n10,1380\n17,500\n",
-    )
+    set_field("prices", `{"electricity_per_kwh": 0.15, "fuel_per_kwh": 0.11}`)
+    set_hours("-30,0\n-15.2,40\n-5,760\n-0.04,100\n0,1350\n10,1380\n17,500\n")
     expect run() == golden("exact_furnace_with_lockout.txt")
   })
 }
 
 test "unsolved hours aren't priced or unmet, and leave the answers open" with scenarios {
   with_example(() => {
-    add_to_system(
+    set_field(
       "backup",
       `{"kind": "furnace", "efficiency": 0.8, "capacity_w": 7000, "lockout_c": -10}`,
     )
-    add_to_system("prices", `{"electricity_per_kwh": 0.2, "fuel_per_kwh": 0.09}`)
+    set_field("prices", `{"electricity_per_kwh": 0.2, "fuel_per_kwh": 0.09}`)
     shorten_compressor_map()
-    write_file("h.csv", "outdoor_c,hours\n-25,12\n-15,160\n-10,390\n0,1350\n10,1380\n20,1900\n")
+    set_hours("-25,12\n-15,160\n-10,390\n0,1350\n10,1380\n20,1900\n")
     expect run() == golden("furnace_with_unsolved_hours.txt", exit_code: 1)
     expect json_field("economic_changeover") == `{"outdoor_c":5.1,"status":"at_or_below"}`
 
-    change_file("s.json", "0.09", "0.01")
+    set_number("prices.fuel_per_kwh", 0.01)
     expect json_field("economic_changeover") == `{"outdoor_c":null,"status":"unknown"}`
   })
 }
 
 test "with cheap enough fuel there's no changeover" with scenarios {
   with_example(() => {
-    add_to_system("backup", `{"kind": "furnace", "efficiency": 1, "capacity_w": 5000}`)
-    add_to_system("prices", `{"electricity_per_kwh": 0.4, "fuel_per_kwh": 0.04}`)
-    write_file("h.csv", "outdoor_c,hours\n-25,12\n-10,390\n-8,200\n5,1420\n")
+    set_field("backup", `{"kind": "furnace", "efficiency": 1, "capacity_w": 5000}`)
+    set_field("prices", `{"electricity_per_kwh": 0.4, "fuel_per_kwh": 0.04}`)
+    set_hours("-25,12\n-10,390\n-8,200\n5,1420\n")
     expect run() == golden("small_furnace_with_cheap_fuel.txt")
     expect json_field("economic_changeover") == `{"outdoor_c":null,"status":"none"}`
   })
 }
 
-// The map then starts at evaporating at -20 °C, and the envelope still at -25 °C.
-fn remove_coldest_column() {
-  change_file("c.csv", "-25,20,59.3,1170\n-25,30,57.4,1315\n-25,40,55.1,1435\n", "")
-}
-
-fn set_small_outdoor_and_large_indoor_coil() {
-  change_file("s.json", `"ua_w_k": 1300`, `"ua_w_k": 300`)
-  change_file("s.json", `800, "airflow_m3_h": 1700`, `1600, "airflow_m3_h": 3000`)
-}
-
 test "an answer with only off between it and a colder unsolved range is a bound" with scenarios {
   with_example(() => {
-    change_file("s.json", `"heat_loss_w_k": 250`, `"heat_loss_w_k": 100`)
-    write_envelope([
+    set_number("house.heat_loss_w_k", 100.0)
+    set_envelope([
       (-25.0, 20.0, 40.0),
       (-20.0, 33.0, 50.0),
       (-10.0, 33.0, 60.0),
       (15.0, 33.0, 60.0),
     ])
-    write_file("h.csv", "outdoor_c,hours\n0,1000\n")
+    set_hours("0,1000\n")
     expect run().stdout.starts_with("Balance point: -20.0 °C. Below it")
 
     remove_coldest_column()
     expect run() == golden("off_then_unsolved.txt")
     expect json_field("balance_point") == `{"status":"at_or_below","outdoor_c":-13.3,"limit":null}`
 
-    add_to_system("backup", `{"kind": "furnace", "efficiency": 0.92, "lockout_c": -10}`)
-    add_to_system("prices", `{"electricity_per_kwh": 0.11, "fuel_per_kwh": 0.08}`)
-    write_file("h.csv", "outdoor_c,hours\n-18,40\n0,1000\n")
+    set_field("backup", `{"kind": "furnace", "efficiency": 0.92, "lockout_c": -10}`)
+    set_field("prices", `{"electricity_per_kwh": 0.11, "fuel_per_kwh": 0.08}`)
+    set_hours("-18,40\n0,1000\n")
     expect run() == golden("off_then_unsolved_with_a_furnace.txt")
     expect json_field("economic_changeover") == `{"outdoor_c":-13.3,"status":"at_or_below"}`
   })
@@ -530,9 +469,9 @@ test "an answer with the pump running below it is known, whatever is colder stil
   with_example(() => {
     set_small_outdoor_and_large_indoor_coil()
     remove_coldest_column()
-    add_to_system("backup", `{"kind": "furnace", "efficiency": 0.92}`)
-    add_to_system("prices", `{"electricity_per_kwh": 0.11, "fuel_per_kwh": 0.08}`)
-    write_file("h.csv", "outdoor_c,hours\n-5,761\n0,1350\n")
+    set_field("backup", `{"kind": "furnace", "efficiency": 0.92}`)
+    set_field("prices", `{"electricity_per_kwh": 0.11, "fuel_per_kwh": 0.08}`)
+    set_hours("-5,761\n0,1350\n")
     expect run() == golden("short_then_unsolved.txt")
   })
 }
@@ -557,7 +496,7 @@ test "an odd row's own balance doesn't start a pump whose warmest one is off" wi
   with_example(() => {
     // The odd row's balance is inside this envelope, near its cold end.
     set_small_outdoor_and_large_indoor_coil()
-    write_envelope([
+    set_envelope([
       (-25.0, 20.0, 40.0),
       (-20.0, 20.0, 50.0),
       (-19.0, 33.0, 50.0),
@@ -572,10 +511,10 @@ test "an odd row's own balance doesn't start a pump whose warmest one is off" wi
 test "an odd row's balance outside the envelope doesn't stop a pump, though it's warmer"
     with scenarios {
   with_example(() => {
-    change_file("s.json", `"ua_w_k": 1300`, `"ua_w_k": 200`)
-    change_file("s.json", `"ua_w_k": 800`, `"ua_w_k": 400`)
-    write_envelope([(-25.0, 20.0, 45.0), (15.0, 20.0, 45.0)])
-    write_file("h.csv", "outdoor_c,hours\n1,1\n1.5,1\n")
+    set_number("outdoor_coil.ua_w_k", 200.0)
+    set_number("indoor_coil.ua_w_k", 400.0)
+    set_envelope([(-25.0, 20.0, 45.0), (15.0, 20.0, 45.0)])
+    set_hours("1,1\n1.5,1\n")
     smooth = split_off_table(run().stdout).0
     expect smooth.map(cells => cells[9]) == ["pump alone", "pump alone"]
 
@@ -586,17 +525,17 @@ test "an odd row's balance outside the envelope doesn't stop a pump, though it's
 
 test "a furnace needs an efficiency that's a fraction, and a price for its fuel" with scenarios {
   with_example(() => {
-    add_to_system("backup", `{"kind": "furnace", "efficiency": 92}`)
-    add_to_system("prices", `{"electricity_per_kwh": 0.3, "fuel_per_kwh": 0.077}`)
+    set_field("backup", `{"kind": "furnace", "efficiency": 92}`)
+    set_field("prices", `{"electricity_per_kwh": 0.3, "fuel_per_kwh": 0.077}`)
     expect run() == refused(`s.json: "backup.efficiency": must be from 0.1 to 1`)
-    change_file("s.json", ": 92", ": 0.92")
-    change_file("s.json", `, "fuel_per_kwh": 0.077`, "")
+    set_number("backup.efficiency", 0.92)
+    set_field("prices", `{"electricity_per_kwh": 0.3}`)
     expect run() == refused(`s.json: "prices.fuel_per_kwh": is needed for a furnace`)
   })
 }
 
 fn run_in_bands(width: Int, rows: Str) -> CommandResult {
-  write_file("h.csv", "outdoor_c,hours\n" + rows)
+  set_hours(rows)
   run("--band {width}")
 }
 
@@ -617,11 +556,11 @@ test "a band holds its start and not its end, and needs some hours" with scenari
 
 test "bands average the backup's heat and the unmet heat" with scenarios {
   with_example(() => {
-    add_to_system(
+    set_field(
       "backup",
       `{"kind": "furnace", "efficiency": 0.92, "capacity_w": 8000, "lockout_c": -5}`,
     )
-    add_to_system("prices", `{"electricity_per_kwh": 0.3, "fuel_per_kwh": 0.09}`)
+    set_field("prices", `{"electricity_per_kwh": 0.3, "fuel_per_kwh": 0.09}`)
     rows = "-24.2,3\n-22.6,5\n-19.4,14\n-16.2,33\n-13.4,91\n"
       + "-11.8,127\n-4.6,402\n-0.6,655\n1.4,713\n4.2,771\n"
     expect run_in_bands(5, rows) == golden("bands_with_a_furnace.txt")
@@ -707,10 +646,15 @@ fn Variation.bottom_c(self) -> F64 {
 }
 
 fn Variation.write_files(self) {
-  change_file("s.json", `"heat_loss_w_k": 250`, `"heat_loss_w_k": ` + "{@heat_loss_w_k()}")
-  set_superheat(@superheat_k())
-  change_file("s.json", ": 60 ", ": {@top_c()} ")
-  change_file("s.json", ": 20,", ": {@bottom_c()},")
+  set_number("house.heat_loss_w_k", @heat_loss_w_k())
+  set_number("superheat_k", @superheat_k())
+  (bottom_c, top_c) = (@bottom_c(), @top_c())
+  set_envelope([
+    (-25.0, bottom_c, 40.0),
+    (-10.0, bottom_c, top_c),
+    (10.0, bottom_c, top_c),
+    (15.0, 30.0, top_c),
+  ])
   if @has_short_table { shorten_refrigerant_table() }
 }
 
@@ -844,17 +788,14 @@ fn Offer.lockout_c(self) -> F64 { [-100.0, -10.0, 2.05, 30.0][@lockout] }
 fn Offer.fuel_per_kwh(self) -> F64 { [0.065, 0.0, 0.075, 0.2][@fuel_price] }
 
 fn Offer.write_files(self) {
-  var backup = `"capacity_w": ` + "{@capacity_w()}" + `, "lockout_c": ` + "{@lockout_c()}"
-  var prices = `"electricity_per_kwh": ` + "{offer_electricity_price}"
+  set_field("backup", if @is_furnace { `{"kind": "furnace"}` } else { `{"kind": "electric"}` })
+  set_number("backup.capacity_w", @capacity_w())
+  set_number("backup.lockout_c", @lockout_c())
+  set_number("prices.electricity_per_kwh", offer_electricity_price)
   if @is_furnace {
-    backup += `, "kind": "furnace", "efficiency": ` + "{offer_efficiency}"
-    prices += `, "fuel_per_kwh": ` + "{@fuel_per_kwh()}"
-  } else {
-    backup += `, "kind": "electric"`
+    set_number("backup.efficiency", offer_efficiency)
+    set_number("prices.fuel_per_kwh", @fuel_per_kwh())
   }
-
-  add_to_system("backup", "\{{backup}}")
-  add_to_system("prices", "\{{prices}}")
 }
 
 // Works out a row's group and supply from what's printed for the pump with no `backup`.
@@ -948,9 +889,9 @@ test "a backup and prices change the report as a plain model says" (
   set_time_limit(120s)
   with_example(() => {
     variation.write_files()
-    var hours = "outdoor_c,hours\n"
+    var hours = ""
     for tenths in -255..=175 { hours += "{F64(tenths) / 10.0},{tenths.floor_mod(3)}\n" }
-    write_file("h.csv", hours)
+    set_hours(hours)
     plain = Printed.of(run_with_json())
 
     offer.write_files()
@@ -1023,12 +964,12 @@ test "bands change just that table, as a plain model says" (
   with_example(() => {
     variation.write_files()
     if offer is some(chosen) { chosen.write_files() }
-    var hours = "outdoor_c,hours\n"
+    var hours = ""
     for halves in -60..=70 {
       hours += "{F64(halves) / 2.0},{F64(halves.floor_mod(7)) / 4.0}\n"
     }
 
-    write_file("h.csv", hours)
+    set_hours(hours)
 
     (plain, banded) = (run(), run("--band {width}"))
     (plain_table, plain_rest) = split_off_table(plain.stdout)
