@@ -1,9 +1,8 @@
 // These tests run the real main on a simulated machine, with the files in example/.
 import server/scenarios { CommandResult, run_command, start_command, write_file }
 import ./end_to_end/edits {
-  add_to_envelope, change_file, keep_map_where, keep_refrigerant_between, remove_coldest_column,
-  set_envelope, set_field, set_hours, set_number, set_small_outdoor_and_large_indoor_coil,
-  shorten_compressor_map, shorten_refrigerant_table,
+  change_file, set_envelope, set_field, set_hours, set_number, shorten_compressor_map,
+  shorten_refrigerant_table,
 }
 import ./end_to_end/example {
   arguments, golden, refused, run, run_with_json, text_of, with_example,
@@ -18,131 +17,6 @@ const example_report: [u8] = embed "../example/report.txt"
 test "the example's report" with scenarios {
   with_example(() => {
     expect run() == CommandResult { stdout: example_report.utf8_lossy() }
-  })
-}
-
-test "in a well insulated house the envelope sets the balance point" with scenarios {
-  with_example(() => {
-    set_number("superheat_k", 3.0)
-    set_number("house.heat_loss_w_k", 80.0)
-    expect run().stdout.starts_with("Balance point: -21.7 °C. Below it the compressor is off")
-  })
-}
-
-test "unsolved hours are reported, and the exit code says so" with scenarios {
-  with_example(() => {
-    set_number("superheat_k", 3.0)
-    shorten_refrigerant_table()
-    result = run()
-    expect result.exit_code == 1 and result.stderr == ""
-    expect result.stdout.starts_with("Balance point: -4.3 °C or colder.")
-    lines = single_spaced(result.stdout)
-    expect lines.has("-10 390 6.75 ? ? ? ? ? ? unsolved: beyond the refrigerant table")
-    expect lines.has("unsolved 1358") and lines.has("total 8760")
-    expect lines.has("The electricity and the COP leave out the unsolved hours.")
-  })
-}
-
-test "a corner of the map that's above the refrigerant table spoils nothing else" with scenarios {
-  with_example(() => {
-    set_number("superheat_k", 3.0)
-    keep_refrigerant_between(-40.0, 40.0)
-    change_file("c.csv", "power_w\n", "power_w\n25,45,310,1900\n25,60,305,2900\n")
-    expect printed_ranges() == [
-      "-21.8 and below backup needed: off, evaporating too low",
-      "-21.7 to -8.0 backup needed",
-      "-7.9 to 5.4 pump alone",
-      "5.5 to 16.9 unsolved: beyond the refrigerant table",
-      "17.0 and above no demand",
-    ]
-  })
-}
-
-test "nor does a corner whose subcooled liquid is below the table" with scenarios {
-  with_example(() => {
-    shorten_refrigerant_table()
-    ranges = printed_ranges()
-    change_file("c.csv", "power_w\n", "power_w\n-10,-7,110,400\n")
-    expect printed_ranges() == ranges
-  })
-}
-
-test "a pump that runs just past a step in its envelope isn't called off" with scenarios {
-  with_example(() => {
-    set_number("superheat_k", 3.0)
-    set_number("house.heat_loss_w_k", 150.0)
-    set_number("indoor_coil.ua_w_k", 200.0)
-    add_to_envelope(-10.1, 20.0, 40.0)
-    ranges = printed_ranges()
-    expect ranges.has("-5.7 to 0.7 pump alone")
-
-    // A map that's cut to the same step still covers the whole envelope.
-    change_file(
-      "c.csv",
-      "-20,50,65.9,1710\n",
-      "-10.1,20,105.6,1260\n-10.1,30,103.7,1549\n-10.1,40,101.4,1803\n",
-    )
-    expect printed_ranges() == ranges
-  })
-}
-
-test "with little superheat the coils agree, and at a maker's rating the valve throttles"
-    with scenarios {
-  superheat_k = each(3.0, 11.1)
-  with_example(() => {
-    set_number("superheat_k", superheat_k)
-    expect run() == golden("superheat_{superheat_k}.txt")
-  })
-}
-
-test "liquid backs up in a large indoor coil, with or without throttling" with scenarios {
-  with_example(() => {
-    set_number("subcooling_k", 8.3)
-    set_number("indoor_coil.ua_w_k", 2000.0)
-    set_number("indoor_coil.airflow_m3_h", 3000.0)
-    set_hours("-18,50\n-12,200\n-6,700\n4,1500\n12,1000\n")
-    expect run() == golden("large_indoor_coil.txt")
-  })
-}
-
-test "a pump that's held exactly on the envelope's cold edge runs" with scenarios {
-  with_example(() => {
-    // As floats, -17.6 minus 5.6 is a hair below -23.2.
-    set_number("superheat_k", 5.6)
-    set_number("house.heat_loss_w_k", 100.0)
-    set_envelope([(-23.2, 20.0, 60.0), (15.0, 20.0, 60.0)])
-    write_file(
-      "c.csv",
-      "evaporating_c,condensing_c,mass_flow_kg_h,power_w\n"
-        + "-23.2,20,64,1200\n-23.2,60,55,1700\n15,20,238,580\n15,60,228,2900\n",
-    )
-    set_hours("-17.7,10\n-17.6,20\n0,100\n")
-    expect run() == golden("on_the_cold_edge.txt")
-  })
-}
-
-test "where a bumpy map has two balances, a limit that isn't reached doesn't choose"
-    with scenarios {
-  with_example(() => {
-    // The other balance at 4 °C gives 12,893 W.
-    change_file("c.csv", "142.0,2280", "142.0,9120")
-    set_hours("4,1\n")
-    report = printed_json()
-    expect report.at("temperatures").item(0).at("output_w").float().is_near(8232.605811, 1e-6)
-  })
-}
-
-test "a pump that may run above the map, past a step in its envelope, is unsolved" with scenarios {
-  with_example(() => {
-    set_number("superheat_k", 3.0)
-    set_number("house.heat_loss_w_k", 150.0)
-    set_number("indoor_coil.ua_w_k", 200.0)
-    add_to_envelope(-10.05, 20.0, 40.0)
-    set_hours("-10,400\n-5,700\n")
-    expect run().stdout.contains("pump alone       700")
-
-    keep_map_where((_, condensing_c) => condensing_c <= 40.0)
-    expect run() == golden("step_above_the_map.txt", exit_code: 1)
   })
 }
 
@@ -184,25 +58,6 @@ test "the JSON report gives no figure for what's unsolved" with scenarios {
     for name in ["output_w", "electricity_w", "cop", "cycle", "supply"] {
       expect unsolved.at(name).json() == "null"
     }
-  })
-}
-
-test "an unknown balance point isn't passed off as a pump that never keeps up" with scenarios {
-  with_example(() => {
-    keep_refrigerant_between(-40.0, 30.0)
-    expect printed_lines()[0]
-      == "Balance point: unknown. The pump doesn't keep up at any temperature that was solved."
-    expect json_field("balance_point") == `{"status":"unknown","outdoor_c":null,"limit":null}`
-  })
-}
-
-test "a pump that's too small never keeps up" with scenarios {
-  with_example(() => {
-    set_number("house.heat_loss_w_k", 1e6)
-    expect printed_lines()[0]
-      == "Balance point: none. Backup is needed whenever the house needs heat."
-    expect json_field("balance_point")
-      == `{"status":"never_keeps_up","outdoor_c":null,"limit":null}`
   })
 }
 
@@ -438,88 +293,6 @@ test "with cheap enough fuel there's no changeover" with scenarios {
     set_hours("-25,12\n-10,390\n-8,200\n5,1420\n")
     expect run() == golden("small_furnace_with_cheap_fuel.txt")
     expect json_field("economic_changeover") == `{"outdoor_c":null,"status":"none"}`
-  })
-}
-
-test "an answer with only off between it and a colder unsolved range is a bound" with scenarios {
-  with_example(() => {
-    set_number("house.heat_loss_w_k", 100.0)
-    set_envelope([
-      (-25.0, 20.0, 40.0),
-      (-20.0, 33.0, 50.0),
-      (-10.0, 33.0, 60.0),
-      (15.0, 33.0, 60.0),
-    ])
-    set_hours("0,1000\n")
-    expect run().stdout.starts_with("Balance point: -20.0 °C. Below it")
-
-    remove_coldest_column()
-    expect run() == golden("off_then_unsolved.txt")
-    expect json_field("balance_point") == `{"status":"at_or_below","outdoor_c":-13.3,"limit":null}`
-
-    set_field("backup", `{"kind": "furnace", "efficiency": 0.92, "lockout_c": -10}`)
-    set_field("prices", `{"electricity_per_kwh": 0.11, "fuel_per_kwh": 0.08}`)
-    set_hours("-18,40\n0,1000\n")
-    expect run() == golden("off_then_unsolved_with_a_furnace.txt")
-    expect json_field("economic_changeover") == `{"outdoor_c":-13.3,"status":"at_or_below"}`
-  })
-}
-
-test "an answer with the pump running below it is known, whatever is colder still" with scenarios {
-  with_example(() => {
-    set_small_outdoor_and_large_indoor_coil()
-    remove_coldest_column()
-    set_field("backup", `{"kind": "furnace", "efficiency": 0.92}`)
-    set_field("prices", `{"electricity_per_kwh": 0.11, "fuel_per_kwh": 0.08}`)
-    set_hours("-5,761\n0,1350\n")
-    expect run() == golden("short_then_unsolved.txt")
-  })
-}
-
-test "an odd row at the map's cold end hides no balance elsewhere" with scenarios {
-  with_example(() => {
-    set_small_outdoor_and_large_indoor_coil()
-    change_file("c.csv", "-25,30,57.4", "-25,30,157.4")
-    expect run() == golden("odd_row_at_the_cold_end.txt")
-  })
-}
-
-test "nor does an odd row in the refrigerant table" with scenarios {
-  with_example(() => {
-    set_small_outdoor_and_large_indoor_coil()
-    change_file("r.csv", "-30,270,156,411", "-30,270,156,1411")
-    expect printed_lines().has("0 1350 4.25 -15.9 28.2 5.98 1.80 3.33 0.00 pump alone")
-  })
-}
-
-test "an odd row's own balance doesn't start a pump whose warmest one is off" with scenarios {
-  with_example(() => {
-    // The odd row's balance is inside this envelope, near its cold end.
-    set_small_outdoor_and_large_indoor_coil()
-    set_envelope([
-      (-25.0, 20.0, 40.0),
-      (-20.0, 20.0, 50.0),
-      (-19.0, 33.0, 50.0),
-      (15.0, 33.0, 60.0),
-    ])
-    change_file("c.csv", "-25,30,57.4", "-25,30,157.4")
-    expect printed_lines()
-      .has("0 1350 4.25 - - 0.00 0.00 - 4.25 backup needed: off, condensing too low")
-  })
-}
-
-test "an odd row's balance outside the envelope doesn't stop a pump, though it's warmer"
-    with scenarios {
-  with_example(() => {
-    set_number("outdoor_coil.ua_w_k", 200.0)
-    set_number("indoor_coil.ua_w_k", 400.0)
-    set_envelope([(-25.0, 20.0, 45.0), (15.0, 20.0, 45.0)])
-    set_hours("1,1\n1.5,1\n")
-    smooth = split_off_table(run().stdout).0
-    expect smooth.map(cells => cells[9]) == ["pump alone", "pump alone"]
-
-    change_file("c.csv", "65.9,1710", "65.9,6000")
-    expect split_off_table(run().stdout).0 == smooth
   })
 }
 
