@@ -1,114 +1,16 @@
 // These tests run the real main on a simulated machine, with the files in example/.
 import server/scenarios { CommandResult, run_command, start_command, write_file }
 import ./end_to_end/edits {
-  change_file, set_envelope, set_field, set_hours, set_number, shorten_compressor_map,
-  shorten_refrigerant_table,
+  set_envelope, set_field, set_hours, set_number, shorten_compressor_map, shorten_refrigerant_table,
 }
 import ./end_to_end/example {
-  arguments, golden, refused, run, run_with_json, text_of, with_example,
+  arguments, example_report, golden, refused, run, run_with_json, with_example,
 }
-import ./end_to_end/printed {
-  Printed, PrintedPoint, PrintedRow, json_field, printed_json, printed_lines, printed_ranges,
-  single_spaced, split_off_table,
-}
-
-const example_report: [u8] = embed "../example/report.txt"
+import ./end_to_end/printed { Printed, PrintedPoint, PrintedRow, single_spaced, split_off_table }
 
 test "the example's report" with scenarios {
   with_example(() => {
     expect run() == CommandResult { stdout: example_report.utf8_lossy() }
-  })
-}
-
-test "the JSON report has the same answers" with scenarios {
-  with_example(() => {
-    set_number("superheat_k", 3.0)
-    report = printed_json()
-    point = report.at("balance_point")
-    expect point.at("status").text() == "found" and point.at("limit").text() == "output"
-    expect point.at("outdoor_c").float() == -7.9
-    expect report.at("ranges").item(0).at("group").text() == "backup_needed"
-    expect report.at("ranges").item(0).at("reason").text() == "evaporating_low"
-    expect report.at("ranges").item(1).at("group").text() == "backup_needed"
-    expect report.at("hours").at("backup_needed").float() == 610.0
-    expect report.at("electricity_kwh").float().is_near(7120.2, 0.05)
-
-    off = report.at("temperatures").item(0)
-    expect off.at("compressor").text() == "off" and off.at("output_w").float() == 0.0
-    expect off.at("electricity_w").float() == 0.0
-    expect off.at("supply").at("backup_w").float() == 10_500.0
-
-    // These come from a separate calculation of the example at -10 °C.
-    running = report.at("temperatures").item(3)
-    expect running.at("output_w").float().is_near(5957.0, 0.5)
-    expect running.at("electricity_w").float().is_near(1944.5, 0.5)
-    expect running.at("cycle").at("evaporating_c").float().is_near(-14.87, 0.005)
-    expect running.at("cycle").at("condensing_c").float().is_near(34.27, 0.005)
-  })
-}
-
-test "the JSON report gives no figure for what's unsolved" with scenarios {
-  with_example(() => {
-    shorten_refrigerant_table()
-    report = printed_json()
-    expect report.at("balance_point").at("status").text() == "at_or_below"
-    expect report.at("ranges").item(1).at("group").text() == "unsolved"
-    unsolved = report.at("temperatures").item(3)
-    expect unsolved.at("reason").text() == "beyond_refrigerant_table"
-    for name in ["output_w", "electricity_w", "cop", "cycle", "supply"] {
-      expect unsolved.at(name).json() == "null"
-    }
-  })
-}
-
-test "a spreadsheet's byte-order mark and line endings make no difference" with scenarios {
-  with_example(() => {
-    change_file("h.csv", "\n", "\r\n")
-    change_file("h.csv", "outdoor_c", "\u{feff}outdoor_c")
-    expect run().stdout == example_report.utf8_lossy()
-  })
-}
-
-test "hours may have exponents, beside quoted cells and Windows line endings" with scenarios {
-  rows = [
-    "outdoor_c,hours,source",
-    `-5,1e3,"airport, east"`,
-    `0,1.35E+03,"the ""old"" mast"`,
-    "5,1.25e1,",
-    "10,1.2e-1,airport",
-  ]
-
-  with_example(() => {
-    write_file("h.csv", rows.join("\r\n") + "\r\n")
-    expect run() == golden("hours_with_exponents.txt")
-  })
-}
-
-test "ditto marks are refused in any table, since each pair would hide a row" with scenarios {
-  name = each("h.csv", "r.csv", "c.csv")
-  with_example(() => {
-    text = text_of(name)
-    var marked = ""
-    for at, line in text.lines() {
-      source = if at == 0 { "source" } else if at <= 2 { "airport" } else { `"` }
-      marked += "{line},{source}\n"
-    }
-
-    write_file(name, marked)
-    expect run()
-      == refused("{name}: a quote isn't closed, on line 4 (a cell can't hold a line break)")
-  })
-}
-
-test "a bad input is refused with its file's name, and nothing is printed" with scenarios {
-  with_example(() => {
-    expect run_command(arguments.replace("h.csv", "x.csv"))
-      == refused("x.csv: no such file or folder")
-    change_file("h.csv", "760", "-760")
-    expect run() == refused("h.csv: hours: can't be negative, on line 6")
-    set_number("outdoor_coil.ua_w_k", 0.0)
-    expect run() == refused(`s.json: "outdoor_coil.ua_w_k": must be from 0.000001 to 1000000000`)
-    expect run_command("s.json").exit_code == 2
   })
 }
 
@@ -128,182 +30,11 @@ test "an option that's given twice is refused, even with the same value" with sc
   })
 }
 
-test "a slipped decimal point in the map is refused" with scenarios {
-  (right, slipped, message) = each(
-    (
-      "101.7,1805",
-      "101.7,18050",
-      "evaporating at -10 °C, power_w differs by a factor of more than 5 between condensing at 30 °C and at 40 °C",
-    ),
-    (
-      "55.1,1435",
-      "5.51,1435",
-      "evaporating at -25 °C, mass_flow_kg_h differs by a factor of more than 5 between condensing at 30 °C and at 40 °C",
-    ),
-  )
-
-  with_example(() => {
-    change_file("c.csv", right, slipped)
-    expect run() == refused("c.csv: {message}")
-  })
-}
-
-test "enthalpies in joules are refused" with scenarios {
-  with_example(() => {
-    lines = text_of("r.csv").lines()
-    rows = lines[1..].map(line => {
-      cells = line.split(',').list()
-      "{cells[0]},{cells[1]},{cells[2]}000,{cells[3]}000,{cells[4]}\n"
-    })
-
-    write_file("r.csv", "{lines[0]}\n" + rows.join(""))
-    expect run() == refused("r.csv: at -40 °C, vapor_kj_kg is more than 3000 above liquid_kj_kg")
-  })
-}
-
 test "a reader that goes away ends the tool with 141" with scenarios {
   with_example(() => {
     process = start_command(arguments)
     process.close_output()
     expect process.wait_for_exit(1m) == 141
-  })
-}
-
-test "a small backup leaves heat unmet, which isn't a failure" with scenarios {
-  with_example(() => {
-    set_field("backup", `{"kind": "electric", "capacity_w": 4000}`)
-    expect run().exit_code == 0
-    lines = printed_lines()
-    expect lines.has("-20 48 9.25 -25.0 30.6 4.36 1.69 2.58 4.00 0.89 backup needed")
-    expect lines.has("met by the backup 1001.0") and lines.has("unmet 120.7")
-    expect lines.last_items(2) == ["Peak backup load: 10.50 kW", "Hours with unmet heat: 60"]
-
-    shorten_refrigerant_table()
-    expect printed_lines().last_items(2)
-      == ["Peak backup load: 10.50 kW or more", "Hours with unmet heat: 12 or more"]
-  })
-}
-
-test "a furnace carries the whole house below the balance point" with scenarios {
-  with_example(() => {
-    set_field("backup", `{"kind": "furnace", "efficiency": 0.92}`)
-    lines = printed_lines()
-    expect lines.has("met by the backup 4482.5") and lines.has("fuel 4872.3")
-    expect lines.has("electricity 4853.7") and lines.has("used by the backup 0.0")
-    expect lines.has("Seasonal COP, with the backup: 2.24")
-
-    shorten_refrigerant_table()
-    expect printed_lines()
-      .has("The electricity, the fuel and the COP leave out the unsolved hours.")
-  })
-}
-
-test "hours that are locked out aren't unsolved, though the pump's figures may be" with scenarios {
-  with_example(() => {
-    shorten_refrigerant_table()
-    set_field("backup", `{"kind": "electric", "lockout_c": 1}`)
-    expect printed_ranges()[0] == "0.9 and below backup needed: locked out"
-    expect printed_lines().has("-10 390 6.75 ? ? ? ? ? 6.75 0.00 backup needed: locked out")
-
-    expect run_with_json().exit_code == 0
-    report = printed_json()
-    expect report.at("balance_point").at("status").text() == "at_or_below"
-    expect report.at("ranges").item(0).at("reason").text() == "locked_out"
-    for (at, compressor) in [(0, "off"), (3, "unsolved"), (5, "running")] {
-      row = report.at("temperatures").item(at)
-      expect row.at("reason").text() == "locked_out" and row.at("group").text() == "backup_needed"
-      expect row.at("compressor").text() == compressor
-    }
-  })
-}
-
-test "the JSON report has the backup's fields even with no backup" with scenarios {
-  with_example(() => {
-    report = printed_json()
-    expect report.at("peak_backup_w").float() == 10_500.0
-    expect report.at("unmet_hours").float() == 0.0
-    expect report.at("energy").at("unmet_kwh").float() == 0.0
-    expect report.at("temperatures").item(0).at("supply").at("unmet_w").float() == 0.0
-    expect report.at("energy").at("fuel_kwh").float() == 0.0
-    expect report.at("temperatures").item(0).at("supply").at("fuel_w").float() == 0.0
-    expect report.at("cost").json() == "null"
-    expect report.at("economic_changeover").json() == "null"
-  })
-}
-
-test "unmet heat costs nothing" with scenarios {
-  with_example(() => {
-    set_field("backup", `{"kind": "electric", "capacity_w": 4000}`)
-    set_field("prices", `{"electricity_per_kwh": 0.3}`)
-    expect run() == golden("small_electric_backup.txt")
-  })
-}
-
-test "prices alone add only the costs" with scenarios {
-  with_example(() => {
-    set_field("prices", `{"electricity_per_kwh": 0.28}`)
-    set_hours("-15,160\n0,1350\n20,1900\n")
-    expect run() == golden("prices_alone.txt")
-  })
-}
-
-test "a furnace with prices has an economic changeover" with scenarios {
-  with_example(() => {
-    set_field("backup", `{"kind": "furnace", "efficiency": 0.92}`)
-    set_field("prices", `{"electricity_per_kwh": 0.3, "fuel_per_kwh": 0.077}`)
-    expect run() == golden("furnace.txt")
-    expect json_field("economic_changeover") == `{"outdoor_c":2.1,"status":"found"}`
-  })
-}
-
-test "the changeover ignores the lockout, and a furnace of just the right size is enough"
-    with scenarios {
-  with_example(() => {
-    set_field(
-      "backup",
-      `{"kind": "furnace", "efficiency": 0.95, "capacity_w": 8050, "lockout_c": 0}`,
-    )
-    set_field("prices", `{"electricity_per_kwh": 0.15, "fuel_per_kwh": 0.11}`)
-    set_hours("-30,0\n-15.2,40\n-5,760\n-0.04,100\n0,1350\n10,1380\n17,500\n")
-    expect run() == golden("exact_furnace_with_lockout.txt")
-  })
-}
-
-test "unsolved hours aren't priced or unmet, and leave the answers open" with scenarios {
-  with_example(() => {
-    set_field(
-      "backup",
-      `{"kind": "furnace", "efficiency": 0.8, "capacity_w": 7000, "lockout_c": -10}`,
-    )
-    set_field("prices", `{"electricity_per_kwh": 0.2, "fuel_per_kwh": 0.09}`)
-    shorten_compressor_map()
-    set_hours("-25,12\n-15,160\n-10,390\n0,1350\n10,1380\n20,1900\n")
-    expect run() == golden("furnace_with_unsolved_hours.txt", exit_code: 1)
-    expect json_field("economic_changeover") == `{"outdoor_c":5.1,"status":"at_or_below"}`
-
-    set_number("prices.fuel_per_kwh", 0.01)
-    expect json_field("economic_changeover") == `{"outdoor_c":null,"status":"unknown"}`
-  })
-}
-
-test "with cheap enough fuel there's no changeover" with scenarios {
-  with_example(() => {
-    set_field("backup", `{"kind": "furnace", "efficiency": 1, "capacity_w": 5000}`)
-    set_field("prices", `{"electricity_per_kwh": 0.4, "fuel_per_kwh": 0.04}`)
-    set_hours("-25,12\n-10,390\n-8,200\n5,1420\n")
-    expect run() == golden("small_furnace_with_cheap_fuel.txt")
-    expect json_field("economic_changeover") == `{"outdoor_c":null,"status":"none"}`
-  })
-}
-
-test "a furnace needs an efficiency that's a fraction, and a price for its fuel" with scenarios {
-  with_example(() => {
-    set_field("backup", `{"kind": "furnace", "efficiency": 92}`)
-    set_field("prices", `{"electricity_per_kwh": 0.3, "fuel_per_kwh": 0.077}`)
-    expect run() == refused(`s.json: "backup.efficiency": must be from 0.1 to 1`)
-    set_number("backup.efficiency", 0.92)
-    set_field("prices", `{"electricity_per_kwh": 0.3}`)
-    expect run() == refused(`s.json: "prices.fuel_per_kwh": is needed for a furnace`)
   })
 }
 

@@ -8,6 +8,7 @@ const example_compressor: [u8] = embed "../../example/compressor.csv"
 const example_hours: [u8] = embed "../../example/hours.csv"
 const golden_reports = embed "../../golden/"
 
+pub const example_report: [u8] = embed "../../example/report.txt"
 pub const arguments = "s.json --refrigerant r.csv --compressor c.csv --hours h.csv"
 
 pub fn with_example(scene: fn()) {
