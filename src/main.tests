@@ -1,12 +1,11 @@
 // These tests run the real main on a simulated machine, with the files in example/.
 import server/scenarios { CommandResult, run_command, start_command, write_file }
-import ./end_to_end/edits {
-  set_envelope, set_field, set_hours, set_number, shorten_compressor_map, shorten_refrigerant_table,
-}
+import ./end_to_end/edits { set_field, set_hours, shorten_compressor_map }
 import ./end_to_end/example {
   arguments, example_report, golden, refused, run, run_with_json, with_example,
 }
-import ./end_to_end/printed { Printed, PrintedPoint, PrintedRow, single_spaced, split_off_table }
+import ./end_to_end/printed { Printed, PrintedRow, single_spaced, split_off_table }
+import ./end_to_end/variations { Offer, Variation }
 
 test "the example's report" with scenarios {
   with_example(() => {
@@ -127,292 +126,6 @@ test "bands change nothing in the JSON, and are in the help" with scenarios {
   with_example(() => {
     expect run("--json --band 50") == run_with_json()
     expect run_command("--help").stdout.contains("--band N")
-  })
-}
-
-type Choice = Int where 0 <= it <= 3
-
-// Changes to the example that between them reach every group and every kind of balance point.
-data Variation {
-  heat_loss: Choice,
-  superheat: Choice,
-  top: Choice,
-  has_high_bottom: Bool,
-  has_short_table: Bool,
-}
-
-fn Variation.heat_loss_w_k(self) -> F64 { [250.0, 80.0, 600.0, 1e6][@heat_loss] }
-fn Variation.superheat_k(self) -> F64 { [3.0, 0.0, 5.0, 30.0][@superheat] }
-fn Variation.top_c(self) -> F64 { [60.0, 42.0, 36.0, 30.0][@top] }
-
-fn Variation.bottom_c(self) -> F64 {
-  if @has_high_bottom { min(38.0, @top_c()) } else { 20.0 }
-}
-
-fn Variation.write_files(self) {
-  set_number("house.heat_loss_w_k", @heat_loss_w_k())
-  set_number("superheat_k", @superheat_k())
-  (bottom_c, top_c) = (@bottom_c(), @top_c())
-  set_envelope([
-    (-25.0, bottom_c, 40.0),
-    (-10.0, bottom_c, top_c),
-    (10.0, bottom_c, top_c),
-    (15.0, 30.0, top_c),
-  ])
-  if @has_short_table { shorten_refrigerant_table() }
-}
-
-fn expect_rules_of_row(row: PrintedRow, variation: Variation) {
-  expect row.demand_w == variation.heat_loss_w_k() * max(17.0 - row.outdoor_c, 0.0)
-  if row.cycle is some(cycle) {
-    (evaporating_c, condensing_c) = (cycle["evaporating_c"], cycle["condensing_c"])
-    top_c = 40.0 + (variation.top_c() - 40.0) * min((evaporating_c + 25.0) / 15.0, 1.0)
-    expect row.compressor == "running"
-    expect -25.0 <= evaporating_c <= 15.0 and 20.0 <= condensing_c <= top_c
-    expect evaporating_c + variation.superheat_k() <= row.outdoor_c
-    expect evaporating_c >= -10.0 or not variation.has_short_table
-  } else {
-    figure: F64? = if row.compressor == "off" { 0.0 } else { none }
-    expect row.output_w == figure and row.electricity_w == figure
-  }
-
-  if row.demand_w > 0.0 and row.compressor == "unsolved" {
-    expect row.group == "unsolved" and row.supply is none
-    return
-  }
-
-  supply = row.supply else panic("only an unsolved row has no supply")
-  backup_w = max(row.demand_w - (row.output_w else 0.0), 0.0)
-  expect supply["backup_w"] == backup_w
-  expect (supply["pump_heat_w"] + backup_w).is_near(row.demand_w, 1e-6)
-  expect (supply["pump_electricity_w"] > 0.0) == (row.demand_w > 0.0 and row.cycle is not none)
-  expect row.group
-    == if row.demand_w == 0.0 {
-      "no_demand"
-    } else if backup_w > 0.0 {
-      "backup_needed"
-    } else {
-      "pump_alone"
-    }
-}
-
-fn expect_rules_of_balance_point(report: Printed) {
-  point = report.balance_point
-  if report.ranges.find_where(range => range.group == "pump_alone") is some(first) {
-    below = report.ranges[..first].last_where(range => {
-      range.group != "backup_needed" or range.reason is none
-    })
-
-    is_known = below?.group != "unsolved"
-    expect point.status == if is_known { "found" } else { "at_or_below" }
-    expect point.outdoor_c == report.ranges[first].from_c
-  } else {
-    is_known = report.ranges.all(range => range.group != "unsolved")
-    expect point.status == if is_known { "never_keeps_up" } else { "unknown" }
-    expect point.outdoor_c is none
-  }
-
-  for row in report.temperatures { expect groups_around(report, row) == [row.group] }
-}
-
-// The groups of the ranges that hold this row's temperature.
-fn groups_around(report: Printed, row: PrintedRow) -> List<Text> {
-  around = report.ranges.filter(
-    range => (range.from_c else -300.0) <= row.outdoor_c <= (range.to_c else 1000.0)
-  )
-  around.map(range => range.group)
-}
-
-fn expect_rules_of_totals(report: Printed) {
-  expect report.hours.size == 4 and report.hours.values().sum() == 8760.0
-  for group, hours in report.hours {
-    expect hours == report.temperatures.filter(row => row.group == group).sum(row => row.hours)
-  }
-
-  energy = report.energy
-  accounted_kwh =
-    energy["pump_heat_kwh"] + energy["backup_heat_kwh"] + energy["unsolved_demand_kwh"]
-  expect accounted_kwh.is_near(energy["demand_kwh"], 1e-9 * energy["demand_kwh"])
-}
-
-fn expect_same_in_text(text: Str, report: Printed) {
-  lines = single_spaced(text)
-  for at, range in report.ranges { expect lines[3 + at].contains(range.group.replace("_", " ")) }
-  for group, hours in report.hours { expect lines.has("{group.replace("_", " ")} {hours}") }
-
-  for at, row in report.temperatures {
-    figures = [row.output_w, row.electricity_w, row.supply?.get("backup_w")].map(
-      figure => if figure is some(watts) { (watts / 1000.0).round_to(2).to_fixed(2) } else { "?" }
-    )
-    cells = lines[report.ranges.size + 6 + at].words().list()
-    expect cells[0] == "{row.outdoor_c}" and cells[1] == "{row.hours}"
-    expect cells[5] == figures[0] and cells[6] == figures[1] and cells[8] == figures[2]
-    expect cells[9..].join(" ").starts_with(row.group.replace("_", " "))
-  }
-
-  energy = report.energy
-  for (label, kwh) in [
-    ("heat demand", energy["demand_kwh"]),
-    ("met by the pump", energy["pump_heat_kwh"]),
-    ("met by the backup", energy["backup_heat_kwh"]),
-    ("unsolved", energy["unsolved_demand_kwh"]),
-    ("electricity", energy["pump_electricity_kwh"] + energy["backup_heat_kwh"]),
-    ("used by the pump", energy["pump_electricity_kwh"]),
-    ("used by the backup", energy["backup_heat_kwh"]),
-  ] {
-    expect lines.has("{label} {kwh.round_to(1).to_fixed(1)}")
-  }
-}
-
-// This goes by what's printed and nothing else, so it also covers how main joins the parts.
-test "the rules hold in both printed reports" (variation: Variation) with scenarios {
-  set_time_limit(120s)
-  with_example(() => {
-    variation.write_files()
-    (as_text, as_json) = (run(), run_with_json())
-    report = Printed.of(as_json)
-    for row in report.temperatures { expect_rules_of_row(row, variation) }
-    expect_rules_of_balance_point(report)
-    expect_rules_of_totals(report)
-    expect_same_in_text(as_text.stdout, report)
-
-    exit_code = if report.hours["unsolved"] > 0.0 { 1 } else { 0 }
-    expect as_text.exit_code == exit_code and as_json.exit_code == exit_code
-  })
-}
-
-// Backups that between them are of both kinds, too small and large enough, and locked out or not.
-data Offer { is_furnace: Bool, capacity: Choice, lockout: Choice, fuel_price: Choice }
-
-const offer_efficiency = 0.8
-const offer_electricity_price = 0.3
-
-fn Offer.capacity_w(self) -> F64 { [1e12, 0.0, 3000.0, 8000.0][@capacity] }
-fn Offer.lockout_c(self) -> F64 { [-100.0, -10.0, 2.05, 30.0][@lockout] }
-fn Offer.fuel_per_kwh(self) -> F64 { [0.065, 0.0, 0.075, 0.2][@fuel_price] }
-
-fn Offer.write_files(self) {
-  set_field("backup", if @is_furnace { `{"kind": "furnace"}` } else { `{"kind": "electric"}` })
-  set_number("backup.capacity_w", @capacity_w())
-  set_number("backup.lockout_c", @lockout_c())
-  set_number("prices.electricity_per_kwh", offer_electricity_price)
-  if @is_furnace {
-    set_number("backup.efficiency", offer_efficiency)
-    set_number("prices.fuel_per_kwh", @fuel_per_kwh())
-  }
-}
-
-// Works out a row's group and supply from what's printed for the pump with no `backup`.
-fn Offer.model_row(self, plain: PrintedRow) -> PrintedRow {
-  is_locked_out = plain.demand_w > 0.0 and plain.outdoor_c < @lockout_c()
-  if plain.group == "unsolved" and not is_locked_out { return plain }
-
-  output_w = plain.output_w else 0.0
-  is_idle = is_locked_out or (@is_furnace and output_w < plain.demand_w)
-  pump_w = if is_idle { 0.0 } else { min(output_w, plain.demand_w) }
-  backup_w = min(plain.demand_w - pump_w, @capacity_w())
-  running_share = if pump_w > 0.0 { pump_w / output_w } else { 0.0 }
-  supply = Map<Text, F64>.of_pairs([
-    ("pump_heat_w", pump_w),
-    ("pump_electricity_w", (plain.electricity_w else 0.0) * running_share),
-    ("backup_w", backup_w),
-    ("unmet_w", plain.demand_w - pump_w - backup_w),
-    ("fuel_w", if @is_furnace { backup_w / offer_efficiency } else { 0.0 }),
-  ])
-
-  PrintedRow { ..plain, supply, group: if is_locked_out { "backup_needed" } else { plain.group } }
-}
-
-// There has to be a row for each tenth of a degree at which the pump isn't off for the cold.
-fn Offer.model_changeover(self, plain: [PrintedRow]) -> PrintedPoint? {
-  if not @is_furnace { return none }
-  for at, row in plain {
-    if row.group != "pump_alone" { continue }
-    (some(output_w), some(electricity_w)) = (row.output_w, row.electricity_w) else panic("it runs")
-    if electricity_w * offer_electricity_price <= output_w / offer_efficiency * @fuel_per_kwh() {
-      below = plain[..at].last_where(colder => colder.compressor != "off")
-      status = if below?.compressor == "unsolved" { "at_or_below" } else { "found" }
-      return PrintedPoint { status, outdoor_c: row.outdoor_c }
-    }
-  }
-
-  status = if plain.any(row => row.group == "unsolved") { "unknown" } else { "none" }
-  PrintedPoint { status, outdoor_c: none }
-}
-
-fn PrintedRow.supplied_w(self, name: Str) -> F64 {
-  if @supply is some(supply) { supply[name] } else { 0.0 }
-}
-
-fn expect_close(printed: F64?, expected: F64) {
-  expect printed is some(value) and value.is_near(expected, 1e-9 * expected)
-}
-
-fn Offer.expect_totals(self, report: Printed) {
-  rows = report.temperatures.filter(row => row.hours > 0.0 and row.supply is not none)
-  [pump, pump_electricity, backup, unmet, fuel] = [
-    "pump_heat_w", "pump_electricity_w", "backup_w", "unmet_w", "fuel_w",
-  ].map(name => rows.sum(row => row.supplied_w(name) * row.hours) / 1000.0)
-    else panic("there are five")
-  electricity = pump_electricity + if @is_furnace { 0.0 } else { backup }
-  expect_close(report.energy["unmet_kwh"], unmet)
-  expect_close(report.energy["fuel_kwh"], fuel)
-  expect_close(
-    report.energy["demand_kwh"],
-    pump + backup + unmet + report.energy["unsolved_demand_kwh"],
-  )
-  expect_close(report.electricity_kwh, electricity)
-  if pump + backup > 0.0 {
-    expect_close(report.seasonal_cop, (pump + backup) / (electricity + fuel))
-  } else {
-    expect report.seasonal_cop is none
-  }
-
-  loads = rows.map(row => row.demand_w - row.supplied_w("pump_heat_w"))
-  expect report.peak_backup_w == (loads.max() else 0.0)
-  expect report.unmet_hours
-    == rows.filter(row => row.supplied_w("unmet_w") > 0.0).sum(row => row.hours)
-
-  cost = report.cost else panic("there are prices")
-  heat_price = if @is_furnace {
-    @fuel_per_kwh() / offer_efficiency
-  } else {
-    offer_electricity_price
-  }
-
-  expect_close(cost["electricity"], electricity * offer_electricity_price)
-  expect_close(cost["fuel"], fuel * @fuel_per_kwh())
-  expect_close(cost["total"], cost["electricity"] + cost["fuel"])
-  expect_close(cost["backup_alone"], (pump + backup) * heat_price)
-}
-
-test "a backup and prices change the report as a plain model says" (
-  variation: Variation,
-  offer: Offer,
-) with scenarios {
-  set_time_limit(120s)
-  with_example(() => {
-    variation.write_files()
-    var hours = ""
-    for tenths in -255..=175 { hours += "{F64(tenths) / 10.0},{tenths.floor_mod(3)}\n" }
-    set_hours(hours)
-    plain = Printed.of(run_with_json())
-
-    offer.write_files()
-    result = run_with_json()
-    report = Printed.of(result)
-    expect report.temperatures.size == plain.temperatures.size
-    for at, row in report.temperatures {
-      expect row == offer.model_row(plain.temperatures[at])
-      expect groups_around(report, row) == [row.group]
-    }
-
-    expect report.balance_point == plain.balance_point
-    expect report.economic_changeover == offer.model_changeover(plain.temperatures)
-    offer.expect_totals(report)
-
-    has_unsolved = report.temperatures.any(row => row.group == "unsolved" and row.hours > 0.0)
-    expect result.exit_code == if has_unsolved { 1 } else { 0 }
   })
 }
 

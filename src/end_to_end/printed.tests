@@ -64,3 +64,11 @@ pub data PrintedRow {
 }
 
 pub fn Printed.of(result: CommandResult) -> Printed { json.decode<Printed>(result.stdout) }
+
+// The groups of the ranges that hold this row's temperature.
+pub fn groups_around(report: Printed, row: PrintedRow) -> List<Text> {
+  around = report.ranges.filter(
+    range => (range.from_c else -300.0) <= row.outdoor_c <= (range.to_c else 1000.0)
+  )
+  around.map(range => range.group)
+}
