@@ -55,11 +55,20 @@ test "an odd row's balance outside the envelope doesn't stop a pump, though it's
     set_number("outdoor_coil.ua_w_k", 200.0)
     set_number("indoor_coil.ua_w_k", 400.0)
     set_envelope([(-25.0, 20.0, 45.0), (15.0, 20.0, 45.0)])
-    set_hours("1,1\n1.5,1\n")
+    set_hours("-5,1\n-4.4,1\n1,1\n1.5,1\n")
     smooth = split_off_table(run().stdout).0
-    expect smooth.map(cells => cells[9]) == ["pump alone", "pump alone"]
+    expect smooth.map(cells => cells[9])
+      == ["backup needed", "backup needed", "pump alone", "pump alone"]
 
+    // This adds warmer balances at -5 and -4.4 °C, which condense above the envelope.
     change_file("c.csv", "65.9,1710", "65.9,6000")
     expect split_off_table(run().stdout).0 == smooth
+    set_hours("-5,761\n-4.4,700\n1,650\n")
+    expect run() == golden("odd_row_with_a_warmer_balance.txt")
+
+    // A taller envelope shows that they're there. The smooth map evaporates at -21.3 and -20.9 °C.
+    set_envelope([(-25.0, 20.0, 60.0), (15.0, 20.0, 60.0)])
+    expect printed_lines().any(line => line.starts_with("-5 761 5.50 -19.3 50.3 "))
+    expect printed_lines().any(line => line.starts_with("-4.4 700 5.35 -19.0 50.0 "))
   })
 }
