@@ -2,7 +2,7 @@
 import server/scenarios
 import ./edits {
   keep_refrigerant_between, remove_coldest_column, set_envelope, set_field, set_hours, set_number,
-  set_small_outdoor_and_large_indoor_coil,
+  set_small_outdoor_and_large_indoor_coil, shorten_refrigerant_table,
 }
 import ./example { golden, run, with_example }
 import ./printed { json_field, printed_lines }
@@ -25,12 +25,36 @@ test "a pump that's too small never keeps up" with scenarios {
   })
 }
 
+test "a pump that's always outside its envelope never keeps up either" with scenarios {
+  with_example(() => {
+    set_envelope([(-25.0, 20.0, 25.0), (15.0, 20.0, 25.0)])
+    set_hours("-22,10\n-4,700\n6,1400\n20,900\n")
+    expect run() == golden("always_off.txt")
+  })
+}
+
+test "a pump that's off in mild weather keeps its balance point" with scenarios {
+  with_example(() => {
+    set_envelope([(-25.0, 20.0, 40.0), (-10.0, 20.0, 60.0), (0.0, 20.0, 60.0)])
+    set_hours("-10,390\n0,1350\n10,1380\n20,1900\n")
+    expect run() == golden("off_in_mild_weather.txt")
+  })
+}
+
 test "an unknown balance point isn't passed off as a pump that never keeps up" with scenarios {
   with_example(() => {
     keep_refrigerant_between(-40.0, 30.0)
     expect printed_lines()[0]
       == "Balance point: unknown. The pump doesn't keep up at any temperature that was solved."
     expect json_field("balance_point") == `{"status":"unknown","outdoor_c":null,"limit":null}`
+  })
+}
+
+test "a balance point that's just above an unsolved range is a bound" with scenarios {
+  with_example(() => {
+    shorten_refrigerant_table()
+    set_hours("-25,12\n-10,390\n0,1350\n10,1380\n")
+    expect run() == golden("short_refrigerant_table.txt", exit_code: 1)
   })
 }
 

@@ -1,6 +1,6 @@
 // What the input files may hold, and what's refused.
 import server/scenarios { run_command, write_file }
-import ./edits { change_file, set_field, set_number }
+import ./edits { change_file, set_field, set_hours, set_number }
 import ./example { arguments, example_report, golden, refused, run, text_of, with_example }
 
 test "a spreadsheet's byte-order mark and line endings make no difference" with scenarios {
@@ -35,6 +35,14 @@ test "a bad input is refused with its file's name, and nothing is printed" with 
     set_number("outdoor_coil.ua_w_k", 0.0)
     expect run() == refused(`s.json: "outdoor_coil.ua_w_k": must be from 0.000001 to 1000000000`)
     expect run_command("s.json").exit_code == 2
+  })
+}
+
+test "a misspelled field is refused, and doesn't take its default" with scenarios {
+  with_example(() => {
+    set_field("house", `{"heat_loss_w_k": 250, "indoor_c": 21, "bass_c": 17}`)
+    result = run()
+    expect result.exit_code == 2 and result.stdout == "" and result.stderr.contains("bass_c")
   })
 }
 
@@ -84,6 +92,16 @@ test "enthalpies in joules are refused" with scenarios {
 
     write_file("r.csv", "{lines[0]}\n" + rows.join(""))
     expect run() == refused("r.csv: at -40 °C, vapor_kj_kg is more than 3000 above liquid_kj_kg")
+  })
+}
+
+test "power in kilowatts is accepted, but gives no cycle that's possible" with scenarios {
+  with_example(() => {
+    // The power is the last cell of each row.
+    lines = text_of("c.csv").lines().map(line => "{line}")
+    write_file("c.csv", "{lines[0]}\n" + lines[1..].map(line => "{line}e-3\n").join(""))
+    set_hours("-25,12\n0,1350\n20,100\n")
+    expect run() == golden("power_in_kilowatts.txt", exit_code: 1)
   })
 }
 

@@ -1,7 +1,7 @@
 // The report that --json prints.
 import server/scenarios
-import ./edits { set_number, shorten_refrigerant_table }
-import ./example { with_example }
+import ./edits { set_hours, set_number, shorten_refrigerant_table }
+import ./example { golden, run_with_json, with_example }
 import ./printed { printed_json }
 
 test "the JSON report has the same answers" with scenarios {
@@ -56,5 +56,12 @@ test "the JSON report has the backup's fields even with no backup" with scenario
     expect report.at("temperatures").item(0).at("supply").at("fuel_w").float() == 0.0
     expect report.at("cost").json() == "null"
     expect report.at("economic_changeover").json() == "null"
+  })
+}
+
+test "with no hours, the JSON report still has the balance point and the ranges" with scenarios {
+  with_example(() => {
+    set_hours("")
+    expect run_with_json() == golden("no_hours.json")
   })
 }
