@@ -1,5 +1,4 @@
-import ./compressor { CompressorMap }
-import ./samples { Limits, house, ideal_pump }
+import ./samples { Limits, MapRow, house, ideal_pump }
 
 fn balance_point(pump: HeatPump, heated: House) -> BalancePoint {
   Survey.of(pump, heated, no_lockout).point
@@ -21,11 +20,16 @@ test "a balance point beyond the map is only bounded" {
 }
 
 test "a pump that keeps up at the coldest tenth has a known balance point" {
-  rows = ["-273.15,20", "-273.15,60", "15,20", "15,60"].map(place => "{place},1,1000000\n")
+  rows = [(-273.15, 20.0), (-273.15, 60.0), (15.0, 20.0), (15.0, 60.0)].map(
+    ((evaporating_c, condensing_c)) => {
+      MapRow { evaporating_c, condensing_c, mass_flow_kg_h: 1.0, power_w: 1e6 }
+    }
+  )
+
   pump = HeatPump {
     ..ideal_pump(allowed: Limits { left: -273.15 }),
     refrigerant: samples.refrigerant(-273.15),
-    map: CompressorMap.parse("evaporating_c,condensing_c,mass_flow_kg_h,power_w\n" + rows.join("")),
+    map: samples.map_of_rows(rows),
   }
 
   expect balance_point(pump, house) == :at(coldest, :envelope)

@@ -10,6 +10,11 @@ import ./region { Region, Section }
 // A rectangle of evaporating temperatures, from `left` to `right`, and condensing temperatures.
 pub data Limits { left: F64 = -25.0, right: F64 = 15.0, bottom: F64 = 20.0, top: F64 = 60.0 }
 
+// An evaporating temperature, with its lowest and highest condensing temperatures.
+pub type Column = (F64, F64, F64)
+
+fn Limits.columns(self) -> List<Column> { [(@left, @bottom, @top), (@right, @bottom, @top)] }
+
 pub fn mass_flow_kg_h(evaporating_c: F64, condensing_c: F64) -> F64 {
   160.0 + 3.0 * evaporating_c - 0.25 * condensing_c
 }
@@ -31,26 +36,55 @@ pub fn refrigerant(coldest_c: F64 = -50.0, warmest_c: F64 = 90.0) -> Refrigerant
   Refrigerant.parse(text)
 }
 
-pub fn map(limits: Limits, power_scale: F64 = 1.0) -> CompressorMap {
+pub data MapRow { evaporating_c: F64, condensing_c: F64, mass_flow_kg_h: F64, power_w: F64 }
+
+// The sample's row at these temperatures, with its flow and its power scaled.
+pub fn map_row(
+  evaporating_c: F64,
+  condensing_c: F64,
+  flow_scale: F64 = 1.0,
+  power_scale: F64 = 1.0,
+) -> MapRow {
+  MapRow {
+    evaporating_c,
+    condensing_c,
+    mass_flow_kg_h: mass_flow_kg_h(evaporating_c, condensing_c) * flow_scale,
+    power_w: power_w(evaporating_c, condensing_c) * power_scale,
+  }
+}
+
+pub fn map_of_rows(rows: [MapRow]) -> CompressorMap {
   var text = "evaporating_c,condensing_c,mass_flow_kg_h,power_w\n"
-  for x in [limits.left, limits.right] {
-    for y in [limits.bottom, limits.top] {
-      text += "{x},{y},{mass_flow_kg_h(x, y)},{power_w(x, y) * power_scale}\n"
-    }
+  for row in rows {
+    text += "{row.evaporating_c},{row.condensing_c},{row.mass_flow_kg_h},{row.power_w}\n"
   }
 
   CompressorMap.parse(text)
 }
 
-pub fn envelope(limits: Limits) -> Region {
-  sections = [limits.left, limits.right].map(evaporating_c => Section {
-    evaporating_c,
-    min_condensing_c: limits.bottom,
-    max_condensing_c: limits.top,
-  })
+// The sample's map, with a row at each end of each column.
+pub fn map_of(columns: [Column], power_scale: F64 = 1.0) -> CompressorMap {
+  var rows = List<MapRow>()
+  for (evaporating_c, low, high) in columns {
+    for condensing_c in [low, high] {
+      rows.push(map_row(evaporating_c, condensing_c, power_scale: power_scale))
+    }
+  }
 
-  Region("the envelope", sections)
+  map_of_rows(rows)
 }
+
+pub fn map(limits: Limits, power_scale: F64 = 1.0) -> CompressorMap {
+  map_of(limits.columns(), power_scale)
+}
+
+pub fn envelope_of(columns: [Column]) -> Region {
+  Region("the envelope", columns.map(((evaporating_c, min_condensing_c, max_condensing_c)) => {
+    Section { evaporating_c, min_condensing_c, max_condensing_c }
+  }))
+}
+
+pub fn envelope(limits: Limits) -> Region { envelope_of(limits.columns()) }
 
 pub fn pump() -> HeatPump {
   HeatPump {

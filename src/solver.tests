@@ -1,7 +1,7 @@
 import ./coil { Coil }
 import ./compressor { CompressorMap }
 import ./region { Region, Section }
-import ./samples { Limits }
+import ./samples { Column, Limits, MapRow }
 
 fn at(pump: HeatPump, outdoor_c: F64) -> Operation {
   solve(pump, Air { outdoor_c, indoor_c: 21.0 })
@@ -191,21 +191,16 @@ test "a map that ends on a sloping envelope gives the same answers as a larger o
 ) {
   // The map has a column at -17.3 °C that the envelope lacks, so their edges round differently.
   columns = [(-25.0, 26.0, 30.0), (-17.3, 28.31, 37.7), (5.0, 35.0, 60.0)]
-  sections = [
-    Section { evaporating_c: -25.0, min_condensing_c: 26.0, max_condensing_c: 30.0 },
-    Section { evaporating_c: 5.0, min_condensing_c: 35.0, max_condensing_c: 60.0 },
-  ]
-
   large = HeatPump {
     ..samples.pump(),
     map: samples.map(Limits { left: -40.0, right: 19.0, top: 85.0 }),
-    envelope: Region("the envelope", sections),
+    envelope: samples.envelope_of([(-25.0, 26.0, 30.0), (5.0, 35.0, 60.0)]),
     outdoor_coil: Coil { ua_w_k: 400.0 + 600.0 * F64(outdoor_size), airflow_m3_h: 4000.0 },
     indoor_coil: Coil { ua_w_k: 400.0 + 400.0 * F64(indoor_size), airflow_m3_h: 2000.0 },
     superheat_k: 2.0,  // Even the largest outdoor coil can give this much.
   }
 
-  cut = HeatPump { ..large, map: map_with_columns(columns) }
+  cut = HeatPump { ..large, map: samples.map_of(columns) }
   for degrees in -26..=20 {
     match (at(large, F64(degrees)), at(cut, F64(degrees))) {
       (:running(wanted), :running(found)) =>
@@ -215,46 +210,29 @@ test "a map that ends on a sloping envelope gives the same answers as a larger o
   }
 }
 
-// The sample's map, with a column for each (evaporating, lowest condensing, highest condensing).
-fn map_with_columns(columns: [(F64, F64, F64)]) -> CompressorMap {
-  var text = "evaporating_c,condensing_c,mass_flow_kg_h,power_w\n"
-  for (x, low, high) in columns {
-    for y in [low, high] {
-      text += "{x},{y},{samples.mass_flow_kg_h(x, y)},{samples.power_w(x, y)}\n"
-    }
-  }
-
-  CompressorMap.parse(text)
-}
-
 // A column's ends, and how far it is to the next one. A small gap makes the edges steep.
 data DrawnColumn { bottom: Notch, top: Notch, gap: Notch }
 
-fn drawn_sections(drawn: [DrawnColumn], start_c: F64) -> List<Section> {
-  var sections = List<Section>(), evaporating_c = start_c
+fn columns_of(drawn: [DrawnColumn], start_c: F64) -> List<Column> {
+  var columns = List<Column>(), evaporating_c = start_c
   for column in drawn {
     low = 16.0 + 9.0 * F64(column.bottom)
-    high = low + 5.0 + 8.0 * F64(column.top)
-    sections.push(Section { evaporating_c, min_condensing_c: low, max_condensing_c: high })
+    columns.push((evaporating_c, low, low + 5.0 + 8.0 * F64(column.top)))
     evaporating_c += [13.0, 5.0, 1.0, 0.01][column.gap]
   }
 
-  sections
+  columns
 }
 
 // Returns none if two neighbors don't overlap, since the program refuses such a map.
 fn drawn_map(drawn: [DrawnColumn]) -> CompressorMap? {
-  var columns = List<(F64, F64, F64)>()
-  for section in drawn_sections(drawn, -25.0) {
-    (low, high) = (section.min_condensing_c, section.max_condensing_c)
-    if columns.last() is some((_, last_low, last_high)) and (low > last_high or high < last_low) {
-      return none
-    }
-
-    columns.push((section.evaporating_c, low, high))
+  columns = columns_of(drawn, -25.0)
+  for next in 1..columns.size {
+    ((_, last_low, last_high), (_, low, high)) = (columns[next - 1], columns[next])
+    if low > last_high or high < last_low { return none }
   }
 
-  map_with_columns(columns)
+  samples.map_of(columns)
 }
 
 // The parts of a pump with a ragged map, and a refrigerant table that may cut it anywhere.
@@ -346,18 +324,17 @@ data OddRow { column: Notch, row: Notch, flow: Notch, power: Notch }
 // The sample's map in this outline, with four rows in each column.
 fn OddRow.map(self, outline: Region) -> CompressorMap {
   factors = [1.0, 3.5, 0.3, 2.0]
-  var text = "evaporating_c,condensing_c,mass_flow_kg_h,power_w\n"
+  var rows = List<MapRow>()
   for column, section in outline.sections {
-    Section { evaporating_c: x, min_condensing_c: low, max_condensing_c: high } = section
+    Section { evaporating_c, min_condensing_c: low, max_condensing_c: high } = section
     for row in 0..4 {
-      y = low + (high - low) * F64(row) / 3.0
+      condensing_c = low + (high - low) * F64(row) / 3.0
       (flow, power) = if (column, row) == (@column, @row) { (@flow, @power) } else { (0, 0) }
-      text += "{x},{y},{samples.mass_flow_kg_h(x, y) * factors[flow]},"
-      text += "{samples.power_w(x, y) * factors[power]}\n"
+      rows.push(samples.map_row(evaporating_c, condensing_c, factors[flow], factors[power]))
     }
   }
 
-  CompressorMap.parse(text)
+  samples.map_of_rows(rows)
 }
 
 test "an odd row elsewhere in the map never stops a pump that the tables show running" (
@@ -408,8 +385,12 @@ fn has_close_twin(pump: HeatPump, air: Air, planted: Cycle) -> Bool {
 
 test "a balance that reads the odd row is found too, and the warmest is taken" {
   odd = OddRow { column: each(0, 1, 3), row: each(0, 1, 3), flow: each(0, 1, 2), power: each(0, 1) }
-  outline =
-    envelope_of([(-25.0, 20.0, 40.0), (-12.0, 20.0, 60.0), (2.0, 20.0, 60.0), (15.0, 30.0, 60.0)])
+  outline = samples.envelope_of([
+    (-25.0, 20.0, 40.0),
+    (-12.0, 20.0, 60.0),
+    (2.0, 20.0, 60.0),
+    (15.0, 30.0, 60.0),
+  ])
   pump = HeatPump {
     ..samples.pump(),
     map: odd.map(outline),
@@ -445,9 +426,9 @@ test "a pump that would run if its tables were whole is never called off" (
 ) {
   // An envelope that follows the map in places leaves the fewest signs that the tables are short.
   columns = List.filled_by(4, at => changes[at] else drawn.columns[at])
-  sections = drawn_sections(columns, [-25.0, -24.5, -25.5, -30.0][start])
+  envelope = samples.envelope_of(columns_of(columns, [-25.0, -24.5, -25.5, -30.0][start]))
   tabled = drawn.pump() else return
-  pump = HeatPump { ..tabled, envelope: Region("the envelope", sections) }
+  pump = HeatPump { ..tabled, envelope }
   whole = HeatPump {
     ..pump,
     refrigerant: samples.refrigerant(),
@@ -457,12 +438,6 @@ test "a pump that would run if its tables were whole is never called off" (
   for planted in cycles_to_plant(whole) {
     expect solve(pump, air_for(pump, planted)) is not :off(_)
   }
-}
-
-fn envelope_of(sections: [(F64, F64, F64)]) -> Region {
-  Region("the envelope", sections.map(((evaporating_c, min_condensing_c, max_condensing_c)) => {
-    Section { evaporating_c, min_condensing_c, max_condensing_c }
-  }))
 }
 
 test "beside a step in both of the map's edges, a pump that may run isn't called off" {
@@ -481,8 +456,8 @@ test "beside a step in both of the map's edges, a pump that may run isn't called
 
   pump = HeatPump {
     ..samples.pump(),
-    map: map_with_columns(columns),
-    envelope: envelope_of(sections),
+    map: samples.map_of(columns),
+    envelope: samples.envelope_of(sections),
   }
 
   for condensing_c in 31..40 {
@@ -505,7 +480,7 @@ test "above the tables, it's off just when the envelope stays under them up to t
   )
 
   (peak_c, is_off) = each((-0.6, true), (-0.5, false), (2.5, false), (5.4, false), (5.5, true))
-  envelope = envelope_of([
+  envelope = samples.envelope_of([
     (-25.0, 20.0, 35.0),
     (peak_c - 0.5, 20.0, 35.0),
     (peak_c, 20.0, 35.1),
@@ -523,7 +498,7 @@ test "below the tables, it's off just when the envelope stays over them down to 
   pump = HeatPump {
     ..samples.pump(),
     map: samples.map(Limits { bottom: 45.0 }),
-    envelope: envelope_of([
+    envelope: samples.envelope_of([
       (-25.0, 45.0, 60.0),
       (dip_c - 0.5, 45.0, 60.0),
       (dip_c, 44.9, 60.0),
@@ -582,7 +557,7 @@ test "a pump that's held on any edge or corner runs, however its numbers round" 
 ) {
   // The top and the bottom both rise by a tenth of a degree for each tenth across.
   (cold, low) = (left - 250, bottom + 250)
-  map = map_with_columns([
+  map = samples.map_of([
     (degrees(cold), degrees(low), degrees(low + 150)),
     (degrees(cold + 130), degrees(low + 130), degrees(low + 280)),
   ])
