@@ -1,9 +1,6 @@
-const header = "evaporating_c,condensing_c,mass_flow_kg_h,power_w\n"
+import ./refusals { refusal }
 
-fn refusal(rows: Str) -> Text {
-  _ = CompressorMap.parse(header + rows) catch e { return e.message }
-  "accepted"
-}
+const header = "evaporating_c,condensing_c,mass_flow_kg_h,power_w\n"
 
 test "a rectangular map is bilinear" {
   map = CompressorMap.parse(
@@ -99,14 +96,16 @@ test "the cells fill a ragged map, and its power is linear in each" (heights: St
 
 test "a map that covers no area, or contradicts itself, is refused" {
   column = "0,30,180,1600\n0,50,160,2600\n"
-  expect refusal(each("", column)) == "the map needs at least two evaporating temperatures"
-  expect refusal(column + "5,30,200,1600\n")
+  expect refusal(CompressorMap.parse, header + each("", column))
+    == "the map needs at least two evaporating temperatures"
+  expect refusal(CompressorMap.parse, header + column + "5,30,200,1600\n")
     == "evaporating at 5 °C needs at least two condensing temperatures"
-  expect refusal(column + "0,30,200,1600\n")
+  expect refusal(CompressorMap.parse, header + column + "0,30,200,1600\n")
     == "evaporating at 0 °C and condensing at 30 °C is listed twice"
-  expect refusal(column + "5,55,200,2800\n5,60,190,3000\n")
+  expect refusal(CompressorMap.parse, header + column + "5,55,200,2800\n5,60,190,3000\n")
     == "evaporating at 0 °C and at 5 °C have no condensing temperature in common"
-  expect refusal("30,0,180,1600\n").contains("condensing_c must be above evaporating_c")
+  expect refusal(CompressorMap.parse, header + "30,0,180,1600\n")
+    .contains("condensing_c must be above evaporating_c")
 }
 
 const example: [u8] = embed "../example/compressor.csv"
@@ -121,7 +120,7 @@ test "a decimal point that slips either way in any flow or power of the example 
 
     // The row goes last, away from its neighbors.
     others = lines[1..].filter(line => line != lines[at]).join("\n")
-    message = refusal("{others}\n{cells.join(",")}\n")
+    message = refusal(CompressorMap.parse, header + "{others}\n{cells.join(",")}\n")
     expect message.starts_with("evaporating at {cells[0]} °C, {name} differs")
     expect message.contains("at {cells[1]} °C")
   }
@@ -134,13 +133,18 @@ test "a factor of exactly 5 is accepted however it rounds, and any more isn't" {
     for excess in ["0000000", "0000001"] {
       (small, large) = ("{hundredths}e-2", "{5 * hundredths}{excess}e-9")
       (first, second) = if is_rising { (small, large) } else { (large, small) }
-      message =
-        refusal("0,30,{before}{first}{after}\n0,40,{before}{second}{after}\n5,30,1,1\n5,40,1,1\n")
+      message = refusal(
+        CompressorMap.parse,
+        header + "0,30,{before}{first}{after}\n0,40,{before}{second}{after}\n5,30,1,1\n5,40,1,1\n",
+      )
       expect (message == "accepted") == (excess == "0000000")
     }
   }
 }
 
 test "only neighbors at one evaporating temperature are compared" {
-  expect refusal("0,30,10,10\n0,50,160,160\n0,40,40,40\n5,30,900,900\n5,50,900,900\n") == "accepted"
+  expect refusal(
+    CompressorMap.parse,
+    header + "0,30,10,10\n0,50,160,160\n0,40,40,40\n5,30,900,900\n5,50,900,900\n",
+  ) == "accepted"
 }

@@ -1,7 +1,6 @@
-fn refusal(rows: Str) -> Text {
-  _ = parse_bins("outdoor_c,hours\n" + rows) catch e { return e.message }
-  "accepted"
-}
+import ./refusals { refusal }
+
+const header = "outdoor_c,hours\n"
 
 test "rows at one temperature are added up exactly, and sorted" {
   bins = parse_bins("hours,outdoor_c,note\n0.1,5,a\n7,-2.5,b\n0.2,5.0,c\n1,-0,d\n1,0,e\n0,9,f\n")
@@ -10,10 +9,12 @@ test "rows at one temperature are added up exactly, and sorted" {
 }
 
 test "hours that can't be counted are refused" {
-  expect refusal("5,-1\n") == "hours: can't be negative, on line 2"
-  expect refusal(each("5,\n", "5,0.0000001\n")).starts_with("hours: ")
-  expect refusal("-9999,1\n") == "outdoor_c: must be from -273.15 to 1000, on line 2"
-  expect refusal("5,9000000000000\n6,9000000000000\n") == "the total of the hours is too large"
+  expect refusal(parse_bins, header + "5,-1\n") == "hours: can't be negative, on line 2"
+  expect refusal(parse_bins, header + each("5,\n", "5,0.0000001\n")).starts_with("hours: ")
+  expect refusal(parse_bins, header + "-9999,1\n")
+    == "outdoor_c: must be from -273.15 to 1000, on line 2"
+  expect refusal(parse_bins, header + "5,9000000000000\n6,9000000000000\n")
+    == "the total of the hours is too large"
 }
 
 type Millionths = Int where it >= 0
@@ -33,15 +34,15 @@ test "hours are read exactly or refused by their value, however they're written"
   sign = if exponent < 0 { "-" } else { "+" }
   for ending in ["e{exponent}", "E{sign}{exponent.abs().zero_pad(2)}"] {
     written = with_places("{millionths}", 6 + exponent) + ending
-    expect parse_bins("outdoor_c,hours\n5,{written}\n").map(bin => bin.hours.units) == [millionths]
+    expect parse_bins(header + "5,{written}\n").map(bin => bin.hours.units) == [millionths]
     if millionths > 0 {
-      expect refusal("5,-{written}\n") == "hours: can't be negative, on line 2"
+      expect refusal(parse_bins, header + "5,-{written}\n") == "hours: can't be negative, on line 2"
     }
 
     too_fine = with_places("{millionths}1", 7 + exponent) + ending
     too_large = with_places("1" + millionths.zero_pad(19), 6 + exponent) + ending
     for unfit in [too_fine, too_large] {
-      expect refusal("5,{unfit}\n")
+      expect refusal(parse_bins, header + "5,{unfit}\n")
         == "hours: must be a number with at most 6 decimal places, on line 2"
     }
   }
