@@ -1,7 +1,7 @@
 import ./coil { Coil }
-import ./compressor { CompressorMap }
-import ./region { Region, Section }
-import ./samples { Column, Limits, MapRow }
+import ./drawn_pumps { DrawnColumn, DrawnPump, Notch, OddRow, Trim, columns_of }
+import ./pump_model { air_for, cycles_to_plant, model_balance }
+import ./samples { Limits }
 
 fn at(pump: HeatPump, outdoor_c: F64) -> Operation {
   solve(pump, Air { outdoor_c, indoor_c: 21.0 })
@@ -98,46 +98,7 @@ test "a cycle that a coil disagrees with isn't accepted" {
   expect judge_balance(pump, air, pump.cycle_at(0.0, 40.0)) == :unsolved(:no_agreement)
 }
 
-// Finds the sample pump's balance from its formulas, with no tables and no limits, by easing each
-// temperature toward what its coil asks for, or as near to that as its air allows. Returns both
-// temperatures and the heat indoors.
-fn model_balance(pump: HeatPump, air: Air) -> (F64, F64, F64) {
-  var evaporating_c = air.outdoor_c, condensing_c = air.indoor_c, heat_w = 0.0
-  for _ in 0..400 {
-    gain_kj_kg = samples.vapor_kj_kg(evaporating_c)
-      + 1.2 * pump.superheat_k
-      - samples.liquid_kj_kg(condensing_c - pump.subcooling_k)
-    absorbed_w = samples.mass_flow_kg_h(evaporating_c, condensing_c) / 3600.0 * gain_kj_kg * 1000.0
-    heat_w = absorbed_w + samples.power_w(evaporating_c, condensing_c)
-    below_air_k = max(model_approach_k(pump.outdoor_coil, absorbed_w), pump.superheat_k)
-    above_air_k = max(model_approach_k(pump.indoor_coil, heat_w), pump.subcooling_k)
-    evaporating_c += 0.2 * (air.outdoor_c - below_air_k - evaporating_c)
-    condensing_c += 0.2 * (air.indoor_c + above_air_k - condensing_c)
-  }
-
-  // Easing never quite arrives, and a temperature that's held may be exactly on an edge.
-  (evaporating_c.round_to(11), condensing_c.round_to(11), heat_w)
-}
-
-// How far the refrigerant is from the incoming air, by the log-mean temperature difference.
-fn model_approach_k(coil: Coil, heat_w: F64) -> F64 {
-  air_change_k = heat_w / (coil.airflow_m3_h / 3600.0 * 1.2 * 1006.0)
-  ratio = (air_change_k * coil.ua_w_k / heat_w).exp()
-  air_change_k * ratio / (ratio - 1.0)
-}
-
-type Notch = Int where 0 <= it <= 3
 type Superheat = Int where 0 <= it <= 4
-data Trim { left: Notch, right: Notch, bottom: Notch, top: Notch }
-
-fn Trim.limits(self) -> Limits {
-  Limits {
-    left: -30.0 + 5.0 * F64(@left),
-    right: 15.0 - 5.0 * F64(@right),
-    bottom: 20.0 + 4.0 * F64(@bottom),
-    top: 65.0 - 8.0 * F64(@top),
-  }
-}
 
 fn encloses(limits: Limits, evaporating_c: F64, condensing_c: F64) -> Bool {
   limits.left <= evaporating_c <= limits.right and limits.bottom <= condensing_c <= limits.top
@@ -210,90 +171,6 @@ test "a map that ends on a sloping envelope gives the same answers as a larger o
   }
 }
 
-// A column's ends, and how far it is to the next one. A small gap makes the edges steep.
-data DrawnColumn { bottom: Notch, top: Notch, gap: Notch }
-
-fn columns_of(drawn: [DrawnColumn], start_c: F64) -> List<Column> {
-  var columns = List<Column>(), evaporating_c = start_c
-  for column in drawn {
-    low = 16.0 + 9.0 * F64(column.bottom)
-    columns.push((evaporating_c, low, low + 5.0 + 8.0 * F64(column.top)))
-    evaporating_c += [13.0, 5.0, 1.0, 0.01][column.gap]
-  }
-
-  columns
-}
-
-// Returns none if two neighbors don't overlap, since the program refuses such a map.
-fn drawn_map(drawn: [DrawnColumn]) -> CompressorMap? {
-  columns = columns_of(drawn, -25.0)
-  for next in 1..columns.size {
-    ((_, last_low, last_high), (_, low, high)) = (columns[next - 1], columns[next])
-    if low > last_high or high < last_low { return none }
-  }
-
-  samples.map_of(columns)
-}
-
-// The parts of a pump with a ragged map, and a refrigerant table that may cut it anywhere.
-data DrawnPump {
-  columns: [DrawnColumn; 4],
-  table_start: Notch,
-  table_end: Notch,
-  superheat: Notch,
-  subcooling: Notch,
-  outdoor_size: Notch,
-  indoor_size: Notch,
-}
-
-// Its envelope is the outline of its map.
-fn DrawnPump.pump(self) -> HeatPump? {
-  map = try drawn_map(@columns)
-  HeatPump {
-    refrigerant: samples.refrigerant(
-      [-50.0, -22.1, -14.1, -3.1][@table_start],
-      [90.0, 50.1, 38.1, 28.1][@table_end],
-    ),
-    map,
-    envelope: map.outline,
-    outdoor_coil: Coil { ua_w_k: 400.0 + 600.0 * F64(@outdoor_size), airflow_m3_h: 4000.0 },
-    indoor_coil: Coil { ua_w_k: 150.0 + 300.0 * F64(@indoor_size), airflow_m3_h: 2000.0 },
-    superheat_k: 5.0 * F64(@superheat),
-    subcooling_k: 10.0 * F64(@subcooling),
-  }
-}
-
-// Cycles from all over the envelope, wherever the refrigerant table has them.
-fn cycles_to_plant(pump: HeatPump) -> List<Cycle> {
-  var cycles = List<Cycle>()
-  sections = pump.envelope.sections
-  shares = [0.01, 0.3, 0.7, 0.99]
-  for at in 1..sections.size {
-    (left_c, right_c) = (sections[at - 1].evaporating_c, sections[at].evaporating_c)
-    for across in shares {
-      evaporating_c = left_c + across * (right_c - left_c)
-      span = pump.envelope.condensing_at(evaporating_c) else panic("that's inside the envelope")
-      for up in shares {
-        condensing_c = span.low + up * (span.high - span.low)
-        cycle = pump.cycle_at(evaporating_c, condensing_c) catch :refrigerant_table { continue }
-        cycles.push(cycle)
-      }
-    }
-  }
-
-  cycles
-}
-
-// Works backward from a cycle to the air at which it's the balance.
-fn air_for(pump: HeatPump, planted: Cycle) -> Air {
-  below_air_k = max(model_approach_k(pump.outdoor_coil, planted.absorbed_w), pump.superheat_k)
-  above_air_k = max(model_approach_k(pump.indoor_coil, planted.rejected_w()), pump.subcooling_k)
-  Air {
-    outdoor_c: planted.evaporating_c + below_air_k,
-    indoor_c: planted.condensing_c - above_air_k,
-  }
-}
-
 test "a balance inside the tables is found, whatever their shape elsewhere" (drawn: DrawnPump) {
   pump = drawn.pump() else return
   for planted in cycles_to_plant(pump) {
@@ -316,25 +193,6 @@ test "the cells of a smooth map hold just its one balance, which is stable" (dra
     expect balances.any(found => found.is_stable)
     expect balances.all(found => found.is_at(planted.evaporating_c, planted.condensing_c))
   }
-}
-
-// A row of the map whose flow and power are mistyped, though not by enough to be refused.
-data OddRow { column: Notch, row: Notch, flow: Notch, power: Notch }
-
-// The sample's map in this outline, with four rows in each column.
-fn OddRow.map(self, outline: Region) -> CompressorMap {
-  factors = [1.0, 3.5, 0.3, 2.0]
-  var rows = List<MapRow>()
-  for column, section in outline.sections {
-    Section { evaporating_c, min_condensing_c: low, max_condensing_c: high } = section
-    for row in 0..4 {
-      condensing_c = low + (high - low) * F64(row) / 3.0
-      (flow, power) = if (column, row) == (@column, @row) { (@flow, @power) } else { (0, 0) }
-      rows.push(samples.map_row(evaporating_c, condensing_c, factors[flow], factors[power]))
-    }
-  }
-
-  samples.map_of_rows(rows)
 }
 
 test "an odd row elsewhere in the map never stops a pump that the tables show running" (
