@@ -6,6 +6,7 @@ import ./duty { House }
 import ./heat_pump { HeatPump }
 import ./refrigerant { Refrigerant }
 import ./region { Region, Section }
+import ./solver { Air, Operation, solve }
 
 // A rectangle of evaporating temperatures, from `left` to `right`, and condensing temperatures.
 pub data Limits { left: F64 = -25.0, right: F64 = 15.0, bottom: F64 = 20.0, top: F64 = 60.0 }
@@ -115,3 +116,8 @@ pub fn ideal_pump(mapped: Limits = Limits {}, allowed: Limits = Limits {}) -> He
 }
 
 pub const house = House { heat_loss_w_k: 300.0, indoor_c: 21.0, base_c: 16.0 }
+
+// What a pump does in that house.
+pub fn solve_at(pump: HeatPump, outdoor_c: F64) -> Operation {
+  solve(pump, Air { outdoor_c, indoor_c: house.indoor_c })
+}
