@@ -9,8 +9,8 @@
 // unless it finds the pump running, each cell of the map is then searched by itself.
 //
 // Neither coil can take the refrigerant past its air. Where one would, the valve throttles or
-// liquid backs up indoors, which holds that temperature at its bound while the coil has capacity to
-// spare.
+// liquid backs up indoors, which holds that temperature at its air's limit while the coil has
+// capacity to spare.
 part solver_cells, solver_pieces, solver_stops, solver_terms
 
 import ./cell { Cell, Point }
@@ -31,9 +31,9 @@ pub type Obstacle =
 pub data Air { outdoor_c: F64, indoor_c: F64 }
 
 // How far the superheat and the subcooling let each temperature go toward its air's.
-data Bounds { warmest_evaporating_c: F64, coldest_condensing_c: F64 }
+data AirLimits { warmest_evaporating_c: F64, coldest_condensing_c: F64 }
 
-const unbounded = Bounds {
+const no_limits = AirLimits {
   warmest_evaporating_c: F64.infinity(),
   coldest_condensing_c: -F64.infinity(),
 }
@@ -42,10 +42,10 @@ const unbounded = Bounds {
 const agreement_w = 0.01
 const search_tolerance_w = 1e-6
 
-// A temperature that's this close to its bound is held there.
+// A temperature that's this close to its air's limit is held there.
 const held_k = 1e-9
 
-// The search keeps this far inside a limit that it has worked out, so rounding can't take it past.
+// The search keeps this far inside an edge that it has worked out, so rounding can't take it past.
 const margin_k = 1e-9
 
 pub fn solve(pump: HeatPump, air: Air) -> Operation {
@@ -88,7 +88,7 @@ pub fn solve(pump: HeatPump, air: Air) -> Operation {
     if stops.is_empty() {
       is_due_at_balance(result, pump, air, cycle)
     } else {
-      is_due_at_stop(result, pump, Bounds.of(pump, air), cycle, stops)
+      is_due_at_stop(result, pump, AirLimits.of(pump, air), cycle, stops)
     }
   }
 
@@ -114,17 +114,17 @@ pub fn solve(pump: HeatPump, air: Air) -> Operation {
   }
 
   if stops.is_empty() { return judge_balance(pump, air, cycle) }
-  judge_stop(pump, Bounds.of(pump, air), cycle, stops)
+  judge_stop(pump, AirLimits.of(pump, air), cycle, stops)
 }
 
-fn Bounds.of(pump: HeatPump, air: Air) -> Bounds {
+fn AirLimits.of(pump: HeatPump, air: Air) -> AirLimits {
   claim identical(result.coldest_condensing_c, air.indoor_c + pump.subcooling_k)
   claim if air.outdoor_c.abs() <= 1000.0 {
     (result.warmest_evaporating_c - (air.outdoor_c - pump.superheat_k)).abs() <= 1e-9
   }
 
   warmest_c = pump.envelope.evaporating().snap(air.outdoor_c - pump.superheat_k)
-  Bounds {
+  AirLimits {
     warmest_evaporating_c: evaporating_span(pump).snap(warmest_c),
     coldest_condensing_c: air.indoor_c + pump.subcooling_k,
   }
@@ -139,7 +139,9 @@ fn search(pump: HeatPump, air: Air) -> (Cycle, List<Side>) {
   }
 
   claim if succeeds {
-    every side in result.1 { is_stopped(pump, air, Bounds.of(pump, air), result.0, side) }
+    every side in result.1 {
+      is_stopped(pump, air, AirLimits.of(pump, air), result.0, side)
+    }
   }
 
   // A pump that the quick search finds running keeps those figures.
@@ -185,40 +187,42 @@ fn search_from_edges(pump: HeatPump, air: Air) -> (Cycle, List<Side>) {
   }
 
   claim if succeeds {
-    every side in result.1 { is_stopped(pump, air, Bounds.of(pump, air), result.0, side) }
+    every side in result.1 {
+      is_stopped(pump, air, AirLimits.of(pump, air), result.0, side)
+    }
   }
 
-  // A bumpy map can have several balances, and bounds would change which one the search meets. So
-  // they only come in if the balance that's found without them won't do.
-  bounds = Bounds.of(pump, air)
+  // A bumpy map can have several balances, and the air's limits would change which one the search
+  // meets. So they only come in if the balance that's found without them won't do.
+  limits = AirLimits.of(pump, air)
   if free_balance(pump, air) is some(cycle)
-      and cycle.evaporating_c <= bounds.warmest_evaporating_c
-      and cycle.condensing_c >= bounds.coldest_condensing_c {
+      and cycle.evaporating_c <= limits.warmest_evaporating_c
+      and cycle.condensing_c >= limits.coldest_condensing_c {
     return (cycle, [])
   }
 
-  search_tables(pump, air, bounds)
+  search_tables(pump, air, limits)
 }
 
 // The balance at which neither coil is held, if the tables have one.
 fn free_balance(pump: HeatPump, air: Air) -> Cycle? {
-  (cycle, stops) = search_tables(pump, air, unbounded) catch _ { return none }
+  (cycle, stops) = search_tables(pump, air, no_limits) catch _ { return none }
   if stops.is_empty() { cycle } else { none }
 }
 
-fn search_tables(pump: HeatPump, air: Air, bounds: Bounds) -> (Cycle, List<Side>) {
+fn search_tables(pump: HeatPump, air: Air, limits: AirLimits) -> (Cycle, List<Side>) {
   claim if has_every_cycle(pump) { succeeds }
   claim if succeeds {
     identical(result.0, pump.cycle_at(result.0.evaporating_c, result.0.condensing_c))
   }
 
   claim if succeeds {
-    every side in result.1 { is_stopped(pump, air, bounds, result.0, side) }
+    every side in result.1 { is_stopped(pump, air, limits, result.0, side) }
   }
 
   across = evaporating_span(pump)
   if across.is_empty() { fail Uncovered.refrigerant_table }
-  var ending = search_within(pump, air, bounds, across)
+  var ending = search_within(pump, air, limits, across)
   if ending is some((cycle, stops))
       and not stops.has(:condensing_low)
       and not stops.has(:condensing_high) {
@@ -226,13 +230,13 @@ fn search_tables(pump: HeatPump, air: Air, bounds: Bounds) -> (Cycle, List<Side>
   }
 
   // It met a gap in the tables, or was stopped at their top or bottom. Either can hide a balance.
-  for piece in split_evaporating_span(pump, air, bounds) {
-    (cycle, stops) = search_within(pump, air, bounds, piece) else continue
+  for piece in split_evaporating_span(pump, air, limits) {
+    (cycle, stops) = search_within(pump, air, limits, piece) else continue
     if stops.is_empty() { return (cycle, stops) }
 
     // Beside a steep edge there can be several stops. The compressor is off only if all say so.
-    looks_off = ending is some((at, sides)) and not may_run(pump, bounds, at, sides)
-    if ending is none or (looks_off and may_run(pump, bounds, cycle, stops)) {
+    looks_off = ending is some((at, sides)) and not may_run(pump, limits, at, sides)
+    if ending is none or (looks_off and may_run(pump, limits, cycle, stops)) {
       ending = (cycle, stops)
     }
   }
@@ -242,7 +246,7 @@ fn search_tables(pump: HeatPump, air: Air, bounds: Bounds) -> (Cycle, List<Side>
 
 // Searches just these evaporating temperatures. Returns none if it meets one that has no cycle, or
 // is stopped at an end of the span where the tables go on.
-fn search_within(pump: HeatPump, air: Air, bounds: Bounds, span: Span) -> (Cycle, List<Side>)? {
+fn search_within(pump: HeatPump, air: Air, limits: AirLimits, span: Span) -> (Cycle, List<Side>)? {
   claim if has_every_cycle(pump) and is_part_of(span, evaporating_span(pump)) { succeeds }
   claim if has_every_cycle(pump) and identical(span, evaporating_span(pump)) {
     succeeds and result is not none
@@ -250,12 +254,12 @@ fn search_within(pump: HeatPump, air: Air, bounds: Bounds, span: Span) -> (Cycle
 
   claim if succeeds and result is some((cycle, stops)) {
     identical(cycle, pump.cycle_at(cycle.evaporating_c, cycle.condensing_c))
-      and every side in stops { is_stopped(pump, air, bounds, cycle, side) }
+      and every side in stops { is_stopped(pump, air, limits, cycle, side) }
   }
 
-  allowed = Span { low: -F64.infinity(), high: bounds.warmest_evaporating_c }
+  allowed = Span { low: -F64.infinity(), high: limits.warmest_evaporating_c }
   evaporating = find_held_crossing(span, allowed, search_tolerance_w, trial_c => {
-    condensing = find_condensing(pump, air, bounds, trial_c)
+    condensing = find_condensing(pump, air, limits, trial_c)
     outdoor_mismatch_w(pump, air, pump.cycle_at(trial_c, condensing.at))
   }) catch :refrigerant_table {
     return none
@@ -265,10 +269,10 @@ fn search_within(pump: HeatPump, air: Air, bounds: Bounds, span: Span) -> (Cycle
   if evaporating.past == :low and span.low != across.low { return none }
   if evaporating.past == :high and span.high != across.high { return none }
 
-  condensing = find_condensing(pump, air, bounds, evaporating.at)
+  condensing = find_condensing(pump, air, limits, evaporating.at)
   cycle = pump.cycle_at(evaporating.at, condensing.at)
-  prove if evaporating.past == :low { is_stopped(pump, air, bounds, cycle, :evaporating_low) }
-  prove if evaporating.past == :high { is_stopped(pump, air, bounds, cycle, :evaporating_high) }
+  prove if evaporating.past == :low { is_stopped(pump, air, limits, cycle, :evaporating_low) }
+  prove if evaporating.past == :high { is_stopped(pump, air, limits, cycle, :evaporating_high) }
   var stops = List<Side>()
   if evaporating.past == :low { stops.push(:evaporating_low) }
   if evaporating.past == :high { stops.push(:evaporating_high) }
@@ -277,7 +281,7 @@ fn search_within(pump: HeatPump, air: Air, bounds: Bounds, span: Span) -> (Cycle
   (cycle, stops)
 }
 
-fn find_condensing(pump: HeatPump, air: Air, bounds: Bounds, evaporating_c: F64) -> Crossing {
+fn find_condensing(pump: HeatPump, air: Air, limits: AirLimits, evaporating_c: F64) -> Crossing {
   claim if has_cycles_at(pump, evaporating_c) {
     succeeds and pump.cycle_at(evaporating_c, result.at) succeeds
   }
@@ -285,38 +289,44 @@ fn find_condensing(pump: HeatPump, air: Air, bounds: Bounds, evaporating_c: F64)
   claim if succeeds
       and result.past == :low
       and pump.cycle_at(evaporating_c, result.at) returns cycle {
-    is_stopped(pump, air, bounds, cycle, :condensing_low)
+    is_stopped(pump, air, limits, cycle, :condensing_low)
   }
 
   claim if succeeds
       and result.past == :high
       and pump.cycle_at(evaporating_c, result.at) returns cycle {
-    is_stopped(pump, air, bounds, cycle, :condensing_high)
+    is_stopped(pump, air, limits, cycle, :condensing_high)
   }
 
   span = condensing_span(pump, evaporating_c)
   if span.is_empty() { fail Uncovered.refrigerant_table }
   prove span.low.abs() <= 1000.0 and span.high.abs() <= 1000.0
   allowed = Span {
-    low: coldest_condensing_c(pump, bounds, evaporating_c, span),
+    low: coldest_condensing_c(pump, limits, evaporating_c, span),
     high: F64.infinity(),
   }
 
-  prove if allowed.low > span.high { bounds.coldest_condensing_c > span.high - 1e-9 }
+  prove if allowed.low > span.high { limits.coldest_condensing_c > span.high - 1e-9 }
   find_held_crossing(span, allowed, search_tolerance_w, trial_c => {
     indoor_mismatch_w(pump, air, pump.cycle_at(evaporating_c, trial_c))
   })
 }
 
-// The bound, moved onto an edge of the envelope or of `covered` if only rounding has it outside.
-fn coldest_condensing_c(pump: HeatPump, bounds: Bounds, evaporating_c: F64, covered: Span) -> F64 {
+// The indoor air's limit, moved onto an edge of the envelope or of `covered` if only rounding has
+// it outside.
+fn coldest_condensing_c(
+  pump: HeatPump,
+  limits: AirLimits,
+  evaporating_c: F64,
+  covered: Span,
+) -> F64 {
   claim if covered.low.abs() <= 1000.0 and covered.high.abs() <= 1000.0 {
-    (if result < covered.low { bounds.coldest_condensing_c < covered.low + 1e-9 })
-      and (if result > covered.high { bounds.coldest_condensing_c > covered.high - 1e-9 })
+    (if result < covered.low { limits.coldest_condensing_c < covered.low + 1e-9 })
+      and (if result > covered.high { limits.coldest_condensing_c > covered.high - 1e-9 })
   }
 
   allowed = pump.envelope.condensing_at(evaporating_c) else covered
-  covered.snap(allowed.snap(bounds.coldest_condensing_c))
+  covered.snap(allowed.snap(limits.coldest_condensing_c))
 }
 
 // The evaporating temperatures that both tables cover.
@@ -355,12 +365,14 @@ fn subcools_to(liquid_c: F64, subcooling_k: F64) -> F64 {
   liquid_c + subcooling_k + margin_k
 }
 
-// This rises with the evaporating temperature.
+// How much more heat the refrigerant takes up than the outdoor coil passes. With smooth tables this
+// rises with the evaporating temperature, but an odd row can make it fall.
 fn outdoor_mismatch_w(pump: HeatPump, air: Air, cycle: Cycle) -> F64 {
   cycle.absorbed_w - pump.outdoor_coil.conductance_w_k() * (air.outdoor_c - cycle.evaporating_c)
 }
 
-// This rises with the condensing temperature.
+// How much more heat the indoor coil passes than the refrigerant gives up. With smooth tables this
+// rises with the condensing temperature, but an odd row can make it fall.
 fn indoor_mismatch_w(pump: HeatPump, air: Air, cycle: Cycle) -> F64 {
   pump.indoor_coil.conductance_w_k() * (cycle.condensing_c - air.indoor_c) - cycle.rejected_w()
 }
@@ -382,7 +394,7 @@ fn is_balanced(pump: HeatPump, air: Air, cycle: Cycle) -> Bool {
     and is_settled(indoor_mismatch_w(pump, air, cycle), liquid_past_air_k)
 }
 
-// Whether a coil agrees with the cycle, or is held at its bound and could pass more heat.
+// Whether a coil agrees with the cycle, or is held at its air's limit and could pass more heat.
 fn is_settled(surplus_w: F64, past_air_k: F64) -> Bool {
   is_held = past_air_k >= -held_k
   past_air_k <= held_k and surplus_w >= -agreement_w and (surplus_w <= agreement_w or is_held)

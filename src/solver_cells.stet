@@ -61,9 +61,9 @@ fn can_run(pump: HeatPump, air: Air, cycle: Cycle) -> Bool {
 fn find_balances(pump: HeatPump, air: Air) -> List<Balance> {
   claim every balance in result { is_from_tables(pump, balance.cycle) }
 
-  bounds = Bounds.of(pump, air)
+  limits = AirLimits.of(pump, air)
   allowed = evaporating_span(pump)
-    .overlap(Span { low: -F64.infinity(), high: bounds.warmest_evaporating_c })
+    .overlap(Span { low: -F64.infinity(), high: limits.warmest_evaporating_c })
   coils = Coils {
     air,
     outdoor_w_k: pump.outdoor_coil.conductance_w_k(),
@@ -81,10 +81,10 @@ fn find_balances(pump: HeatPump, air: Air) -> List<Balance> {
     may_hold_condensing = cell.any_corner(point => coils.surplus_w(point) >= 0.0)
     may_hold_evaporating = cell.any_corner(point => coils.surplus_w(point) <= 0.0)
     if may_hold_condensing {
-      found.append(with_condensing_held(pump, air, bounds, cell, across))
+      found.append(with_condensing_held(pump, air, limits, cell, across))
     }
 
-    if may_hold_evaporating and across.high == bounds.warmest_evaporating_c {
+    if may_hold_evaporating and across.high == limits.warmest_evaporating_c {
       found.append(with_evaporating_held(pump, air, cell, across.high))
     }
 
@@ -95,7 +95,7 @@ fn find_balances(pump: HeatPump, air: Air) -> List<Balance> {
     }
   }
 
-  if with_both_held(pump, bounds) is some(balance) { found.push(balance) }
+  if with_both_held(pump, limits) is some(balance) { found.push(balance) }
 
   // Each line settles one coil. The other may disagree, or be past its air.
   found.filter(balance => is_balanced(pump, air, balance.cycle))
@@ -138,11 +138,11 @@ fn with_neither_held(
 fn with_condensing_held(
   pump: HeatPump,
   air: Air,
-  bounds: Bounds,
+  limits: AirLimits,
   cell: Cell,
   across: Span,
 ) -> List<Balance> {
-  held_c = bounds.coldest_condensing_c
+  held_c = limits.coldest_condensing_c
   span = across
     .overlap(cell.bottom.span_where(point => held_c + snap_k - point.condensing_c))
     .overlap(cell.top.span_where(point => point.condensing_c + snap_k - held_c))
@@ -150,7 +150,7 @@ fn with_condensing_held(
     pump,
     span,
     cycle => outdoor_mismatch_w(pump, air, cycle),
-    trial_c => (trial_c, held_condensing_c(pump, bounds, trial_c)),
+    trial_c => (trial_c, held_condensing_c(pump, limits, trial_c)),
   )
 }
 
@@ -164,9 +164,9 @@ fn with_evaporating_held(pump: HeatPump, air: Air, cell: Cell, held_c: F64) -> L
   )
 }
 
-fn with_both_held(pump: HeatPump, bounds: Bounds) -> Balance? {
-  held_c = bounds.warmest_evaporating_c
-  cycle = pump.cycle_at(held_c, held_condensing_c(pump, bounds, held_c)) catch _ { return none }
+fn with_both_held(pump: HeatPump, limits: AirLimits) -> Balance? {
+  held_c = limits.warmest_evaporating_c
+  cycle = pump.cycle_at(held_c, held_condensing_c(pump, limits, held_c)) catch _ { return none }
   Balance { cycle, is_stable: true }
 }
 
@@ -206,6 +206,6 @@ fn nearest_cycle(pump: HeatPump, place: (F64, F64)) -> Cycle {
   pump.cycle_at(evaporating_c, condensing_c.clamp(covered.low, covered.high))
 }
 
-fn held_condensing_c(pump: HeatPump, bounds: Bounds, evaporating_c: F64) -> F64 {
-  coldest_condensing_c(pump, bounds, evaporating_c, condensing_span(pump, evaporating_c))
+fn held_condensing_c(pump: HeatPump, limits: AirLimits, evaporating_c: F64) -> F64 {
+  coldest_condensing_c(pump, limits, evaporating_c, condensing_span(pump, evaporating_c))
 }

@@ -3,12 +3,12 @@ part of solver
 
 // If the envelope has ended wherever the balance may be, the compressor is off. If the envelope
 // goes on, the compressor may be running, and the tables can't say.
-fn judge_stop(pump: HeatPump, bounds: Bounds, cycle: Cycle, stops: [Side]) -> Operation {
-  claim is_due_at_stop(result, pump, bounds, cycle, stops)
+fn judge_stop(pump: HeatPump, limits: AirLimits, cycle: Cycle, stops: [Side]) -> Operation {
+  claim is_due_at_stop(result, pump, limits, cycle, stops)
 
   Cycle { evaporating_c, condensing_c, .. } = cycle
   for side in stops {
-    if not may_run_past(pump, bounds, cycle, side) { continue }
+    if not may_run_past(pump, limits, cycle, side) { continue }
     has_map_ended = pump.map.outline.ends_by(side, evaporating_c, condensing_c)
     return :unsolved(if has_map_ended { :beyond_compressor_map } else { :beyond_refrigerant_table })
   }
@@ -18,13 +18,13 @@ fn judge_stop(pump: HeatPump, bounds: Bounds, cycle: Cycle, stops: [Side]) -> Op
   :off(crossed else panic("the envelope would go on from a stop that's inside it"))
 }
 
-fn may_run(pump: HeatPump, bounds: Bounds, cycle: Cycle, stops: [Side]) -> Bool {
-  stops.any(side => may_run_past(pump, bounds, cycle, side))
+fn may_run(pump: HeatPump, limits: AirLimits, cycle: Cycle, stops: [Side]) -> Bool {
+  stops.any(side => may_run_past(pump, limits, cycle, side))
 }
 
 // Whether the envelope may hold a balance that's beyond this side of the tables.
-fn may_run_past(pump: HeatPump, bounds: Bounds, cycle: Cycle, side: Side) -> Bool {
-  claim result == not is_ruled_out(pump, bounds, cycle, side)
+fn may_run_past(pump: HeatPump, limits: AirLimits, cycle: Cycle, side: Side) -> Bool {
+  claim result == not is_ruled_out(pump, limits, cycle, side)
 
   // Warmer condensing takes less heat from outdoors, so a balance above the tables evaporates
   // warmer than the cycle at their top. One that's below them evaporates colder than the one at
@@ -35,7 +35,7 @@ fn may_run_past(pump: HeatPump, bounds: Bounds, cycle: Cycle, side: Side) -> Boo
     :evaporating_low | :evaporating_high =>
       not pump.envelope.ends_by(side, evaporating_c, condensing_c)
     :condensing_high => {
-      warmer = Span { low: evaporating_c, high: bounds.warmest_evaporating_c }
+      warmer = Span { low: evaporating_c, high: limits.warmest_evaporating_c }
       overhangs_within(pump, :high, warmer.overlap(allowed))
     }
     :condensing_low =>

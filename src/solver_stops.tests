@@ -17,7 +17,7 @@ test "a refrigerant table that misses the map solves nothing" {
   expect solve_at(pump, 0.0) == :unsolved(:beyond_refrigerant_table)
 }
 
-test "a bound that's beyond the tables isn't guessed at" {
+test "an air's limit that's beyond the tables isn't guessed at" {
   pump = each(
     HeatPump { ..samples.pump(), map: samples.map(Limits { left: -10.0 }), superheat_k: 10.1 },
     HeatPump { ..samples.pump(), map: samples.map(Limits { top: 45.0 }), subcooling_k: 24.1 },
@@ -26,8 +26,8 @@ test "a bound that's beyond the tables isn't guessed at" {
   expect solve_at(pump, 0.0) == :unsolved(:beyond_compressor_map)
 }
 
-test "above the tables, it's off just when the envelope stays under them up to the bound" {
-  // At 10 °C the bound is 5 °C, and the cycle at the top of either table evaporates at -0.04 °C.
+test "above the tables, it's off just when the envelope stays under them up to the air's limit" {
+  // At 10 °C the limit is 5 °C, and the cycle at the top of either table evaporates at -0.04 °C.
   (pump, obstacle) = each(
     (
       HeatPump { ..samples.pump(), map: samples.map(Limits { top: 35.0 }) },

@@ -24,7 +24,7 @@ spec fn is_due_at_balance(answer: Operation, pump: HeatPump, air: Air, cycle: Cy
 spec fn is_due_at_stop(
   answer: Operation,
   pump: HeatPump,
-  bounds: Bounds,
+  limits: AirLimits,
   cycle: Cycle,
   stops: [Side],
 ) -> Bool {
@@ -32,16 +32,16 @@ spec fn is_due_at_stop(
   match answer {
     :off(named) => (pump.envelope.ends_by(named, evaporating_c, condensing_c)
         or pump.envelope.side_past(evaporating_c, condensing_c) == named)
-      and every side in stops { is_ruled_out(pump, bounds, cycle, side) }
+      and every side in stops { is_ruled_out(pump, limits, cycle, side) }
     :unsolved(:beyond_compressor_map | :beyond_refrigerant_table) => any side in stops {
-      not is_ruled_out(pump, bounds, cycle, side)
+      not is_ruled_out(pump, limits, cycle, side)
     }
     else => false
   }
 }
 
 // Whether the envelope has ended everywhere that a balance beyond this side of the tables could be.
-spec fn is_ruled_out(pump: HeatPump, bounds: Bounds, cycle: Cycle, side: Side) -> Bool {
+spec fn is_ruled_out(pump: HeatPump, limits: AirLimits, cycle: Cycle, side: Side) -> Bool {
   Span { low: cold_end_c, high: warm_end_c } = pump.envelope.evaporating()
   stop_c = cycle.evaporating_c
   match side {
@@ -52,7 +52,7 @@ spec fn is_ruled_out(pump: HeatPump, bounds: Bounds, cycle: Cycle, side: Side) -
       pump,
       :high,
       max(stop_c, cold_end_c),
-      min(bounds.warmest_evaporating_c, warm_end_c),
+      min(limits.warmest_evaporating_c, warm_end_c),
     )
   }
 }
@@ -84,30 +84,30 @@ spec fn is_covered_at(pump: HeatPump, end: End, evaporating_c: F64) -> Bool {
 // The coil agrees short of its air's limit, or is at that limit and could pass at least the heat.
 spec fn fits_outdoor_coil(pump: HeatPump, air: Air, cycle: Cycle) -> Bool {
   past_k = cycle.evaporating_c - (air.outdoor_c - pump.superheat_k)
-  (past_k <= 1e-9 and spare_outdoors_w(pump, air, cycle).abs() <= 0.01)
-    or (past_k.abs() <= 1e-9 and spare_outdoors_w(pump, air, cycle) <= 0.01)
+  (past_k <= 1e-9 and outdoor_shortfall_w(pump, air, cycle).abs() <= 0.01)
+    or (past_k.abs() <= 1e-9 and outdoor_shortfall_w(pump, air, cycle) <= 0.01)
 }
 
 spec fn fits_indoor_coil(pump: HeatPump, air: Air, cycle: Cycle) -> Bool {
   past_k = (air.indoor_c + pump.subcooling_k) - cycle.condensing_c
-  (past_k <= 1e-9 and spare_indoors_w(pump, air, cycle).abs() <= 0.01)
-    or (past_k.abs() <= 1e-9 and spare_indoors_w(pump, air, cycle) >= -0.01)
+  (past_k <= 1e-9 and indoor_surplus_w(pump, air, cycle).abs() <= 0.01)
+    or (past_k.abs() <= 1e-9 and indoor_surplus_w(pump, air, cycle) >= -0.01)
 }
 
 // How much more heat the refrigerant takes up than the outdoor coil passes.
-spec fn spare_outdoors_w(pump: HeatPump, air: Air, cycle: Cycle) -> F64 {
+spec fn outdoor_shortfall_w(pump: HeatPump, air: Air, cycle: Cycle) -> F64 {
   cycle.absorbed_w - pump.outdoor_coil.conductance_w_k() * (air.outdoor_c - cycle.evaporating_c)
 }
 
 // How much more heat the indoor coil passes than the refrigerant gives up.
-spec fn spare_indoors_w(pump: HeatPump, air: Air, cycle: Cycle) -> F64 {
+spec fn indoor_surplus_w(pump: HeatPump, air: Air, cycle: Cycle) -> F64 {
   pump.indoor_coil.conductance_w_k() * (cycle.condensing_c - air.indoor_c)
     - (cycle.absorbed_w + cycle.compressor_w)
 }
 
 // Whether the tables end at this cycle on this side, while the balance is further on. Either the
-// coil there calls for going further and its bound allows that, or the bound itself is further on.
-spec fn is_stopped(pump: HeatPump, air: Air, bounds: Bounds, cycle: Cycle, side: Side) -> Bool {
+// coil there calls for going further and its air's limit allows that, or the limit is further on.
+spec fn is_stopped(pump: HeatPump, air: Air, limits: AirLimits, cycle: Cycle, side: Side) -> Bool {
   Cycle { evaporating_c, condensing_c, .. } = cycle
   across = pump.map.outline.evaporating().overlap(pump.refrigerant.span())
   mapped = pump.map.outline.condensing_at(evaporating_c) else return false
@@ -115,16 +115,17 @@ spec fn is_stopped(pump: HeatPump, air: Air, bounds: Bounds, cycle: Cycle, side:
   has_coldest_liquid = condensing_c - pump.subcooling_k <= pump.refrigerant.span().low + 1e-6
   match side {
     :evaporating_low => evaporating_c == across.low
-      and (spare_outdoors_w(pump, air, cycle) > 0.0 or bounds.warmest_evaporating_c < evaporating_c)
+      and (outdoor_shortfall_w(pump, air, cycle) > 0.0
+        or limits.warmest_evaporating_c < evaporating_c)
     :evaporating_high => evaporating_c == across.high
-      and spare_outdoors_w(pump, air, cycle) < 0.0
-      and bounds.warmest_evaporating_c > evaporating_c
+      and outdoor_shortfall_w(pump, air, cycle) < 0.0
+      and limits.warmest_evaporating_c > evaporating_c
     :condensing_low => (condensing_c == up.low or has_coldest_liquid)
-      and spare_indoors_w(pump, air, cycle) > 0.0
-      and bounds.coldest_condensing_c < condensing_c + 1e-9
+      and indoor_surplus_w(pump, air, cycle) > 0.0
+      and limits.coldest_condensing_c < condensing_c + 1e-9
     :condensing_high => condensing_c == up.high
-      and (spare_indoors_w(pump, air, cycle) < 0.0
-        or bounds.coldest_condensing_c > condensing_c - 1e-9)
+      and (indoor_surplus_w(pump, air, cycle) < 0.0
+        or limits.coldest_condensing_c > condensing_c - 1e-9)
   }
 }
 
