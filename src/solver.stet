@@ -1,17 +1,13 @@
 // Finds the evaporating and condensing temperatures at which all of a heat pump's parts agree.
 //
-// There are two searches, one inside the other. For a trial evaporating temperature, the inner one
-// finds the condensing temperature at which the indoor coil passes the heat that it's given. The
-// outer one moves the evaporating temperature until the outdoor coil agrees too. Both stay within
-// the tables, so a balance that's beyond them leaves the search stopped at their edge.
-//
-// That's quick, but goes by what it finds at those edges, where an odd row can mislead it. So
-// unless it finds the pump running, each cell of the map is then searched by itself.
+// The quick search (solver_quick) comes first, but an odd row can mislead it. So unless it finds
+// the pump running, each cell of the map is then searched by itself (solver_cells). If that leaves
+// the balance beyond the tables, a cautious rule tells off from unsolved (solver_stops).
 //
 // Neither coil can take the refrigerant past its air. Where one would, the valve throttles or
 // liquid backs up indoors, which holds that temperature at its air's limit while the coil has
 // capacity to spare.
-part solver_cells, solver_pieces, solver_stops, solver_terms
+part solver_cells, solver_pieces, solver_quick, solver_stops, solver_terms
 
 import ./cell { Cell, Point }
 import ./heat_pump { Cycle, HeatPump, Uncovered }
@@ -32,11 +28,6 @@ pub data Air { outdoor_c: F64, indoor_c: F64 }
 
 // How far the superheat and the subcooling let each temperature go toward its air's.
 data AirLimits { warmest_evaporating_c: F64, coldest_condensing_c: F64 }
-
-const no_limits = AirLimits {
-  warmest_evaporating_c: F64.infinity(),
-  coldest_condensing_c: -F64.infinity(),
-}
 
 // A cycle is accepted if each coil agrees with it this closely. The search aims much closer.
 const agreement_w = 0.01
@@ -84,7 +75,7 @@ pub fn solve(pump: HeatPump, air: Air) -> Operation {
   claim if is_too_cold { result == :off(:evaporating_low) }
 
   // In warmer air, the answer is the one that's due for the place where the search ended.
-  claim if not is_too_cold and search(pump, air) returns (cycle, stops) {
+  claim if not is_too_cold and full_search(pump, air) returns (cycle, stops) {
     if stops.is_empty() {
       is_due_at_balance(result, pump, air, cycle)
     } else {
@@ -92,11 +83,11 @@ pub fn solve(pump: HeatPump, air: Air) -> Operation {
     }
   }
 
-  claim if not is_too_cold and search(pump, air) fails :compressor_map {
+  claim if not is_too_cold and full_search(pump, air) fails :compressor_map {
     result == :unsolved(:beyond_compressor_map)
   }
 
-  claim if not is_too_cold and search(pump, air) fails :refrigerant_table {
+  claim if not is_too_cold and full_search(pump, air) fails :refrigerant_table {
     result == :unsolved(:beyond_refrigerant_table)
   }
 
@@ -106,7 +97,7 @@ pub fn solve(pump: HeatPump, air: Air) -> Operation {
     return :off(:evaporating_low)
   }
 
-  (cycle, stops) = search(pump, air) catch uncovered {
+  (cycle, stops) = full_search(pump, air) catch uncovered {
     return match uncovered {
       :compressor_map => :unsolved(:beyond_compressor_map)
       :refrigerant_table => :unsolved(:beyond_refrigerant_table)
@@ -130,8 +121,9 @@ fn AirLimits.of(pump: HeatPump, air: Air) -> AirLimits {
   }
 }
 
+// Runs the quick search, and then searches the cells unless it found the pump running.
 // Returns the cycle at which the search ended, and the sides of the tables that stopped it short.
-fn search(pump: HeatPump, air: Air) -> (Cycle, List<Side>) {
+fn full_search(pump: HeatPump, air: Air) -> (Cycle, List<Side>) {
   // It fails only if the tables lack a cycle somewhere inside the map's outline.
   claim if has_every_cycle(pump) { succeeds }
   claim if succeeds {
@@ -145,7 +137,7 @@ fn search(pump: HeatPump, air: Air) -> (Cycle, List<Side>) {
   }
 
   // A pump that the quick search finds running keeps those figures.
-  claim if search_from_edges(pump, air) returns (first, stops)
+  claim if quick_search(pump, air) returns (first, stops)
       and stops.is_empty()
       and can_run(pump, air, first) {
     succeeds and identical(result.0, first) and result.1.is_empty()
@@ -153,7 +145,7 @@ fn search(pump: HeatPump, air: Air) -> (Cycle, List<Side>) {
 
   // Any other that runs does so at the balance that's chosen from the cells.
   claim if succeeds and result.1.is_empty() and can_run(pump, air, result.0) {
-    (search_from_edges(pump, air) returns (first, stops)
+    (quick_search(pump, air) returns (first, stops)
         and stops.is_empty()
         and identical(result.0, first))
       or identical(choose_balance(pump, air, find_balances(pump, air)), some(result.0))
@@ -167,7 +159,7 @@ fn search(pump: HeatPump, air: Air) -> (Cycle, List<Side>) {
       and (can_run(pump, air, result.0) or not can_run(pump, air, chosen))
   }
 
-  (cycle, stops) = search_from_edges(pump, air) catch uncovered {
+  (cycle, stops) = quick_search(pump, air) catch uncovered {
     return (choose_balance(pump, air, find_balances(pump, air)) else fail uncovered, [])
   }
 
@@ -177,139 +169,6 @@ fn search(pump: HeatPump, air: Air) -> (Cycle, List<Side>) {
 
   // A balance that's been found only gives way to one at which the pump runs.
   if has_balance and not can_run(pump, air, other) { (cycle, stops) } else { (other, []) }
-}
-
-// This is the quick search. It returns the same, and goes by the mismatch at the tables' edges.
-fn search_from_edges(pump: HeatPump, air: Air) -> (Cycle, List<Side>) {
-  claim if has_every_cycle(pump) { succeeds }
-  claim if succeeds {
-    identical(result.0, pump.cycle_at(result.0.evaporating_c, result.0.condensing_c))
-  }
-
-  claim if succeeds {
-    every side in result.1 {
-      is_stopped(pump, air, AirLimits.of(pump, air), result.0, side)
-    }
-  }
-
-  // A bumpy map can have several balances, and the air's limits would change which one the search
-  // meets. So they only come in if the balance that's found without them won't do.
-  limits = AirLimits.of(pump, air)
-  if free_balance(pump, air) is some(cycle)
-      and cycle.evaporating_c <= limits.warmest_evaporating_c
-      and cycle.condensing_c >= limits.coldest_condensing_c {
-    return (cycle, [])
-  }
-
-  search_tables(pump, air, limits)
-}
-
-// The balance at which neither coil is held, if the tables have one.
-fn free_balance(pump: HeatPump, air: Air) -> Cycle? {
-  (cycle, stops) = search_tables(pump, air, no_limits) catch _ { return none }
-  if stops.is_empty() { cycle } else { none }
-}
-
-fn search_tables(pump: HeatPump, air: Air, limits: AirLimits) -> (Cycle, List<Side>) {
-  claim if has_every_cycle(pump) { succeeds }
-  claim if succeeds {
-    identical(result.0, pump.cycle_at(result.0.evaporating_c, result.0.condensing_c))
-  }
-
-  claim if succeeds {
-    every side in result.1 { is_stopped(pump, air, limits, result.0, side) }
-  }
-
-  across = evaporating_span(pump)
-  if across.is_empty() { fail Uncovered.refrigerant_table }
-  var ending = search_within(pump, air, limits, across)
-  if ending is some((cycle, stops))
-      and not stops.has(:condensing_low)
-      and not stops.has(:condensing_high) {
-    return (cycle, stops)
-  }
-
-  // It met a gap in the tables, or was stopped at their top or bottom. Either can hide a balance.
-  for piece in split_evaporating_span(pump, air, limits) {
-    (cycle, stops) = search_within(pump, air, limits, piece) else continue
-    if stops.is_empty() { return (cycle, stops) }
-
-    // Beside a steep edge there can be several stops. The compressor is off only if all say so.
-    looks_off = ending is some((at, sides)) and not may_run(pump, limits, at, sides)
-    if ending is none or (looks_off and may_run(pump, limits, cycle, stops)) {
-      ending = (cycle, stops)
-    }
-  }
-
-  ending else fail Uncovered.refrigerant_table
-}
-
-// Searches just these evaporating temperatures. Returns none if it meets one that has no cycle, or
-// is stopped at an end of the span where the tables go on.
-fn search_within(pump: HeatPump, air: Air, limits: AirLimits, span: Span) -> (Cycle, List<Side>)? {
-  claim if has_every_cycle(pump) and is_part_of(span, evaporating_span(pump)) { succeeds }
-  claim if has_every_cycle(pump) and identical(span, evaporating_span(pump)) {
-    succeeds and result is not none
-  }
-
-  claim if succeeds and result is some((cycle, stops)) {
-    identical(cycle, pump.cycle_at(cycle.evaporating_c, cycle.condensing_c))
-      and every side in stops { is_stopped(pump, air, limits, cycle, side) }
-  }
-
-  allowed = Span { low: -F64.infinity(), high: limits.warmest_evaporating_c }
-  evaporating = find_held_crossing(span, allowed, search_tolerance_w, trial_c => {
-    condensing = find_condensing(pump, air, limits, trial_c)
-    outdoor_mismatch_w(pump, air, pump.cycle_at(trial_c, condensing.at))
-  }) catch :refrigerant_table {
-    return none
-  }
-
-  across = evaporating_span(pump)
-  if evaporating.past == :low and span.low != across.low { return none }
-  if evaporating.past == :high and span.high != across.high { return none }
-
-  condensing = find_condensing(pump, air, limits, evaporating.at)
-  cycle = pump.cycle_at(evaporating.at, condensing.at)
-  prove if evaporating.past == :low { is_stopped(pump, air, limits, cycle, :evaporating_low) }
-  prove if evaporating.past == :high { is_stopped(pump, air, limits, cycle, :evaporating_high) }
-  var stops = List<Side>()
-  if evaporating.past == :low { stops.push(:evaporating_low) }
-  if evaporating.past == :high { stops.push(:evaporating_high) }
-  if condensing.past == :low { stops.push(:condensing_low) }
-  if condensing.past == :high { stops.push(:condensing_high) }
-  (cycle, stops)
-}
-
-fn find_condensing(pump: HeatPump, air: Air, limits: AirLimits, evaporating_c: F64) -> Crossing {
-  claim if has_cycles_at(pump, evaporating_c) {
-    succeeds and pump.cycle_at(evaporating_c, result.at) succeeds
-  }
-
-  claim if succeeds
-      and result.past == :low
-      and pump.cycle_at(evaporating_c, result.at) returns cycle {
-    is_stopped(pump, air, limits, cycle, :condensing_low)
-  }
-
-  claim if succeeds
-      and result.past == :high
-      and pump.cycle_at(evaporating_c, result.at) returns cycle {
-    is_stopped(pump, air, limits, cycle, :condensing_high)
-  }
-
-  span = condensing_span(pump, evaporating_c)
-  if span.is_empty() { fail Uncovered.refrigerant_table }
-  prove span.low.abs() <= 1000.0 and span.high.abs() <= 1000.0
-  allowed = Span {
-    low: coldest_condensing_c(pump, limits, evaporating_c, span),
-    high: F64.infinity(),
-  }
-
-  prove if allowed.low > span.high { limits.coldest_condensing_c > span.high - 1e-9 }
-  find_held_crossing(span, allowed, search_tolerance_w, trial_c => {
-    indoor_mismatch_w(pump, air, pump.cycle_at(evaporating_c, trial_c))
-  })
 }
 
 // The indoor air's limit, moved onto an edge of the envelope or of `covered` if only rounding has

@@ -1,4 +1,4 @@
-// Splits the evaporating temperatures into pieces that can each be searched from end to end.
+// Splits the evaporating temperatures into pieces that the quick search can take from end to end.
 //
 // The outer search needs a mismatch that rises. With smooth tables it does while the indoor coil
 // agrees, but it can fall while the inner search is stopped at a steep edge of the map. So each
