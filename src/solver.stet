@@ -29,6 +29,12 @@ pub data Air { outdoor_c: F64, indoor_c: F64 }
 // How far the superheat and the subcooling let each temperature go toward its air's.
 data AirLimits { warmest_evaporating_c: F64, coldest_condensing_c: F64 }
 
+// Where a search ended. Even at a cycle inside the tables, the coils may not agree.
+type Ending = inside(Cycle) | stopped(Stop)
+
+// A cycle at the edge of the tables, and each side that the search would have gone past.
+data Stop { cycle: Cycle, sides: List<Side> } where sides.size > 0
+
 // A cycle is accepted if each coil agrees with it this closely. The search aims much closer.
 const agreement_w = 0.01
 const search_tolerance_w = 1e-6
@@ -44,9 +50,7 @@ pub fn solve(pump: HeatPump, air: Air) -> Operation {
   claim if result is :running(cycle) { pump.envelope.has(cycle.evaporating_c, cycle.condensing_c) }
 
   // A running cycle is the one that the tables give, and is possible.
-  claim if result is :running(cycle) {
-    identical(cycle, pump.cycle_at(cycle.evaporating_c, cycle.condensing_c)) and cycle.is_possible()
-  }
+  claim if result is :running(cycle) { is_from_tables(pump, cycle) and cycle.is_possible() }
 
   // Neither coil takes the refrigerant past its air, or passes more heat than its size allows. One
   // that could pass more is held at its air's limit.
@@ -75,11 +79,10 @@ pub fn solve(pump: HeatPump, air: Air) -> Operation {
   claim if is_too_cold { result == :off(:evaporating_low) }
 
   // In warmer air, the answer is the one that's due for the place where the search ended.
-  claim if not is_too_cold and full_search(pump, air) returns (cycle, stops) {
-    if stops.is_empty() {
-      is_due_at_balance(result, pump, air, cycle)
-    } else {
-      is_due_at_stop(result, pump, AirLimits.of(pump, air), cycle, stops)
+  claim if not is_too_cold and full_search(pump, air) returns ending {
+    match ending {
+      :inside(cycle) => is_due_at_balance(result, pump, air, cycle)
+      :stopped(stop) => is_due_at_stop(result, pump, AirLimits.of(pump, air), stop)
     }
   }
 
@@ -97,15 +100,17 @@ pub fn solve(pump: HeatPump, air: Air) -> Operation {
     return :off(:evaporating_low)
   }
 
-  (cycle, stops) = full_search(pump, air) catch uncovered {
+  ending = full_search(pump, air) catch uncovered {
     return match uncovered {
       :compressor_map => :unsolved(:beyond_compressor_map)
       :refrigerant_table => :unsolved(:beyond_refrigerant_table)
     }
   }
 
-  if stops.is_empty() { return judge_balance(pump, air, cycle) }
-  judge_stop(pump, AirLimits.of(pump, air), cycle, stops)
+  match ending {
+    :inside(cycle) => judge_balance(pump, air, cycle)
+    :stopped(stop) => judge_stop(pump, AirLimits.of(pump, air), stop)
+  }
 }
 
 fn AirLimits.of(pump: HeatPump, air: Air) -> AirLimits {
@@ -122,53 +127,42 @@ fn AirLimits.of(pump: HeatPump, air: Air) -> AirLimits {
 }
 
 // Runs the quick search, and then searches the cells unless it found the pump running.
-// Returns the cycle at which the search ended, and the sides of the tables that stopped it short.
-fn full_search(pump: HeatPump, air: Air) -> (Cycle, List<Side>) {
+fn full_search(pump: HeatPump, air: Air) -> Ending {
   // It fails only if the tables lack a cycle somewhere inside the map's outline.
   claim if has_every_cycle(pump) { succeeds }
   claim if succeeds {
-    identical(result.0, pump.cycle_at(result.0.evaporating_c, result.0.condensing_c))
-  }
-
-  claim if succeeds {
-    every side in result.1 {
-      is_stopped(pump, air, AirLimits.of(pump, air), result.0, side)
-    }
+    is_true_to_tables(result, pump, air, AirLimits.of(pump, air))
   }
 
   // A pump that the quick search finds running keeps those figures.
-  claim if quick_search(pump, air) returns (first, stops)
-      and stops.is_empty()
-      and can_run(pump, air, first) {
-    succeeds and identical(result.0, first) and result.1.is_empty()
+  claim if quick_search(pump, air) returns :inside(first) and can_run(pump, air, first) {
+    succeeds and result is :inside(cycle) and identical(cycle, first)
   }
 
   // Any other that runs does so at the balance that's chosen from the cells.
-  claim if succeeds and result.1.is_empty() and can_run(pump, air, result.0) {
-    (quick_search(pump, air) returns (first, stops)
-        and stops.is_empty()
-        and identical(result.0, first))
-      or identical(choose_balance(pump, air, find_balances(pump, air)), some(result.0))
+  claim if succeeds and result is :inside(cycle) and can_run(pump, air, cycle) {
+    (quick_search(pump, air) returns :inside(first) and identical(cycle, first))
+      or identical(choose_balance(pump, air, find_balances(pump, air)), some(cycle))
   }
 
   // The search never ends beyond the tables if a cell has a balance, and the pump runs if it can at
   // the one that's chosen.
   claim if choose_balance(pump, air, find_balances(pump, air)) is some(chosen) {
     succeeds
-      and result.1.is_empty()
-      and (can_run(pump, air, result.0) or not can_run(pump, air, chosen))
+      and result is :inside(cycle)
+      and (can_run(pump, air, cycle) or not can_run(pump, air, chosen))
   }
 
-  (cycle, stops) = quick_search(pump, air) catch uncovered {
-    return (choose_balance(pump, air, find_balances(pump, air)) else fail uncovered, [])
+  quick = quick_search(pump, air) catch uncovered {
+    return :inside(choose_balance(pump, air, find_balances(pump, air)) else fail uncovered)
   }
 
-  has_balance = stops.is_empty() and is_balanced(pump, air, cycle)
-  if has_balance and can_run(pump, air, cycle) { return (cycle, stops) }
-  other = choose_balance(pump, air, find_balances(pump, air)) else return (cycle, stops)
+  if quick is :inside(cycle) and can_run(pump, air, cycle) { return quick }
+  other = choose_balance(pump, air, find_balances(pump, air)) else return quick
 
   // A balance that's been found only gives way to one at which the pump runs.
-  if has_balance and not can_run(pump, air, other) { (cycle, stops) } else { (other, []) }
+  has_balance = quick is :inside(cycle) and is_balanced(pump, air, cycle)
+  if has_balance and not can_run(pump, air, other) { quick } else { :inside(other) }
 }
 
 // The indoor air's limit, moved onto an edge of the envelope or of `covered` if only rounding has

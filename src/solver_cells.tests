@@ -91,8 +91,7 @@ test "a balance that reads the odd row is found too, and the warmest is taken" {
       continue
     }
 
-    (first, stops) = quick_search(pump, air)
-    if stops.is_empty() and can_run(pump, air, first) {
+    if quick_search(pump, air) is :inside(first) and can_run(pump, air, first) {
       expect solve(pump, air) == :running(first)
     } else if balances.all(found => found.cycle.is_possible()) {
       expect solve(pump, air) is :running(cycle)

@@ -12,16 +12,10 @@ const no_limits = AirLimits {
 }
 
 // Makes one pass as if neither temperature could be held, and if need be another in which they can.
-fn quick_search(pump: HeatPump, air: Air) -> (Cycle, List<Side>) {
+fn quick_search(pump: HeatPump, air: Air) -> Ending {
   claim if has_every_cycle(pump) { succeeds }
   claim if succeeds {
-    identical(result.0, pump.cycle_at(result.0.evaporating_c, result.0.condensing_c))
-  }
-
-  claim if succeeds {
-    every side in result.1 {
-      is_stopped(pump, air, AirLimits.of(pump, air), result.0, side)
-    }
+    is_true_to_tables(result, pump, air, AirLimits.of(pump, air))
   }
 
   // A bumpy map can have several balances, and the air's limits would change which one the search
@@ -30,7 +24,7 @@ fn quick_search(pump: HeatPump, air: Air) -> (Cycle, List<Side>) {
   if free_balance(pump, air) is some(cycle)
       and cycle.evaporating_c <= limits.warmest_evaporating_c
       and cycle.condensing_c >= limits.coldest_condensing_c {
-    return (cycle, [])
+    return :inside(cycle)
   }
 
   quick_search_with_limits(pump, air, limits)
@@ -38,62 +32,49 @@ fn quick_search(pump: HeatPump, air: Air) -> (Cycle, List<Side>) {
 
 // The balance at which neither coil is held, if the tables have one.
 fn free_balance(pump: HeatPump, air: Air) -> Cycle? {
-  (cycle, stops) = quick_search_with_limits(pump, air, no_limits) catch _ { return none }
-  if stops.is_empty() { cycle } else { none }
+  ending = quick_search_with_limits(pump, air, no_limits) catch _ { return none }
+  if ending is :inside(cycle) { cycle } else { none }
 }
 
 // One pass over all that the tables cover, first in one span and then, if need be, in pieces.
-fn quick_search_with_limits(pump: HeatPump, air: Air, limits: AirLimits) -> (Cycle, List<Side>) {
+fn quick_search_with_limits(pump: HeatPump, air: Air, limits: AirLimits) -> Ending {
   claim if has_every_cycle(pump) { succeeds }
-  claim if succeeds {
-    identical(result.0, pump.cycle_at(result.0.evaporating_c, result.0.condensing_c))
-  }
-
-  claim if succeeds {
-    every side in result.1 { is_stopped(pump, air, limits, result.0, side) }
-  }
+  claim if succeeds { is_true_to_tables(result, pump, air, limits) }
 
   across = evaporating_span(pump)
   if across.is_empty() { fail Uncovered.refrigerant_table }
-  var ending = quick_search_of_span(pump, air, limits, across)
-  if ending is some((cycle, stops))
-      and not stops.has(:condensing_low)
-      and not stops.has(:condensing_high) {
-    return (cycle, stops)
+  var kept: Stop? = match quick_search_of_span(pump, air, limits, across) {
+    some(:stopped(stop)) if stop.is_at_top_or_bottom() => stop
+    some(ending) => return ending
+    none => none
   }
 
   // It met a gap in the tables, or was stopped at their top or bottom. Either can hide a balance.
   for piece in split_evaporating_span(pump, air, limits) {
-    (cycle, stops) = quick_search_of_span(pump, air, limits, piece) else continue
-    if stops.is_empty() { return (cycle, stops) }
+    ending = quick_search_of_span(pump, air, limits, piece) else continue
+    :stopped(stop) = ending else return ending
 
     // Beside a steep edge there can be several stops. The compressor is off only if all say so.
-    looks_off = ending is some((at, sides)) and not may_run(pump, limits, at, sides)
-    if ending is none or (looks_off and may_run(pump, limits, cycle, stops)) {
-      ending = (cycle, stops)
-    }
+    looks_off = kept is some(earlier) and not may_run(pump, limits, earlier)
+    if kept is none or (looks_off and may_run(pump, limits, stop)) { kept = stop }
   }
 
-  ending else fail Uncovered.refrigerant_table
+  :stopped(kept else fail Uncovered.refrigerant_table)
+}
+
+fn Stop.is_at_top_or_bottom(self) -> Bool {
+  @sides.has(:condensing_low) or @sides.has(:condensing_high)
 }
 
 // The outer search, over just these evaporating temperatures. Returns none if it meets one that has
 // no cycle, or is stopped at an end of the span where the tables go on.
-fn quick_search_of_span(
-  pump: HeatPump,
-  air: Air,
-  limits: AirLimits,
-  span: Span,
-) -> (Cycle, List<Side>)? {
+fn quick_search_of_span(pump: HeatPump, air: Air, limits: AirLimits, span: Span) -> Ending? {
   claim if has_every_cycle(pump) and is_part_of(span, evaporating_span(pump)) { succeeds }
   claim if has_every_cycle(pump) and identical(span, evaporating_span(pump)) {
     succeeds and result is not none
   }
 
-  claim if succeeds and result is some((cycle, stops)) {
-    identical(cycle, pump.cycle_at(cycle.evaporating_c, cycle.condensing_c))
-      and every side in stops { is_stopped(pump, air, limits, cycle, side) }
-  }
+  claim if succeeds and result is some(ending) { is_true_to_tables(ending, pump, air, limits) }
 
   allowed = Span { low: -F64.infinity(), high: limits.warmest_evaporating_c }
   evaporating = find_held_crossing(span, allowed, search_tolerance_w, trial_c => {
@@ -111,12 +92,12 @@ fn quick_search_of_span(
   cycle = pump.cycle_at(evaporating.at, condensing.at)
   prove if evaporating.past == :low { is_stopped(pump, air, limits, cycle, :evaporating_low) }
   prove if evaporating.past == :high { is_stopped(pump, air, limits, cycle, :evaporating_high) }
-  var stops = List<Side>()
-  if evaporating.past == :low { stops.push(:evaporating_low) }
-  if evaporating.past == :high { stops.push(:evaporating_high) }
-  if condensing.past == :low { stops.push(:condensing_low) }
-  if condensing.past == :high { stops.push(:condensing_high) }
-  (cycle, stops)
+  var sides = List<Side>()
+  if evaporating.past == :low { sides.push(:evaporating_low) }
+  if evaporating.past == :high { sides.push(:evaporating_high) }
+  if condensing.past == :low { sides.push(:condensing_low) }
+  if condensing.past == :high { sides.push(:condensing_high) }
+  if sides.is_empty() { :inside(cycle) } else { :stopped(Stop { cycle, sides }) }
 }
 
 // The inner search.

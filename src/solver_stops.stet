@@ -3,23 +3,24 @@ part of solver
 
 // If the envelope has ended wherever the balance may be, the compressor is off. If the envelope
 // goes on, the compressor may be running, and the tables can't say.
-fn judge_stop(pump: HeatPump, limits: AirLimits, cycle: Cycle, stops: [Side]) -> Operation {
-  claim is_due_at_stop(result, pump, limits, cycle, stops)
+fn judge_stop(pump: HeatPump, limits: AirLimits, stop: Stop) -> Operation {
+  claim is_due_at_stop(result, pump, limits, stop)
 
+  Stop { cycle, sides } = stop
   Cycle { evaporating_c, condensing_c, .. } = cycle
-  for side in stops {
+  for side in sides {
     if not may_run_past(pump, limits, cycle, side) { continue }
     has_map_ended = pump.map.outline.ends_by(side, evaporating_c, condensing_c)
     return :unsolved(if has_map_ended { :beyond_compressor_map } else { :beyond_refrigerant_table })
   }
 
-  if pump.envelope.ends_by(stops[0], evaporating_c, condensing_c) { return :off(stops[0]) }
+  if pump.envelope.ends_by(sides[0], evaporating_c, condensing_c) { return :off(sides[0]) }
   crossed = pump.envelope.side_past(evaporating_c, condensing_c)
   :off(crossed else panic("the envelope would go on from a stop that's inside it"))
 }
 
-fn may_run(pump: HeatPump, limits: AirLimits, cycle: Cycle, stops: [Side]) -> Bool {
-  stops.any(side => may_run_past(pump, limits, cycle, side))
+fn may_run(pump: HeatPump, limits: AirLimits, stop: Stop) -> Bool {
+  stop.sides.any(side => may_run_past(pump, limits, stop.cycle, side))
 }
 
 // Whether the envelope may hold a balance that's beyond this side of the tables.

@@ -2,7 +2,7 @@
 // slip in the code doesn't change the claims too.
 part of solver
 
-// What each answer means, for a cycle at which the search ended by itself. Only one of running,
+// What each answer means, for a search that ended inside the tables. Only one of running,
 // off and unsolved fits any cycle.
 spec fn is_due_at_balance(answer: Operation, pump: HeatPump, air: Air, cycle: Cycle) -> Bool {
   Cycle { evaporating_c, condensing_c, .. } = cycle
@@ -20,20 +20,15 @@ spec fn is_due_at_balance(answer: Operation, pump: HeatPump, air: Air, cycle: Cy
   }
 }
 
-// The same, for a cycle at which the tables stopped the search.
-spec fn is_due_at_stop(
-  answer: Operation,
-  pump: HeatPump,
-  limits: AirLimits,
-  cycle: Cycle,
-  stops: [Side],
-) -> Bool {
+// The same, for a search that the tables stopped.
+spec fn is_due_at_stop(answer: Operation, pump: HeatPump, limits: AirLimits, stop: Stop) -> Bool {
+  Stop { cycle, sides } = stop
   Cycle { evaporating_c, condensing_c, .. } = cycle
   match answer {
     :off(named) => (pump.envelope.ends_by(named, evaporating_c, condensing_c)
         or pump.envelope.side_past(evaporating_c, condensing_c) == named)
-      and every side in stops { is_ruled_out(pump, limits, cycle, side) }
-    :unsolved(:beyond_compressor_map | :beyond_refrigerant_table) => any side in stops {
+      and every side in sides { is_ruled_out(pump, limits, cycle, side) }
+    :unsolved(:beyond_compressor_map | :beyond_refrigerant_table) => any side in sides {
       not is_ruled_out(pump, limits, cycle, side)
     }
     else => false
@@ -105,6 +100,19 @@ spec fn indoor_surplus_w(pump: HeatPump, air: Air, cycle: Cycle) -> F64 {
     - (cycle.absorbed_w + cycle.compressor_w)
 }
 
+// Whether the search ended at a cycle that the tables give, and was stopped only where they end.
+spec fn is_true_to_tables(ending: Ending, pump: HeatPump, air: Air, limits: AirLimits) -> Bool {
+  match ending {
+    :inside(cycle) => is_from_tables(pump, cycle)
+    :stopped(stop) => is_from_tables(pump, stop.cycle)
+      and every side in stop.sides { is_stopped(pump, air, limits, stop.cycle, side) }
+  }
+}
+
+spec fn is_from_tables(pump: HeatPump, cycle: Cycle) -> Bool {
+  pump.cycle_at(cycle.evaporating_c, cycle.condensing_c) returns tabled and identical(cycle, tabled)
+}
+
 // Whether the tables end at this cycle on this side, while the balance is further on. Either the
 // coil there calls for going further and its air's limit allows that, or the limit is further on.
 spec fn is_stopped(pump: HeatPump, air: Air, limits: AirLimits, cycle: Cycle, side: Side) -> Bool {
@@ -145,8 +153,4 @@ spec fn has_every_cycle(pump: HeatPump) -> Bool {
 
 spec fn is_part_of(piece: Span, whole: Span) -> Bool {
   whole.low <= piece.low <= piece.high <= whole.high
-}
-
-spec fn is_from_tables(pump: HeatPump, cycle: Cycle) -> Bool {
-  pump.cycle_at(cycle.evaporating_c, cycle.condensing_c) returns tabled and identical(cycle, tabled)
 }
