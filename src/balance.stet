@@ -17,15 +17,19 @@ pub const warmest = 10_000
 
 pub type BalancePoint =
   | at(Tenths, Limit)
+  | at_or_below(Tenths, Doubt)  // This is only a bound, and the true one may be colder.
   | never_keeps_up
   | unknown  // The pump wasn't found to keep up, but some temperatures are unsolved.
 
-// What happens just below the balance point. With the last two, the true one may be colder.
+// What happens just below a balance point that's known.
 pub type Limit =
-  | output                  // The house loses more heat than the pump gives.
-  | envelope                // The compressor is off.
-  | unsolved                // It isn't known.
-  | envelope_then_unsolved  // The compressor is off, all the way down to a range that isn't known.
+  | output    // The house loses more heat than the pump gives.
+  | envelope  // The compressor is off.
+
+// What happens just below one that's only a bound.
+pub type Doubt =
+  | unsolved           // It isn't known.
+  | off_then_unsolved  // The compressor is off, all the way down to a range that isn't known.
 
 // A group, with the reason for it.
 pub type Regime = no_demand | pump_alone | falls_short | locked_out | off(Side) | unsolved(Obstacle)
@@ -44,29 +48,37 @@ pub fn Survey.of(pump: HeatPump, house: House, backup: Backup) -> Survey {
   claim are_ranges_of(result.ranges, pump, house, backup, warmest + 1)
 
   // The pump keeps up at the balance point, and at no tenth of a degree below it.
-  claim if result.point is :at(point, _) {
+  claim if result.point is :at(point, _) | :at_or_below(point, _) {
     regime_at(pump, house, point) == :pump_alone
       and every colder in coldest..point { regime_at(pump, house, colder) != :pump_alone }
   }
 
   // That's where a listed range begins, unless the pump is locked out there.
-  claim if result.point is :at(point, _) and not backup.locks_out_pump(celsius(point)) {
+  claim if result.point is :at(point, _) | :at_or_below(point, _)
+      and not backup.locks_out_pump(celsius(point)) {
     any range in result.ranges { range.from == point and range.regime == :pump_alone }
   }
 
-  // The limit is what happens a tenth of a degree below it.
+  // The limit or the doubt is what happens a tenth of a degree below it.
   claim if result.point is :at(point, limit) and point > coldest {
     below = regime_at(pump, house, point - 1)
     match limit {
       :output => below == :falls_short
-      :envelope | :envelope_then_unsolved => below is :off(_)
+      :envelope => below is :off(_)
+    }
+  }
+
+  claim if result.point is :at_or_below(point, doubt) and point > coldest {
+    below = regime_at(pump, house, point - 1)
+    match doubt {
       :unsolved => below is :unsolved(_)
+      :off_then_unsolved => below is :off(_)
     }
   }
 
   // It's only a bound just when nothing but "off" lies between it and an unsolved temperature.
-  claim if result.point is :at(point, limit) {
-    (limit is :unsolved | :envelope_then_unsolved) == is_above_unsolved(pump, house, point)
+  claim if result.point is :at(point, _) | :at_or_below(point, _) {
+    (result.point is :at_or_below(_, _)) == is_above_unsolved(pump, house, point)
   }
 
   // It's said never to keep up only if every tenth of a degree with demand needs backup.
@@ -91,7 +103,8 @@ pub fn Survey.of(pump: HeatPump, house: House, backup: Backup) -> Survey {
   point = balance_point_of(pump, house, unlocked)
   if backup == no_lockout { return Survey { point, ranges: unlocked } }
   ranges = find_ranges(pump, house, backup)
-  prove if point is :at(tenths, _) and not backup.locks_out_pump(celsius(tenths)) {
+  prove if point is :at(tenths, _) | :at_or_below(tenths, _)
+      and not backup.locks_out_pump(celsius(tenths)) {
     listed_regime_at(pump, house, backup, tenths) == :pump_alone
       and (tenths == coldest or listed_regime_at(pump, house, backup, tenths - 1) != :pump_alone)
   }
@@ -224,13 +237,12 @@ fn balance_point_of(pump: HeatPump, house: House, ranges: [Range]) -> BalancePoi
 
   // Below the coldest tenth, the air is too cold for any envelope.
   point = ranges[first].from
-  limit: Limit = match ranges.get(first - 1)?.regime {
-    some(:falls_short) => :output
-    some(:unsolved(_)) => :unsolved
-    else => if is_only_bound(pump, house, point) { :envelope_then_unsolved } else { :envelope }
+  match ranges.get(first - 1)?.regime {
+    some(:falls_short) => :at(point, :output)
+    some(:unsolved(_)) => :at_or_below(point, :unsolved)
+    _ if is_only_bound(pump, house, point) => :at_or_below(point, :off_then_unsolved)
+    else => :at(point, :envelope)
   }
-
-  :at(point, limit)
 }
 
 // Whether the true balance point or changeover may be colder than the one that was found here.

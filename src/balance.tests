@@ -16,7 +16,7 @@ test "a pump with output to spare keeps up until the envelope stops it" {
 
 test "a balance point beyond the map is only bounded" {
   pump = ideal_pump(mapped: Limits { left: -8.05 })
-  expect balance_point(pump, house) == :at(-80, :unsolved)
+  expect balance_point(pump, house) == :at_or_below(-80, :unsolved)
 }
 
 test "a pump that keeps up at the coldest tenth has a known balance point" {

@@ -10,7 +10,7 @@ import ./season { Energy, GroupHours, Line, Season }
 import ./weather { Hours }
 
 data Report {
-  balance_point: Balance,
+  balance_point: BalancePointEntry,
   ranges: List<RangeEntry>,
   temperatures: List<TemperatureEntry>,
   hours: GroupHours,
@@ -23,14 +23,16 @@ data Report {
   economic_changeover: ChangeoverEntry?,
 }
 
-data Balance { status: Status, outdoor_c: F64? = none, limit: Limit? = none }
+data BalancePointEntry { status: Status, outdoor_c: F64? = none, limit: Limit? = none }
 
-// With `at_or_below`, `outdoor_c` is only an upper bound.
-type Status = found | at_or_below | never_keeps_up | unknown
+data ChangeoverEntry { outdoor_c: F64? = none, status: Status }
 
-data ChangeoverEntry { outdoor_c: F64? = none, status: ChangeoverStatus }
-
-type ChangeoverStatus = found | at_or_below | never_pays | unknown
+type Status =
+  | found
+  | at_or_below     // `outdoor_c` is only a bound.
+  | never_keeps_up  // There's no balance point.
+  | never_pays      // There's no changeover.
+  | unknown
 
 data RangeEntry { from_c: F64?, to_c: F64?, group: Group, reason: Text? }
 
@@ -53,9 +55,9 @@ type CompressorState = running | off | unsolved
 const locked_out_reason = "locked_out"
 
 Report is Json { writes_null = true }
-Balance is Json { writes_null = true }
+BalancePointEntry is Json { writes_null = true }
 ChangeoverEntry is Json { writes_null = true }
-ChangeoverStatus is Json { never_pays as "none" }
+Status is Json { never_pays as "none" }
 RangeEntry is Json { writes_null = true }
 TemperatureEntry is Json { writes_null = true }
 
@@ -102,7 +104,7 @@ fn report_of(
 
   kind = installation.backup_in_use().kind
   Report {
-    balance_point: balance_entry(survey.point),
+    balance_point: balance_point_entry(survey.point),
     ranges: survey.ranges.map(range => range_entry(range)),
     temperatures: season.lines.map(line => temperature_entry(installation.pump, line)),
     hours: season.hours,
@@ -118,21 +120,23 @@ fn report_of(
 
 // A balance point that's only a bound is never "found", and only a pump that was solved everywhere
 // "never keeps up".
-spec fn shows_point(entry: Balance, point: BalancePoint) -> Bool {
-  (entry.status == :found) == (point is :at(_, :output | :envelope))
+spec fn shows_point(entry: BalancePointEntry, point: BalancePoint) -> Bool {
+  (entry.status == :found) == (point is :at(_, _))
+    and (entry.status == :at_or_below) == (point is :at_or_below(_, _))
     and (entry.status == :never_keeps_up) == (point is :never_keeps_up)
     and (entry.status == :unknown) == (point is :unknown)
-    and if point is :at(tenths, limit) {
+    and (if point is :at(_, limit) { entry.limit == limit } else { entry.limit is none })
+    and if point is :at(tenths, _) | :at_or_below(tenths, _) {
       identical(entry.outdoor_c, some(balance.celsius(tenths)))
-        and (if limit is :output | :envelope { entry.limit == limit } else { entry.limit is none })
     } else {
-      entry.outdoor_c is none and entry.limit is none
+      entry.outdoor_c is none
     }
 }
 
 spec fn shows_changeover(shown: ChangeoverEntry?, changeover: Changeover?) -> Bool {
   entry = shown else return changeover is none
-  (entry.status == :found) == (changeover is some(:at(_)))
+  changeover is not none
+    and (entry.status == :found) == (changeover is some(:at(_)))
     and (entry.status == :at_or_below) == (changeover is some(:at_or_below(_)))
     and (entry.status == :never_pays) == (changeover is some(:never_pays))
     and (entry.status == :unknown) == (changeover is some(:unknown))
@@ -172,15 +176,19 @@ spec fn shows_line(entry: TemperatureEntry, pump: HeatPump, line: Line) -> Bool 
     }
 }
 
-fn balance_entry(point: BalancePoint) -> Balance {
+fn balance_point_entry(point: BalancePoint) -> BalancePointEntry {
   match point {
-    :at(tenths, :unsolved | :envelope_then_unsolved) => Balance {
+    :at(tenths, limit) => BalancePointEntry {
+      status: :found,
+      outdoor_c: balance.celsius(tenths),
+      limit,
+    }
+    :at_or_below(tenths, _) => BalancePointEntry {
       status: :at_or_below,
       outdoor_c: balance.celsius(tenths),
     }
-    :at(tenths, limit) => Balance { status: :found, outdoor_c: balance.celsius(tenths), limit }
-    :never_keeps_up => Balance { status: :never_keeps_up }
-    :unknown => Balance { status: :unknown }
+    :never_keeps_up => BalancePointEntry { status: :never_keeps_up }
+    :unknown => BalancePointEntry { status: :unknown }
   }
 }
 

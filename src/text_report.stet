@@ -1,7 +1,7 @@
 // The report for people.
 import unicode { Align }
 import ./backup { Kind }
-import ./balance { BalancePoint, Range, Regime, Survey }
+import ./balance { BalancePoint, Range, Regime, Survey, Tenths }
 import ./band { Band, Width, fold_into_bands }
 import ./changeover { Changeover }
 import ./duty { Group }
@@ -69,23 +69,23 @@ fn headline(point: BalancePoint) -> Text {
   // What couldn't be solved is never worded as a known answer.
   claim if point is :unknown { result.starts_with("Balance point: unknown.") }
   claim if point is :never_keeps_up { result.starts_with("Balance point: none.") }
-  claim if point is :at(tenths, limit) {
-    hedge = if limit is :output | :envelope { "." } else { " or colder." }
-    result.starts_with("Balance point: {fixed(balance.celsius(tenths), 1)} °C{hedge}")
+  claim if point is :at(tenths, _) {
+    result.starts_with("Balance point: {fixed(balance.celsius(tenths), 1)} °C.")
+  }
+
+  claim if point is :at_or_below(tenths, _) {
+    result.starts_with("Balance point: {fixed(balance.celsius(tenths), 1)} °C or colder.")
   }
 
   match point {
-    :at(tenths, limit) => {
-      degrees = "{fixed(balance.celsius(tenths), 1)} °C"
-      match limit {
-        :output => "Balance point: {degrees}. Below it the pump falls short, and backup is needed."
-        :envelope =>
-          "Balance point: {degrees}. Below it the compressor is off, and backup is needed."
-        :unsolved => "Balance point: {degrees} or colder. Just below that is unsolved."
-        :envelope_then_unsolved => "Balance point: {degrees} or colder. Just below that the "
-          + "compressor is off, and a colder range is unsolved."
-      }
-    }
+    :at(tenths, :output) => "Balance point: {degrees(tenths)} °C. "
+      + "Below it the pump falls short, and backup is needed."
+    :at(tenths, :envelope) => "Balance point: {degrees(tenths)} °C. "
+      + "Below it the compressor is off, and backup is needed."
+    :at_or_below(tenths, :unsolved) =>
+      "Balance point: {degrees(tenths)} °C or colder. " + "Just below that is unsolved."
+    :at_or_below(tenths, :off_then_unsolved) => "Balance point: {degrees(tenths)} °C or colder. "
+      + "Just below that the compressor is off, and a colder range is unsolved."
     :never_keeps_up => "Balance point: none. Backup is needed whenever the house needs heat."
     :unknown =>
       "Balance point: unknown. The pump doesn't keep up at any temperature that was solved."
@@ -94,8 +94,8 @@ fn headline(point: BalancePoint) -> Text {
 
 fn changeover_line(point: Changeover) -> Text {
   match point {
-    :at(tenths) => "Economic changeover: {fixed(balance.celsius(tenths), 1)} °C."
-    :at_or_below(tenths) => "Economic changeover: {fixed(balance.celsius(tenths), 1)} °C or colder."
+    :at(tenths) => "Economic changeover: {degrees(tenths)} °C."
+    :at_or_below(tenths) => "Economic changeover: {degrees(tenths)} °C or colder."
     :never_pays => "Economic changeover: none."
     :unknown => "Economic changeover: unknown."
   }
@@ -307,6 +307,8 @@ fn cost_table(cost: Cost, kind: Kind, has_unsolved: Bool) -> Text {
   if has_unsolved { text += "\nThe costs leave out the unsolved hours.\n" }
   text
 }
+
+fn degrees(tenths: Tenths) -> Text { fixed(balance.celsius(tenths), 1) }
 
 fn hours_text(hours: Hours) -> Text { hours.text().without_trailing_zeros() }
 

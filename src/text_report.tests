@@ -8,9 +8,9 @@ test describe_regime {
 }
 
 test headline {
-  :at(-5, :output)   => "Balance point: -0.5 °C. Below it the pump falls short, and backup is needed."
-  :at(0, :envelope)  => "Balance point: 0.0 °C. Below it the compressor is off, and backup is needed."
-  :at(12, :unsolved) => "Balance point: 1.2 °C or colder. Just below that is unsolved."
+  :at(-5, :output)            => "Balance point: -0.5 °C. Below it the pump falls short, and backup is needed."
+  :at(0, :envelope)           => "Balance point: 0.0 °C. Below it the compressor is off, and backup is needed."
+  :at_or_below(12, :unsolved) => "Balance point: 1.2 °C or colder. Just below that is unsolved."
 }
 
 test changeover_line {
