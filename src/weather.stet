@@ -5,27 +5,24 @@ import ./tables
 
 // Hours are decimals and not floats, so that their totals are exact.
 pub type Hours = Decimal(6)
-pub type BinHours = Hours where it >= 0
 
-pub data Bin { outdoor_c: Celsius, hours: BinHours }
+pub data Bin { outdoor_c: Celsius, hours: Hours } where hours >= 0
 
-type RowHours = WrittenHours where it.value >= 0, "can't be negative"
-
-data Row { outdoor_c: Celsius, hours: RowHours }
+data Row { outdoor_c: Celsius, hours: HoursCell where it.value >= 0, "can't be negative" }
 
 Row is csv.Csv
 
-// The CSV library refuses a decimal such as 1e3, so this reads the cell in its place.
-data WrittenHours { value: Hours }
+// This is only for reading the file, since the CSV library refuses a decimal such as 1e3.
+data HoursCell { value: Hours }
 
-WrittenHours is Shown {
+HoursCell is Shown {
   fn text(self) -> Text { @value.text() }
 }
 
-WrittenHours is FromText {
+HoursCell is FromText {
   misfit = "must be a number with at most 6 decimal places"
 
-  fn read(text: Str) -> WrittenHours? { WrittenHours { value: try Hours.read(text) } }
+  fn read(text: Str) -> HoursCell? { HoursCell { value: try Hours.read(text) } }
 }
 
 // Returns the rows as they're written. Their total fits in `Hours`.
