@@ -1,10 +1,10 @@
 // The report for other programs. Numbers aren't rounded, and what isn't known is null.
 import json { Json }
-import ./balance { BalancePoint, Limit, Range, Survey }
+import ./balance { BalancePoint, Limit, Range }
 import ./changeover { Changeover }
 import ./duty { Group, Supply }
+import ./findings { Findings }
 import ./heat_pump { Cycle, HeatPump }
-import ./installation { Installation }
 import ./quote { Cost }
 import ./season { Energy, GroupHours, Line, Season }
 import ./weather { Hours }
@@ -61,47 +61,37 @@ Status is Json { never_pays as "none" }
 RangeEntry is Json { writes_null = true }
 TemperatureEntry is Json { writes_null = true }
 
-pub fn render(
-  installation: Installation,
-  season: Season,
-  survey: Survey,
-  cost: Cost?,
-  changeover: Changeover?,
-) -> Text {
-  claim json.means(result, report_of(installation, season, survey, cost, changeover))
+pub fn render(findings: Findings) -> Text {
+  claim json.means(result, report_of(findings))
 
-  json.pretty(json.encode(report_of(installation, season, survey, cost, changeover))) + "\n"
+  json.pretty(json.encode(report_of(findings))) + "\n"
 }
 
-fn report_of(
-  installation: Installation,
-  season: Season,
-  survey: Survey,
-  cost: Cost?,
-  changeover: Changeover?,
-) -> Report {
-  claim shows_point(result.balance_point, survey.point)
-  claim result.ranges.size == survey.ranges.size
-    and every at, range in survey.ranges { shows_range(result.ranges[at], range) }
-  claim result.temperatures.size == season.lines.size and every at, line in season.lines {
-    shows_line(result.temperatures[at], installation.pump, line)
-  }
+fn report_of(findings: Findings) -> Report {
+  claim shows_point(result.balance_point, findings.survey.point)
+  claim result.ranges.size == findings.survey.ranges.size
+    and every at, range in findings.survey.ranges { shows_range(result.ranges[at], range) }
+  claim result.temperatures.size == findings.season.lines.size
+    and every at, line in findings.season.lines {
+      shows_line(result.temperatures[at], findings.installation.pump, line)
+    }
 
-  claim result.hours == season.hours and identical(result.energy, season.energy)
-  claim identical(result.peak_backup_w, season.peak_backup_w)
-    and result.unmet_hours == season.unmet_hours
-  claim identical(result.cost, cost)
-  claim shows_changeover(result.economic_changeover, changeover)
+  claim result.hours == findings.season.hours and identical(result.energy, findings.season.energy)
+  claim identical(result.peak_backup_w, findings.season.peak_backup_w)
+    and result.unmet_hours == findings.season.unmet_hours
+  claim identical(result.cost, findings.cost)
+  claim shows_changeover(result.economic_changeover, findings.changeover)
   claim identical(
     result.electricity_kwh,
-    season.energy.pump_electricity_kwh
-      + if installation.backup?.kind is some(:furnace(_)) {
+    findings.season.energy.pump_electricity_kwh
+      + if findings.installation.backup?.kind is some(:furnace(_)) {
         0.0
       } else {
-        season.energy.backup_heat_kwh
+        findings.season.energy.backup_heat_kwh
       },
   )
 
+  Findings { installation, season, survey, cost, changeover } = findings
   kind = installation.backup_in_use().kind
   Report {
     balance_point: balance_point_entry(survey.point),

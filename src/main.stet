@@ -4,16 +4,13 @@
 import cli
 import io
 import system
-import ./balance { Survey }
 import ./band { Width }
-import ./changeover { Changeover }
 import ./compressor { CompressorMap }
+import ./findings { Findings }
 import ./installation { Installation }
 import ./json_report
 import ./quantities { Invalid }
-import ./quote { Cost }
 import ./refrigerant { Refrigerant }
-import ./season { Season }
 import ./text_report
 import ./weather { Bin }
 
@@ -65,25 +62,16 @@ fn main() -> u8 {
     return io.report(exit_bad_input, "heat-pump: {system.unquoted_line(e.message)}")
   }
 
-  Installation { pump, house, .. } = installation
-  backup = installation.backup_in_use()
-  season = Season.of(pump, house, backup, bins)
-  survey = Survey.of(pump, house, backup)
-  cost = installation.prices.map(prices => Cost.of(season.energy, backup.kind, prices))
-  changeover: Changeover? = match (backup.kind, installation.prices) {
-    (:furnace(efficiency), some(prices)) => Changeover.of(pump, house, efficiency, prices)
-    else => none
-  }
-
+  findings = Findings.of(installation, bins)
   report = if options.json {
-    json_report.render(installation, season, survey, cost, changeover)
+    json_report.render(findings)
   } else {
-    text_report.render(installation, season, survey, cost, changeover, options.band)
+    text_report.render(findings, options.band)
   }
 
   io.with_stdout(add => add(report)) catch e {
     return io.report(exit_output_lost, "heat-pump: the output is incomplete: {e}")
   }
 
-  if season.hours.unsolved > 0 { exit_unsolved } else { 0 }
+  if findings.season.hours.unsolved > 0 { exit_unsolved } else { 0 }
 }

@@ -1,36 +1,23 @@
 // The report for people.
 import unicode { Align }
 import ./backup { Kind }
-import ./balance { BalancePoint, Range, Regime, Survey, Tenths }
+import ./balance { BalancePoint, Range, Regime, Tenths }
 import ./band { Band, Width, fold_into_bands }
 import ./changeover { Changeover }
 import ./duty { Group }
+import ./findings { Findings }
 import ./heat_pump { HeatPump }
-import ./installation { Installation }
 import ./quantities { watts_per_kilowatt }
 import ./quote { Cost }
 import ./season { Energy, GroupHours, Line, Season }
 import ./weather { Hours }
 
-pub fn render(
-  installation: Installation,
-  season: Season,
-  survey: Survey,
-  cost: Cost?,
-  changeover: Changeover?,
-  band_width: Width?,
-) -> Text {
-  sections_of(installation, season, survey, cost, changeover, band_width).join("\n")
+pub fn render(findings: Findings, band_width: Width?) -> Text {
+  sections_of(findings, band_width).join("\n")
 }
 
-fn sections_of(
-  installation: Installation,
-  season: Season,
-  survey: Survey,
-  cost: Cost?,
-  changeover: Changeover?,
-  band_width: Width?,
-) -> List<Text> {
+fn sections_of(findings: Findings, band_width: Width?) -> List<Text> {
+  Findings { installation, season, survey, cost, changeover } = findings
   kind = installation.backup_in_use().kind
   shows_unmet = installation.backup is not none
   has_unsolved = season.hours.unsolved > 0
@@ -50,16 +37,9 @@ fn sections_of(
 }
 
 // Bands change the third section, which is the table of temperatures, and no other.
-pub proof fn bands_change_one_table(
-  installation: Installation,
-  season: Season,
-  survey: Survey,
-  cost: Cost?,
-  changeover: Changeover?,
-  width: Width,
-) {
-  claim if sections_of(installation, season, survey, cost, changeover, none) returns plain {
-    if sections_of(installation, season, survey, cost, changeover, width) returns banded {
+pub proof fn bands_change_one_table(findings: Findings, width: Width) {
+  claim if sections_of(findings, none) returns plain {
+    if sections_of(findings, width) returns banded {
       banded.size == plain.size and every at in 0..plain.size { at == 2 or banded[at] == plain[at] }
     }
   }
