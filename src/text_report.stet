@@ -1,4 +1,6 @@
 // The report for people.
+part text_report_temperatures
+
 import unicode { Align }
 import ./backup { Kind }
 import ./balance { BalancePoint, Range, Regime, Tenths }
@@ -117,113 +119,6 @@ table describe_regime(regime: Regime) -> Str {
 // Whatever the reason, it follows the name of the group that the hours are counted in.
 claim every regime: Regime { describe_regime(regime).starts_with(regime.group().label) }
 
-fn temperature_table(pump: HeatPump, lines: [Line], band_width: Width?, shows_unmet: Bool) -> Text {
-  var names: List<Text> = [
-    "Outdoor", "Hours", "Demand", "Evap", "Cond", "Output", "Power", "COP", "Backup",
-  ]
-  var units: List<Text> = ["°C", "", "kW", "°C", "°C", "kW", "kW", "", "kW"]
-  if shows_unmet {
-    names.push("Unmet")
-    units.push("kW")
-  }
-
-  var rows: List<List<Text>> = [names + ["Group"], units]
-  if band_width is some(width) {
-    for band in fold_into_bands(lines, width) { rows.push(band_row(pump, band, shows_unmet)) }
-  } else {
-    for line in lines { rows.push(temperature_row(pump, line, shows_unmet)) }
-  }
-
-  unicode.format_table(rows, List.filled(units.size, Align.right))
-}
-
-fn temperature_row(pump: HeatPump, line: Line, shows_unmet: Bool) -> List<Text> {
-  // These are the columns Output, Power, Backup and Unmet.
-  claim result.size == if shows_unmet { 11 } else { 10 }
-  claim if line.duty.operation is :off(_) {
-    result[5] == kilowatts(0.0) and result[6] == kilowatts(0.0)
-  }
-
-  claim if line.duty.operation is :unsolved(_) { result[5] == "?" and result[6] == "?" }
-  claim if line.duty.supply is none { result[8] == "?" }
-  claim if line.duty.supply is none and shows_unmet { result[9] == "?" }
-
-  duty = line.duty
-  pump_cells: List<Text> = match duty.operation {
-    :running(cycle) => [
-      fixed(cycle.evaporating_c, 1),
-      fixed(cycle.condensing_c, 1),
-      kilowatts(pump.output_w(cycle)),
-      kilowatts(pump.electricity_w(cycle)),
-      fixed(pump.cop(cycle), 2),
-    ]
-    :off(_) => ["-", "-", kilowatts(0.0), kilowatts(0.0), "-"]
-    :unsolved(_) => ["?", "?", "?", "?", "?"]
-  }
-
-  var row: List<Text> = ["{duty.outdoor_c}", hours_text(line.hours), kilowatts(duty.demand_w)]
-  row.append(pump_cells)
-  row.push(if duty.supply is some(supply) { kilowatts(supply.backup_w) } else { "?" })
-  if shows_unmet {
-    row.push(if duty.supply is some(supply) { kilowatts(supply.unmet_w) } else { "?" })
-  }
-
-  row.push(describe_regime(balance.regime_of(duty)))
-  row
-}
-
-fn band_row(pump: HeatPump, band: Band, shows_unmet: Bool) -> List<Text> {
-  // These are the columns Hours and Group.
-  claim result.size == if shows_unmet { 11 } else { 10 }
-  claim result[1] == hours_text(band.hours())
-  claim result[result.size - 1] == describe_regime(band.regime)
-
-  // What couldn't be solved is never averaged into Output, Power, Backup or Unmet.
-  claim if band.lines.any(line => line.duty.operation is :unsolved(_)) {
-    result[5] == "?" and result[6] == "?"
-  }
-
-  claim if band.lines.all(line => line.duty.supply is none) {
-    result[8] == "?" and (not shows_unmet or result[9] == "?")
-  }
-
-  var row: List<Text> = [
-    "{band.from_c} to {band.to_c}",
-    hours_text(band.hours()),
-    kilowatts_if_known(band.average(duty => duty.demand_w)),
-  ]
-
-  row.append(band_pump_cells(pump, band))
-  row.push(kilowatts_if_known(band.average(duty => duty.supply?.backup_w)))
-  if shows_unmet {
-    row.push(kilowatts_if_known(band.average(duty => duty.supply?.unmet_w)))
-  }
-
-  row.push(describe_regime(band.regime))
-  row
-}
-
-// These are the columns Evap to COP.
-fn band_pump_cells(pump: HeatPump, band: Band) -> List<Text> {
-  (some(output_w), some(electricity_w)) = (
-    band.pump_average(cycle => pump.output_w(cycle)),
-    band.pump_average(cycle => pump.electricity_w(cycle)),
-  ) else return ["?", "?", "?", "?", "?"]
-
-  (some(evaporating_c), some(condensing_c)) = (
-    band.running_average(cycle => cycle.evaporating_c),
-    band.running_average(cycle => cycle.condensing_c),
-  ) else return ["-", "-", kilowatts(0.0), kilowatts(0.0), "-"]
-
-  [
-    fixed(evaporating_c, 1),
-    fixed(condensing_c, 1),
-    kilowatts(output_w),
-    kilowatts(electricity_w),
-    fixed(output_w / electricity_w, 2),
-  ]
-}
-
 fn hours_table(hours: GroupHours) -> Text {
   var rows: List<List<Text>> = [["Group", "Hours"]]
   for group in Group.all { rows.push([group.label, hours_text(hours.of(group))]) }
@@ -293,10 +188,6 @@ fn degrees(tenths: Tenths) -> Text { fixed(balance.celsius(tenths), 1) }
 fn hours_text(hours: Hours) -> Text { hours.text().without_trailing_zeros() }
 
 fn kilowatts(watts: F64) -> Text { fixed(watts / watts_per_kilowatt, 2) }
-
-fn kilowatts_if_known(watts: F64?) -> Text {
-  if watts is some(known) { kilowatts(known) } else { "?" }
-}
 
 // Rounding first keeps a tiny negative number from printing as -0.0.
 fn fixed(value: F64, places: Int) -> Text { value.round_to(places).to_fixed(places) }
