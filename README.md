@@ -1,9 +1,16 @@
 # heat-pump
 
-Finds when a heat pump stops keeping up with a house. At each outdoor temperature, it solves for the
-evaporating and condensing temperatures at which the compressor, the refrigerant and both coils
-agree. It reports the output, the electricity used and the *balance point*, below which backup heat
-is needed. Given a backup and prices, it also sizes the backup and quotes the running cost.
+This command tells an installer when a heat pump will stop keeping up with a house. You give it the
+makers' data for the refrigerant and the compressor, the sizes of the coils, the house's heat loss
+and the hours spent at each outdoor temperature. For each temperature, it finds the *balance*: the
+evaporating and condensing temperatures at which all of the pump's parts agree.
+
+It reports the pump's output, the electricity used and the *balance point*, which is the outdoor
+temperature below which backup heat is needed. Given a backup and prices, it also sizes the backup
+and quotes the running cost. Read [its limits](#limits) before you rely on an answer.
+
+## Running it
+From this folder, build the command and run it on the example:
 
     stet build -o tmp/heat-pump
     tmp/heat-pump example/system.json --refrigerant example/refrigerant.csv \
@@ -19,15 +26,38 @@ That prints [example/report.txt](example/report.txt), which begins:
     -8.0 to 16.9     pump alone
     17.0 and above   no demand
 
-Then come a line for each outdoor temperature, the hours in each group and the season's energy.
-Output, Power and COP are for the pump running nonstop with its fans, and the energy counts only the
-time that it has to run. Add `--json` for unrounded numbers, with the pressures and the mass flow.
-For hourly weather, add [`--band 5`](#bands) to fold the temperatures into bands of 5 degrees.
-An option that's given twice is refused, so put several winters in one hours file.
+The rest has a line for each outdoor temperature, the hours in each group and the season's energy.
+Output, Power and COP (output over power) are for the pump running nonstop with its fans, and the
+energy counts only the time that it has to run.
+
+Add `--json` for unrounded numbers, with the pressures and the mass flow. For hourly weather, add
+[`--band 5`](#bands) to fold the temperatures into bands of 5 degrees. An option that's given twice
+is refused, so put several winters in one hours file.
 
 The exit code is 0 if every input hour was solved, 1 for a report with unsolved hours, 2 for a bad
 option or input, and 3 if the output couldn't be written. With 0, the balance point may still be
-unknown, or only a bound.
+unknown, or [only a bound](#the-balance-point).
+
+## Limits
+- Nothing has been compared with measurements of a real heat pump. The compressor has one speed, and
+  frost and cycling losses are left out, so a real unit's balance point is somewhat warmer.
+- Neither the balance point nor the [changeover](#prices) is a promise about other temperatures. The
+  pump can stop again in mild weather, and may keep up in a colder range that's unsolved. So read
+  the ranges too.
+- Only [some slips](#inputs) in a table are caught. Others, even a whole column in the wrong unit,
+  can give a wrong answer with no warning.
+- An odd row in a table can give the pump [several balances](#several-balances). A pump that's
+  rightly off can then be shown running, at a balance that only the odd row gives it. And two
+  balances within 0.25 K of each other can be missed.
+- Where the tables don't cover the compressor's envelope, a pump that's off may be called unsolved.
+- Beyond a corner of the map, the reason for "off" can name the wrong side. The group and the energy
+  are still right.
+- The peak backup load comes from the hours file, so a design temperature needs a row there, with
+  more than 0 hours.
+- Round long weather records to tenths of a degree. With a small indoor coil, thirty years took 86 s
+  at five decimal places, and 0.3 s at one.
+- A band's figures are averages. It can show unmet heat beside a Backup that's under its capacity,
+  and hours when the compressor is off lower its Output.
 
 ## Inputs
 Units are metric, and each name ends with its unit. Rows may come in any order. The example's numbers
@@ -45,8 +75,9 @@ are made up to resemble an R-410A scroll compressor, so use the makers' data for
   `indoor_c` if it's left out.
 - `outdoor_coil` and `indoor_coil` each have `ua_w_k`, `airflow_m3_h` and an optional `fan_w`.
 - `superheat_k` and `subcooling_k` are the same in all weather.
-- `envelope` gives the lowest and highest allowed condensing temperature at two or more evaporating
-  temperatures. Straight lines join them, and a point on the edge is allowed.
+- `envelope` is where the compressor may run. It gives the lowest and highest allowed condensing
+  temperature at two or more evaporating temperatures. Straight lines join them, and a point on the
+  edge is allowed.
 - [`backup`](#the-backup) and [`prices`](#prices) are optional, and either can be given alone.
 
 Other columns are ignored. A cell may be in quotes, but one with a line break is refused in any
@@ -57,15 +88,11 @@ A table that looks mistyped is refused:
   temperature, differ by a factor of more than 5 in `mass_flow_kg_h` or `power_w`
 - a refrigerant row whose `vapor_kj_kg` is more than 3000 above its `liquid_kj_kg`, as in J/kg
 
-Other slips still pass, even a whole column in the wrong unit, and can give a wrong answer with no
-warning.
-
 ## The model
 The refrigerant takes up `mass flow × (suction enthalpy − liquid enthalpy)` outdoors, and gives that
 up indoors along with the compressor's power. A coil passes `C × (1 − exp(−UA / C))` watts for each
 kelvin between the refrigerant and the incoming air, where C is the airflow's heat capacity. The
-compressor has one speed. Frost and cycling losses are left out, so a real unit's balance point is
-somewhat warmer than the one reported.
+output includes the indoor fan's power, and the electricity includes both fans'.
 
 Neither coil can take the refrigerant past its air. Where one would, the valve throttles or liquid
 backs up indoors, and that temperature is *held* at its air's limit.
@@ -80,7 +107,7 @@ whatever the tables cover.
 
 | Group | When |
 |-|-|
-| no demand | It's at least `base_c` outdoors. |
+| no demand | It's at least `base_c` outdoors. Nothing gives heat, or uses electricity or fuel. |
 | pump alone | The pump's output meets the demand, and it isn't locked out. |
 | backup needed | The output falls short, the pump is locked out, or the balance is outside the envelope and the compressor is off. |
 | unsolved | The balance is beyond a table and may be inside the envelope, the parts can't be made to agree, or the cycle fails the check below. These hours count toward the demand, but not the heat or the electricity. |
@@ -100,22 +127,26 @@ a COP no better than Carnot's.
 
 ### Several balances
 Smooth tables have one balance at each outdoor temperature, but an odd row can add more. A quick
-search comes first, and if it finds the pump running, those are the figures. Otherwise every *cell*
-of the map, the area between neighboring rows, is searched by itself.
+search comes first, and if it finds the pump running, those are the figures, even if another balance
+is warmer. Otherwise every *cell* of the map, the area between neighboring rows, is searched by
+itself.
 - The balance that evaporates warmest is taken.
 - If the pump can't run at that one, it runs at the warmest stable one where it can. A balance is
   unstable if a small change in temperature would grow, which only an odd row brings about.
 
-The risk in that second rule is that a pump that's rightly off can be shown running, at a stable
-balance that only an odd row gives it.
+So an odd row elsewhere can't stop a pump that the tables show running. The risk is that it can
+start one that's rightly off.
 
-So an odd row elsewhere can't stop a pump that the tables show running. **There's one limit.** Each
-cell is searched in steps of up to 0.25 K of evaporating temperature, or of condensing temperature
-where the first is held. If a coil comes to agree twice within one step of one cell, or only just
-touches agreement, those balances can be missed. That takes an odd row in that cell, or in the part
-of the refrigerant table that it reads.
+Each cell is searched in steps of up to 0.25 K of evaporating temperature, or of condensing
+temperature where the first is held. If a coil comes to agree twice within one step of one cell, or
+only just touches agreement, those balances can be missed. That takes an odd row in that cell, or in
+the part of the refrigerant table that it reads.
 
-### A known answer, or a bound
+### The balance point
+The report's ranges give the group of every tenth of a degree from -273.1 to 1000 °C. The balance
+point is the coldest tenth at which the pump is found to keep up, ignoring any lockout. If there's
+no such tenth, it's "unknown" when some tenth with demand is unsolved, and otherwise "none".
+
 To tell whether the balance point is known, go colder from it, ignoring any lockout, past any tenths
 of a degree at which the compressor is off. If the next tenth is unsolved, the answer is only a
 bound. The report then says "or colder", and the JSON has the `status` `at_or_below` and a null
@@ -123,13 +154,14 @@ bound. The report then says "or colder", and the JSON has the `status` `at_or_be
 colder still is unsolved.
 
 ## The backup
-Without `backup`, it's resistance heat of any size that's needed.
+Without `backup`, the backup is resistance heat of any size that's needed. To describe another, add
+a field like this to the system file:
 
     "backup": {"kind": "furnace", "efficiency": 0.92, "capacity_w": 12000, "lockout_c": -2}
 
-- `kind` is `electric` or `furnace`. Electric tops up the pump. A furnace can't run with the pump, so
-  a pump that falls short gives and uses nothing, and the whole demand falls to the furnace, even one
-  that's too small.
+- `kind` is `electric` or `furnace`. Electric tops up the pump, and uses as much as it gives. A
+  furnace can't run with the pump, so a pump that falls short gives and uses nothing, and the whole
+  demand falls to the furnace, even one that's too small.
 - `efficiency` is for a furnace only, which needs one from 0.1 to 1. It burns its heat divided by
   that, and uses no electricity.
 - `capacity_w` is optional, and is the most heat that the backup gives. The rest is *unmet*. Those
@@ -146,6 +178,8 @@ hours are unsolved, the last two say "or more". The JSON always has these, as `u
 is the heat that's delivered, over the electricity plus the fuel.
 
 ## Prices
+To get the running cost, add a field like this to the system file:
+
     "prices": {"electricity_per_kwh": 0.30, "fuel_per_kwh": 0.08}
 
 `fuel_per_kwh` is for a furnace only, which needs it. A price may be 0, but not negative.
@@ -162,7 +196,7 @@ and is null without a furnace and prices.
 
 | The line says | `status` | When |
 |-|-|-|
-| 2.1 °C | `found` | It's known, by [the balance point's rule](#a-known-answer-or-a-bound). |
+| 2.1 °C | `found` | It's known, by [the balance point's rule](#the-balance-point). |
 | 2.1 °C or colder | `at_or_below` | It's only a bound, by that rule. |
 | unknown | `unknown` | There's no such tenth, and some tenth with demand is unsolved. |
 | none | `none` | There's no such tenth, and all of those are solved. |
@@ -187,104 +221,36 @@ number from 1 to 50. It changes nothing else, and nothing at all with `--json`. 
   balance point. So no hour is shown in a group that isn't its own.
 
 ## What's proved, and what's only tested
-The proofs are about runs that get as far as a report, and don't rule out a crash. They start from
-the inputs once they've been read, and take the model's formulas as given. They cover most of the
-JSON report, but only pieces of the text report: that it shows the figures below is only tested.
+`stet prove` checks the proofs, and `stet test --scripts` runs the tests. The proofs start from the
+inputs once they've been read, take the model's formulas as given, and allow for rounding. They're
+about runs that get as far as a report, so they don't rule out a crash.
 
-**Proved**
-- *Hours.* The four groups' hours add up to exactly the hours that were read. Each temperature's
-  hours go to the group found for that temperature.
-- *The pump's heat and electricity.*
-  - With no demand, nothing gives heat or uses electricity or fuel.
-  - A pump that's off, locked out, or falling short beside a furnace gives nothing and uses nothing.
-    The whole demand falls to the backup. So the pump never gives heat alongside a furnace.
-  - Any other running pump calls on the backup only when its output falls short, and always then. It
-    uses the compressor's and both fans' power for the share of the time that it runs.
-- *The backup.* It gives what's asked of it, up to its capacity, and only the rest is unmet. The
-  pump's heat, the backup's and the unmet heat add up to the demand at each solved temperature, apart
-  from rounding. A furnace burns its heat divided by its efficiency, and an electric backup uses as
-  much as it gives.
-- *Energy.* Each total is the sum of those figures over the hours. Unsolved hours count as demand,
-  and never as heat, electricity, fuel or unmet heat. The peak backup load is the largest at any
-  temperature that has hours, and the unmet hours are those with any unmet heat.
-- *Costs.* They're those totals of electricity and fuel times their prices, and "backup alone" is for
-  the delivered heat only. So unsolved hours and unmet heat are never priced.
-- *Ranges.* They hold each tenth of a degree from -273.1 to 1000 °C once, in the group that a row of
-  hours at that temperature gets. A lockout changes only the tenths below it that have demand.
-- *The balance point.* It's the coldest tenth of a degree at which the pump is found to keep up,
-  ignoring any lockout. A range starts there, unless that's locked out. It comes with what happens a
-  tenth below: falling short, off or unsolved. It's only a bound just when nothing but "off" lies
-  between it and a colder tenth that's unsolved. If the pump keeps up at no tenth, it's "unknown"
-  when any tenth with demand is unsolved, and otherwise "none".
-- *The economic changeover.* It's the coldest tenth at which the pump is found to keep up, ignoring
-  any lockout, and its heat costs no more than the furnace's, to within a trillionth. It's "or
-  colder", "unknown" or "none" just as the table under [Prices](#prices) says. The COP that prices
-  the pump's heat is only tested.
-- *Tables.* No figure comes from beyond the refrigerant table, or from outside the map's outline,
-  which is the area that its rows cover. Drawing that outline from the rows is only tested. The
-  envelope is the area inside its straight edges. No table is accepted that breaks either limit on
-  slips under [Inputs](#inputs) by more than a millionth.
-- *Running, off or unsolved,* apart from rounding:
-  - The compressor is off if outdoor minus `superheat_k` is below the envelope's coldest evaporating
-    temperature, or if the air itself is no warmer than that.
-  - Otherwise, a balance that's found is off outside the envelope. Inside, it runs, unless it fails
-    the physical check. If the search ends with a coil that neither agrees nor is held, it's unsolved.
-  - The search stops short only at a table's edge, when a coil or an air's limit calls for going
-    further. The compressor is then off if the [cautious rule](#the-model) says so for every edge
-    that stopped it, and unsolved if not. The rule is proved at the ends of the span that it looks
-    at, and at each corner between them.
-  - The search gives up, as unsolved, only if the tables lack a figure inside the map's outline.
-- *Several balances.* A pump that the quick search finds running keeps those figures. Any other that
-  runs is at the balance that [the rule](#several-balances) picks from those found in the cells. It
-  does run if it can at the warmest of those, or at any stable one, and it's never left beyond the
-  tables if there are any. Finding them, and telling which are stable, is only tested.
-- *The JSON report.* It has that balance point and changeover, those ranges, totals and costs, the
-  peak load, the unmet hours, and each row's group, output, electricity and supply. A compressor
-  that's off has zeros, and an unsolved one has nulls.
-- *Pieces of the text report.* The balance point is worded as "unknown", "none" or "or colder" when
-  that's the answer. A row's Output and Power are zero when it's off, and "?" when it's unsolved. The
-  wording of each reason starts with its own group. With unsolved hours, the peak load and the unmet
-  hours end in "or more".
-- *Bands.* Their hours add up to exactly the hours that were read. Each starts at a multiple of N, is
-  N wide, and holds only temperatures inside it. None is empty or repeated. A band's line shows its
-  hours, with "?" for Output and Power if the compressor is unsolved for any of them. The text
-  report's other sections are the same with bands as without. That the table of temperatures shows
-  each hour under its own Group is only tested, with or without bands.
+**These are proved.**
+- Each hour that was read is counted once, in the group found for its temperature. Bands lose none.
+- At each solved temperature, the pump's heat, the backup's and the unmet heat add up to the demand.
+  The backup never exceeds its capacity. A pump that's off, locked out or falling short beside a
+  furnace gives and uses nothing.
+- The season's energy, peak load and costs follow from those figures. Unsolved hours are never
+  counted as heat, or priced.
+- The ranges, the balance point and the changeover follow their rules above, from what's found at
+  each tenth of a degree. That includes when an answer is only a bound, unknown or none.
+- No running pump's figures come from beyond the refrigerant table or the map's outline.
+- Given what the search finds, [the model's rules](#the-model) decide whether the pump is running,
+  off or unsolved, and which balance it runs at. The cautious rule is proved at the ends and corners
+  of the stretch that it looks at.
+- The JSON report shows those same groups, ranges, answers, totals and costs.
 
-Neither the balance point nor the changeover is a promise about other temperatures. The pump can stop
-again in milder weather, and may keep up in a colder range that's unsolved. So read the ranges too.
+**These are checked on every solve,** with a proof that the checks can't be skipped. A running
+compressor is inside its envelope, and its cycle passes the physical check. Neither coil takes the
+refrigerant past its air, and each agrees with it to within 0.01 W or is held at its air's limit.
 
-**Checked on every solve,** with a proof that the checks can't be skipped: a running compressor is
-inside its envelope, and its cycle passes the physical check. Neither coil takes the refrigerant more
-than a billionth of a kelvin past its air. Each agrees with the refrigerant to within 0.01 W, or is
-held at its air's limit and could pass more.
-
-**Only tested**
-- That the search brings the coils to agree when they can, and that a balance beyond a table's edge
-  is on the side where the search stopped. The solver is compared with a separate model that has no
-  tables, and has to find balances that are planted in ragged maps and short tables, or
-  held exactly on an edge.
-- That the search of the cells finds every balance, within its limit, so that an odd row elsewhere
-  never stops the pump. Balances are planted in ragged maps with a mistyped row, both away from that
-  row and beside it.
-- That the cautious rule never calls a pump off where it would run with whole tables. Balances are
-  planted in the parts of drawn envelopes that the tables miss. A pump that's off may be called
-  unsolved where the tables don't cover the envelope.
-- That a table exactly on a limit on slips is accepted, which of a map's rows are neighbors, and what
-  a refusal says.
-- Reading the files, the values interpolated in the map and the refrigerant table, that the map has
-  one everywhere in its outline, and the formulas for a coil and for the heat that's taken up.
-- That every row of a table is read or the run refused, that hours are read exactly however they're
-  written, and that a repeated option is refused.
-- That the season's four kinds of heat add up to its demand, the COPs, and which of the two tables
-  is named when one is too short.
-- That the allowances for rounding are enough: an exactly sufficient backup leaves nothing unmet,
-  and equal costs go to the pump. Also which `backup` and `prices` are refused.
-- The bands' averages, names and order, and that the table lists each band. One test compares the
-  printed table with a plain model, for drawn widths, systems and backups. Also which widths are
-  refused, and that `--band` leaves the JSON and the exit code alone.
-- The rest of the text report, the reasons in the JSON, the exit code, and how main joins the parts.
-  One test checks the rules on both printed reports, over variations of the example. Another
-  compares the JSON report for drawn backups and prices with a plain model.
-
-Nothing has been compared with measurements of a real heat pump.
+**The rest is only tested,** apart from some small pieces. Above all, that means:
+- that the search finds the balances that exist and tells which are stable, and that a pump that
+  would run with whole tables is never called off. The tests plant balances in ragged and mistyped
+  tables, and compare the solver with a separate model.
+- reading the files and options, refusing bad ones, drawing the map's outline and interpolating in
+  the tables.
+- the formulas for a coil and for the heat that's taken up, and the COPs, including the one that
+  sets the changeover.
+- the text report, the bands' averages, the reasons in the JSON, the exit code, and how the command
+  joins its parts. The tests run the whole command, and compare what it prints with plain models.
